@@ -1,0 +1,152 @@
+// Lays out growing blocks in one piece of memory.
+//
+//     | bytes | claim | hole | bytes | claim | hole | bytes | ...
+//             '---- gap -----'
+//
+// Blocks are linked in order of address, and each owns the gap behind it. So holes need no records
+// of their own, and they merge as soon as the block between them is unlinked. An empty block isn't
+// linked, since it would split a hole in two.
+
+import ./fit_index { FitIndex }
+import ./size_class { ByteCount }
+
+// Two empty blocks mark the ends of the memory.
+const head: u32 = 0
+const tail: u32 = 1
+
+pub data Block {
+  start: ByteCount = 0,
+  end: ByteCount = 0,
+  claim_end: ByteCount = 0,
+  previous: u32 = head,
+  next: u32 = tail,
+  // Counts how often this id has been freed, which tells an old handle from a new one.
+  generation: Int = 0,
+}
+
+pub fn Block.size(self) -> ByteCount { @end - @start }
+pub fn Block.claimed(self) -> ByteCount { @claim_end - @end }
+
+pub type Arena {
+  memory: List<u8>,
+  pub readonly blocks: List<Block>,
+  vacant: List<u32> = [],
+  holes: FitIndex,
+  // The total size of the blocks, without and with their claims.
+  pub readonly used: Int = 0,
+  pub readonly reserved: Int = 0,
+  pub readonly moves: Int = 0,
+  pub readonly bytes_copied: Int = 0,
+}
+
+pub fn Arena.new(capacity: ByteCount) -> Arena {
+  var arena = Arena {
+    memory: List.filled(capacity, u8(0)),
+    blocks: [Block {}, Block { start: capacity, end: capacity, claim_end: capacity }],
+    holes: FitIndex.new(),
+  }
+
+  arena.reindex(head)
+  arena
+}
+
+// Claimed bytes count as available.
+pub fn Arena.available(self) -> ByteCount { @memory.size - @used }
+
+pub fn Arena.bytes(self, id: u32) -> edit [u8] { @memory[@blocks[id].start..@blocks[id].end] }
+
+// Adds an empty block, and returns its id.
+pub fn Arena.add(edit self) -> u32 {
+  if @vacant.pop() is some(id) { return id }
+  id = u32.of(@blocks.size) else panic("a heap holds at most 2^32 - 2 buffers at once")
+  @blocks.push(Block {})
+  id
+}
+
+pub fn Arena.remove(edit self, id: u32) {
+  if @blocks[id].size() > 0 { @unlink(id) }
+  edit block = @blocks[id]
+  (block.start, block.end, block.claim_end) = (0, 0, 0)
+  block.generation += 1
+  @vacant.push(id)
+}
+
+pub inline fn Arena.grow_within_claim(edit self, id: u32, count: Size) {
+  require id < @blocks.size and count <= @blocks[id].claim_end - @blocks[id].end
+
+  @blocks[id].end += count
+  @used += count
+}
+
+// Grows a block to `size` bytes, and claims as much as it can of the rest of `expected`. The new
+// bytes hold whatever was there before.
+pub fn Arena.grow_past_claim(edit self, id: u32, size: ByteCount, expected: ByteCount) {
+  require id < @blocks.size and @blocks[id].claim_end - @blocks[id].start < size <= expected
+
+  before = copy @blocks[id]
+  if before.size() > 0 {
+    if size <= @blocks[before.next].start - before.start {
+      @resize(id, size, expected)
+      return
+    }
+
+    // Its own place may now be part of a hole that fits.
+    @unlink(id)
+  }
+
+  hole = @hole_for(size, expected) else panic("no hole fits")
+  @link(id, hole, @blocks[hole].claim_end)
+  @copy_bytes(before.start, @blocks[id].start, before.size())
+  @resize(id, size, expected)
+}
+
+// Returns the owner of a hole for the expected size, or else of the largest one if `size` fits.
+fn Arena.hole_for(self, size: ByteCount, expected: ByteCount) -> u32? {
+  hole = try (@holes.find(expected) else @holes.largest())
+  if hole.size >= size { hole.id } else { none }
+}
+
+// Sets the size of a block that has room for it, and claims up to `expected` from its own gap.
+fn Arena.resize(edit self, id: u32, size: ByteCount, expected: ByteCount) {
+  limit = @blocks[@blocks[id].next].start
+  edit block = @blocks[id]
+  if size > limit - block.start { panic("a block can't grow over the next one") }
+
+  claim_end = min(block.start + expected, limit)
+  @used += size - block.size()
+  @reserved += claim_end - block.claim_end
+  (block.end, block.claim_end) = (block.start + size, claim_end)
+  @reindex(id)
+}
+
+// Puts a block in the gap of `previous`, with a size of 0 until it's resized.
+fn Arena.link(edit self, id: u32, previous: u32, start: ByteCount) {
+  next = @blocks[previous].next
+  @blocks[id] = Block { ..@blocks[id], start, end: start, claim_end: start, previous, next }
+  @blocks[previous].next = id
+  @blocks[next].previous = id
+  @reindex(previous)
+}
+
+// Adds a block's bytes and gap to the hole in front of it. The bytes aren't touched.
+fn Arena.unlink(edit self, id: u32) {
+  block = copy @blocks[id]
+  @blocks[block.previous].next = block.next
+  @blocks[block.next].previous = block.previous
+  @used -= block.size()
+  @reserved -= block.claim_end - block.start
+  @holes.set(id, 0)
+  @reindex(block.previous)
+}
+
+fn Arena.copy_bytes(edit self, from: ByteCount, to: ByteCount, count: ByteCount) {
+  if count == 0 or from == to { return }
+  @memory.copy_items(from, to, count)
+  @moves += 1
+  @bytes_copied += count
+}
+
+// This has to follow every change to a linked block's hole.
+fn Arena.reindex(edit self, id: u32) {
+  @holes.set(id, @blocks[@blocks[id].next].start - @blocks[id].claim_end)
+}

@@ -1,0 +1,89 @@
+// Grows a block, and fills its new bytes with a letter: "a" for the first id, "b" for the next.
+fn Arena.grow_to(edit self, id: u32, size: ByteCount, expected: ByteCount) {
+  before = @blocks[id].size()
+  if size - before <= @blocks[id].claimed() {
+    @grow_within_claim(id, size - before)
+  } else {
+    @grow_past_claim(id, size, expected)
+  }
+
+  @bytes(id)[before..].fill('a' + u8(id - 2))
+}
+
+fn Arena.place(edit self, size: ByteCount, expected: ByteCount) -> ignorable u32 {
+  id = @add()
+  @grow_to(id, size, expected)
+  id
+}
+
+// Draws the memory, with each block's own bytes, "+" for a claim and "." for a hole.
+fn Arena.picture(self) -> Text {
+  var picture = List.filled(@memory.size, u8('.'))
+  for id, block in @blocks {
+    picture[block.start..block.end].copy_from(@bytes(u32(id)))
+    picture[block.end..block.claim_end].fill('+')
+  }
+
+  expect @reserved == picture.count(byte => byte != '.')
+  expect @used == picture.count(byte => byte.is_letter())
+  picture.utf8_lossy()
+}
+
+test "a block grows through its claim without moving" {
+  var arena = Arena.new(12)
+  a = arena.place(2, 5)
+  arena.place(1, 3)
+  expect arena.picture() == "aa+++b++...."
+
+  arena.grow_to(a, 5, 5)
+  expect arena.picture() == "aaaaab++...." and arena.moves == 0
+}
+
+test "a block that outgrows its claim stays put if there's a hole behind it" {
+  var arena = Arena.new(8)
+  a = arena.place(2, 3)
+  arena.grow_to(a, 4, 20)
+  expect arena.picture() == "aaaa++++" and arena.moves == 0
+}
+
+test "a block that's hemmed in moves to a hole, and leaves one" {
+  var arena = Arena.new(14)
+  a = arena.place(2, 3)
+  arena.place(1, 3)
+  arena.grow_to(a, 4, 6)
+  expect arena.picture() == "...b++aaaa++.."
+  expect arena.moves == 1 and arena.bytes_copied == 2
+}
+
+test "a block can move into a hole that overlaps its own place" {
+  var arena = Arena.new(7)
+  a = arena.place(2, 2)
+  b = arena.place(4, 4)
+  arena.place(1, 1)
+  arena.bytes(b).copy_from("wxyz")
+  arena.remove(a)
+  arena.grow_to(b, 5, 8)
+  expect arena.picture() == "wxyzb+c"
+}
+
+test "a new block prefers a hole for its whole claim, and settles for the largest" {
+  var arena = Arena.new(12)
+  a = arena.place(3, 3)
+  arena.place(1, 1)
+  arena.remove(a)
+  arena.place(1, 6)
+  expect arena.picture() == "...ba+++++.."
+
+  arena.place(1, 6)
+  expect arena.picture() == "c++ba+++++.."
+}
+
+test "holes merge, whatever order their blocks are removed in" {
+  var arena = Arena.new(9)
+  var ids = List.filled_by(3, _ => arena.place(2, 3))
+  _ = arena.add()
+  arena.remove(ids.remove(each(0..3)))
+  arena.remove(ids.remove(each(0..2)))
+  arena.remove(ids[0])
+  expect arena.picture() == "........." and arena.holes.largest()?.size == 9
+}
