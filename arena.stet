@@ -22,6 +22,7 @@ pub data Block {
   next: u32 = tail,
   // Counts how often this id has been freed, which tells an old handle from a new one.
   generation: Int = 0,
+  is_gap_stale: Bool = false,
 }
 
 pub fn Block.size(self) -> ByteCount { @end - @start }
@@ -32,11 +33,16 @@ pub type Arena {
   pub readonly blocks: List<Block>,
   vacant: List<u32> = [],
   holes: FitIndex,
+  // Gaps change with every append, but are only searched when space runs short. So this index is
+  // brought up to date just before each search, from a list of the blocks that have changed.
+  gaps: FitIndex,
+  stale_gaps: List<u32> = [],
   // The total size of the blocks, without and with their claims.
   pub readonly used: Int = 0,
   pub readonly reserved: Int = 0,
   pub readonly moves: Int = 0,
   pub readonly bytes_copied: Int = 0,
+  pub readonly claim_bytes_taken: Int = 0,
 }
 
 pub fn Arena.new(capacity: ByteCount) -> Arena {
@@ -44,6 +50,7 @@ pub fn Arena.new(capacity: ByteCount) -> Arena {
     memory: List.filled(capacity, u8(0)),
     blocks: [Block {}, Block { start: capacity, end: capacity, claim_end: capacity }],
     holes: FitIndex.new(),
+    gaps: FitIndex.new(),
   }
 
   arena.reindex(head)
@@ -65,9 +72,7 @@ pub fn Arena.add(edit self) -> u32 {
 
 pub fn Arena.remove(edit self, id: u32) {
   if @blocks[id].size() > 0 { @unlink(id) }
-  edit block = @blocks[id]
-  (block.start, block.end, block.claim_end) = (0, 0, 0)
-  block.generation += 1
+  @blocks[id].generation += 1
   @vacant.push(id)
 }
 
@@ -76,6 +81,7 @@ pub inline fn Arena.grow_within_claim(edit self, id: u32, count: Size) {
 
   @blocks[id].end += count
   @used += count
+  @mark_gap_stale(id)
 }
 
 // Grows a block to `size` bytes, and claims as much as it can of the rest of `expected`. The new
@@ -85,7 +91,7 @@ pub fn Arena.grow_past_claim(edit self, id: u32, size: ByteCount, expected: Byte
 
   before = copy @blocks[id]
   if before.size() > 0 {
-    if size <= @blocks[before.next].start - before.start {
+    if size <= before.size() + @gap(id) {
       @resize(id, size, expected)
       return
     }
@@ -94,8 +100,14 @@ pub fn Arena.grow_past_claim(edit self, id: u32, size: ByteCount, expected: Byte
     @unlink(id)
   }
 
-  hole = @hole_for(size, expected) else panic("no hole fits")
-  @link(id, hole, @blocks[hole].claim_end)
+  if @hole_for(size, expected) is some(owner) {
+    @link(id, owner, @blocks[owner].claim_end)
+  } else {
+    owner = @widest_gap()
+    if @gap(owner) < size { panic("no gap fits") }
+    @link_into_claim(id, owner, size, expected)
+  }
+
   @copy_bytes(before.start, @blocks[id].start, before.size())
   @resize(id, size, expected)
 }
@@ -104,6 +116,35 @@ pub fn Arena.grow_past_claim(edit self, id: u32, size: ByteCount, expected: Byte
 fn Arena.hole_for(self, size: ByteCount, expected: ByteCount) -> u32? {
   hole = try (@holes.find(expected) else @holes.largest())
   if hole.size >= size { hole.id } else { none }
+}
+
+// Returns the owner of the widest gap. The memory mustn't be full.
+fn Arena.widest_gap(edit self) -> u32 {
+  while @stale_gaps.pop() is some(id) {
+    @blocks[id].is_gap_stale = false
+    is_linked = id == head or @blocks[id].size() > 0
+    @gaps.set(id, if is_linked { @gap(id) } else { 0 })
+  }
+
+  @gaps.largest()?.id else panic("every free byte is in some gap")
+}
+
+// Puts a block at the far end of a gap, so that the owner keeps the rest of its claim. The two
+// share what's spare, since a block with no room of its own would be copied again on its next
+// append.
+fn Arena.link_into_claim(edit self, id: u32, owner: u32, size: ByteCount, expected: ByteCount) {
+  room = min(expected - size, (@gap(owner) - size) / 2)
+  start = @blocks[@blocks[owner].next].start - room - size
+  @cut_claim(owner, start)
+  @link(id, owner, start)
+}
+
+// Takes the part of a block's claim that lies beyond `limit`.
+fn Arena.cut_claim(edit self, id: u32, limit: Int) {
+  taken = max(@blocks[id].claim_end - limit, 0)
+  @blocks[id].claim_end -= taken
+  @reserved -= taken
+  @claim_bytes_taken += taken
 }
 
 // Sets the size of a block that has room for it, and claims up to `expected` from its own gap.
@@ -128,14 +169,16 @@ fn Arena.link(edit self, id: u32, previous: u32, start: ByteCount) {
   @reindex(previous)
 }
 
-// Adds a block's bytes and gap to the hole in front of it. The bytes aren't touched.
+// Empties a block, and adds its place to the hole in front of it. The memory isn't touched.
 fn Arena.unlink(edit self, id: u32) {
   block = copy @blocks[id]
   @blocks[block.previous].next = block.next
   @blocks[block.next].previous = block.previous
+  @blocks[id] = Block { ..block, start: 0, end: 0, claim_end: 0 }
   @used -= block.size()
   @reserved -= block.claim_end - block.start
   @holes.set(id, 0)
+  @mark_gap_stale(id)
   @reindex(block.previous)
 }
 
@@ -149,4 +192,14 @@ fn Arena.copy_bytes(edit self, from: ByteCount, to: ByteCount, count: ByteCount)
 // This has to follow every change to a linked block's hole.
 fn Arena.reindex(edit self, id: u32) {
   @holes.set(id, @blocks[@blocks[id].next].start - @blocks[id].claim_end)
+  @mark_gap_stale(id)
 }
+
+inline fn Arena.mark_gap_stale(edit self, id: u32) {
+  if not @blocks[id].is_gap_stale {
+    @blocks[id].is_gap_stale = true
+    @stale_gaps.push(id)
+  }
+}
+
+fn Arena.gap(self, id: u32) -> ByteCount { @blocks[@blocks[id].next].start - @blocks[id].end }

@@ -87,3 +87,47 @@ test "holes merge, whatever order their blocks are removed in" {
   arena.remove(ids[0])
   expect arena.picture() == "........." and arena.holes.largest()?.size == 9
 }
+
+test "a hole that barely fits is used before any claim" {
+  var arena = Arena.new(13)
+  arena.place(1, 10)
+  arena.place(3, 8)
+  expect arena.picture() == "a+++++++++bbb" and arena.claim_bytes_taken == 0
+}
+
+test "with no hole that fits, a block takes the far end of a claim" {
+  var arena = Arena.new(13)
+  a = arena.place(1, 11)
+  arena.place(3, 3)
+  expect arena.picture() == "a+++++++++bbb" and arena.claim_bytes_taken == 1
+
+  arena.grow_to(a, 10, 10)
+  expect arena.picture() == "aaaaaaaaaabbb" and arena.moves == 0
+}
+
+test "a block that takes a claim leaves its owner at least half of what's spare" {
+  var arena = Arena.new(12)
+  arena.place(1, 12)
+  arena.place(2, 100)
+  expect arena.picture() == "a+++++bb++++" and arena.claim_bytes_taken == 6
+}
+
+test "a claim that has been filled since the last search isn't taken" {
+  var arena = Arena.new(16)
+  a = arena.place(1, 10)
+  arena.place(1, 6)
+  arena.place(1, 1)
+  arena.place(1, 1)
+  arena.grow_to(a, 7, 7)
+  arena.place(4, 4)
+  expect arena.picture() == "aaaaaaa+dcb+eeee"
+}
+
+test "a block can move back into the claim in front of it" {
+  var arena = Arena.new(8)
+  arena.place(1, 4)
+  b = arena.place(4, 4)
+  arena.bytes(b).copy_from("wxyz")
+  arena.grow_to(b, 5, 10)
+  expect arena.picture() == "a+wxyzb+"
+}
