@@ -28,6 +28,10 @@ pub data Block {
 pub fn Block.size(self) -> ByteCount { @end - @start }
 pub fn Block.claimed(self) -> ByteCount { @claim_end - @end }
 
+// How far a slide reaches to one side: the owner of the furthest gap that it draws on, the bytes
+// that it moves, and the room that it gains.
+type Side { outermost: u32, bytes: Int = 0, gain: Int = 0 }
+
 pub type Arena {
   memory: List<u8>,
   pub readonly blocks: List<Block>,
@@ -88,28 +92,45 @@ pub inline fn Arena.grow_within_claim(edit self, id: u32, count: Size) {
 // bytes hold whatever was there before.
 pub fn Arena.grow_past_claim(edit self, id: u32, size: ByteCount, expected: ByteCount) {
   require id < @blocks.size and @blocks[id].claim_end - @blocks[id].start < size <= expected
+  require size - @blocks[id].size() <= @available()
 
-  before = copy @blocks[id]
-  if before.size() > 0 {
-    if size <= before.size() + @gap(id) {
-      @resize(id, size, expected)
-      return
-    }
-
-    // Its own place may now be part of a hole that fits.
-    @unlink(id)
+  count = size - @blocks[id].size()
+  has_room = @blocks[id].size() > 0 and count <= @gap(id)
+  if not has_room and not @move_to_fit(id, size, expected) {
+    // Sliding is costly, so it also gathers room to grow, though never more than doubling would.
+    room = min(min(expected - size, size), (@available() - count) / 2)
+    @widen_gap(id, count + room)
   }
 
+  @resize(id, size, expected)
+}
+
+// Moves a block to where it can hold `size` bytes: a hole if one fits, and otherwise a claim. If
+// neither fits, this returns false and leaves the block where it was, or links an empty one where
+// there's most room.
+fn Arena.move_to_fit(edit self, id: u32, size: ByteCount, expected: ByteCount) -> Bool {
+  before = copy @blocks[id]
+
+  // This comes before the search, since the block's own place may be part of what fits.
+  if before.size() > 0 { @unlink(id) }
+
   if @hole_for(size, expected) is some(owner) {
-    @link(id, owner, @blocks[owner].claim_end)
+    @link(id, owner, @blocks[owner].claim_end, before.size())
   } else {
     owner = @widest_gap()
-    if @gap(owner) < size { panic("no gap fits") }
-    @link_into_claim(id, owner, size, expected)
+    if @gap(owner) >= size {
+      @link(id, owner, @take_claim(owner, size, expected), before.size())
+    } else if before.size() > 0 {
+      @link(id, before.previous, before.start, before.size())
+      return false
+    } else {
+      @link(id, owner, @blocks[owner].claim_end, 0)
+      return false
+    }
   }
 
   @copy_bytes(before.start, @blocks[id].start, before.size())
-  @resize(id, size, expected)
+  true
 }
 
 // Returns the owner of a hole for the expected size, or else of the largest one if `size` fits.
@@ -129,14 +150,13 @@ fn Arena.widest_gap(edit self) -> u32 {
   @gaps.largest()?.id else panic("every free byte is in some gap")
 }
 
-// Puts a block at the far end of a gap, so that the owner keeps the rest of its claim. The two
-// share what's spare, since a block with no room of its own would be copied again on its next
-// append.
-fn Arena.link_into_claim(edit self, id: u32, owner: u32, size: ByteCount, expected: ByteCount) {
+// Makes room for `size` bytes at the far end of a gap, and returns where it starts. What's spare is
+// shared with the owner, since a block with no room would be copied again on its next append.
+fn Arena.take_claim(edit self, owner: u32, size: ByteCount, expected: ByteCount) -> ByteCount {
   room = min(expected - size, (@gap(owner) - size) / 2)
   start = @blocks[@blocks[owner].next].start - room - size
   @cut_claim(owner, start)
-  @link(id, owner, start)
+  start
 }
 
 // Takes the part of a block's claim that lies beyond `limit`.
@@ -145,6 +165,70 @@ fn Arena.cut_claim(edit self, id: u32, limit: Int) {
   @blocks[id].claim_end -= taken
   @reserved -= taken
   @claim_bytes_taken += taken
+}
+
+// Slides nearby blocks away from a block's gap until it's `wanted` bytes wide. The block itself may
+// slide toward the front.
+fn Arena.widen_gap(edit self, id: u32, wanted: ByteCount) {
+  var front = Side { outermost: id }, back = Side { outermost: id }
+  var missing = wanted - @gap(id)
+
+  // Each pass reaches one gap further, on the side that would then have fewer bytes to copy.
+  while missing > 0 {
+    next = @blocks[back.outermost].next
+    front_bytes = front.bytes + @blocks[front.outermost].size()
+    back_bytes = back.bytes + @blocks[next].size()
+    if next != tail and (front.outermost == head or back_bytes <= front_bytes) {
+      gain = min(@gap(next), missing)
+      back = Side { outermost: next, bytes: back_bytes, gain: back.gain + gain }
+      missing -= gain
+    } else {
+      if front.outermost == head { panic("the gaps add up to the bytes that are available") }
+      previous = @blocks[front.outermost].previous
+      gain = min(@gap(previous), missing)
+      front = Side { outermost: previous, bytes: front_bytes, gain: front.gain + gain }
+      missing -= gain
+    }
+  }
+
+  @pack_back(id, back)
+  @pack_front(id, front)
+}
+
+// Packs the blocks behind `id` together, outermost first, so that none overwrites another.
+fn Arena.pack_back(edit self, id: u32, side: Side) {
+  var moving = side.outermost, end = @blocks[@blocks[id].next].start + side.gain + side.bytes
+  while moving != id {
+    gap_left = @blocks[@blocks[moving].next].start - end
+    @cut_claim(moving, @blocks[moving].end + gap_left)
+    end -= @blocks[moving].size()
+    @slide(moving, end)
+    @reindex(moving)
+    moving = @blocks[moving].previous
+  }
+}
+
+// Packs `id` and the blocks in front of it into the far end of the outermost one's gap.
+fn Arena.pack_front(edit self, id: u32, side: Side) {
+  var owner = side.outermost, start = @blocks[id].end - side.gain - side.bytes
+  while owner != id {
+    moving = @blocks[owner].next
+    @cut_claim(owner, start)
+    @slide(moving, start)
+    @reindex(owner)
+    start = @blocks[moving].end
+    owner = moving
+  }
+}
+
+// Moves a block and its claim, between the same neighbors.
+fn Arena.slide(edit self, id: u32, start: ByteCount) {
+  distance = start - @blocks[id].start
+  @copy_bytes(@blocks[id].start, start, @blocks[id].size())
+  edit block = @blocks[id]
+  block.start += distance
+  block.end += distance
+  block.claim_end += distance
 }
 
 // Sets the size of a block that has room for it, and claims up to `expected` from its own gap.
@@ -160,10 +244,13 @@ fn Arena.resize(edit self, id: u32, size: ByteCount, expected: ByteCount) {
   @reindex(id)
 }
 
-// Puts a block in the gap of `previous`, with a size of 0 until it's resized.
-fn Arena.link(edit self, id: u32, previous: u32, start: ByteCount) {
+// Puts a block in the hole of `previous`. Its own hole isn't indexed until it's resized.
+fn Arena.link(edit self, id: u32, previous: u32, start: ByteCount, size: ByteCount) {
   next = @blocks[previous].next
-  @blocks[id] = Block { ..@blocks[id], start, end: start, claim_end: start, previous, next }
+  end = start + size
+  @blocks[id] = Block { ..@blocks[id], start, end, claim_end: end, previous, next }
+  @used += size
+  @reserved += size
   @blocks[previous].next = id
   @blocks[next].previous = id
   @reindex(previous)

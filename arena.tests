@@ -131,3 +131,46 @@ test "a block can move back into the claim in front of it" {
   arena.grow_to(b, 5, 10)
   expect arena.picture() == "a+wxyzb+"
 }
+
+test "claims that split the free bytes don't stop a block from using them all" {
+  var arena = Arena.new(12)
+  for _ in 0..3 { arena.place(1, 4) }
+  expect arena.picture() == "a+++b+++c+++"
+
+  arena.place(9, 9)
+  expect arena.picture() == "abcddddddddd" and arena.claim_bytes_taken == 9
+}
+
+test "a slide moves the cheaper neighbor, and leaves distant blocks alone" {
+  var arena = Arena.new(20)
+  arena.place(1, 3)
+  b = arena.place(8, 8)
+  arena.place(2, 6)
+  arena.place(1, 3)
+  expect arena.picture() == "a++bbbbbbbbcc++++d++"
+
+  // The hole at b's own place and the claim in front of it come to 10 bytes.
+  arena.grow_to(b, 11, 11)
+  expect arena.picture() == "a++bbbbbbbbbbbcc+d++" and arena.bytes_copied == 2
+}
+
+test "a block can draw on both sides at once" {
+  var arena = Arena.new(11)
+  arena.place(1, 2)
+  arena.place(1, 2)
+  c = arena.place(3, 3)
+  arena.place(2, 4)
+  arena.bytes(c).copy_from("xyz")
+  arena.grow_to(c, 7, 7)
+  expect arena.picture() == "abxyzccccdd" and arena.available() == 0
+}
+
+test "two blocks that fill the memory a byte at a time seldom move" {
+  var arena = Arena.new(20_000)
+  ids = [arena.add(), arena.add()]
+  for size in 1..=10_000 {
+    for id in ids { arena.grow_to(id, size, 2 * size) }
+  }
+
+  expect arena.available() == 0 and arena.moves < 50
+}
