@@ -22,6 +22,7 @@ pub data Block {
   next: u32 = tail,
   // Counts how often this id has been freed, which tells an old handle from a new one.
   generation: Int = 0,
+  is_finished: Bool = false,
   is_gap_stale: Bool = false,
 }
 
@@ -77,7 +78,15 @@ pub fn Arena.add(edit self) -> u32 {
 pub fn Arena.remove(edit self, id: u32) {
   if @blocks[id].size() > 0 { @unlink(id) }
   @blocks[id].generation += 1
+  @blocks[id].is_finished = false
   @vacant.push(id)
+}
+
+// Marks a block as having reached its final size, and turns its claim into a hole.
+pub fn Arena.finish(edit self, id: u32) {
+  size = @blocks[id].size()
+  if @blocks[id].claimed() > 0 { @resize(id, size, size) }
+  @blocks[id].is_finished = true
 }
 
 pub inline fn Arena.grow_within_claim(edit self, id: u32, count: Size) {

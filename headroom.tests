@@ -1,0 +1,116 @@
+fn BufferHeap.filled(edit self, label: Label, size: Size) -> Buffer {
+  buffer = @open(label)
+  @grow(buffer, size)
+  buffer
+}
+
+fn BufferHeap.trained(edit self, name: Str, size: Size) -> Label {
+  label = @label(name)
+  for _ in 0..4 { @free(@filled(label, size)) }
+  label
+}
+
+test "each label learns its own size, and a new one gets the default" {
+  var heap = BufferHeap.new(10_000)
+  large = heap.trained("large", 1024)
+  small = heap.trained("small", 16)
+  expect heap.label("large") == large and large != small
+
+  expect heap.placement(heap.filled(large, 1)).claimed == 1023
+  expect heap.placement(heap.filled(small, 1)).claimed == 15
+  expect heap.placement(heap.filled(heap.label("new"), 1)).claimed == 63
+}
+
+test "a label with too little history doubles from the default size" {
+  var heap = BufferHeap.new(10_000, Options { default_size: 16, min_history: 5 })
+  buffer = heap.filled(heap.trained("reply", 1024), 1)
+  expect heap.placement(buffer).claimed == 15
+
+  heap.grow(buffer, 16)
+  expect heap.placement(buffer).claimed == 15
+}
+
+test "a buffer reaches its learned size without moving, though another is behind it" {
+  var heap = BufferHeap.new(10_000)
+  label = heap.trained("reply", 1000)
+  first = heap.filled(label, 10)
+  _ = heap.filled(label, 10)
+  for _ in 0..99 { heap.append(first, "0123456789") }
+  expect heap.placement(first) == Placement { offset: 0, size: 1000, claimed: 24 }
+}
+
+test "finishing gives up the claim, and teaches the label just once" {
+  var heap = BufferHeap.new(10_000)
+  label = heap.label("page")
+  for _ in 0..3 {
+    buffer = heap.filled(label, 300)
+    heap.finish(buffer)
+    heap.finish(buffer)
+    expect heap.placement(buffer).claimed == 0
+    expect heap.append(buffer, "x") fails :finished
+    heap.free(buffer)
+  }
+
+  expect heap.predict(label) == 64
+  heap.finish(heap.filled(label, 300))
+  expect heap.predict(label) == 320
+}
+
+test "an empty buffer takes no space, and teaches nothing" {
+  var heap = BufferHeap.new(0)
+  label = heap.trained("unused", 0)
+  buffer = heap.open(label)
+  heap.append(buffer, "")
+  expect heap.bytes(buffer).is_empty() and heap.predict(label, 0) == 64
+  expect heap.append(buffer, "x") fails :out_of_space(Shortage { needed: 1, available: 0 })
+}
+
+test "a refusal says how much is left, and that much is then accepted" {
+  var heap = BufferHeap.new(100)
+  buffer = heap.filled(heap.label("a"), 30)
+  _ = heap.filled(heap.label("b"), 30)
+  needed = each(41, 1 << 56)
+  expect heap.grow(buffer, needed) fails :out_of_space(Shortage { available: 40, .. })
+  heap.grow(buffer, 40)
+  expect heap.available() == 0
+}
+
+test "a freed buffer can't reach the one that takes its place" {
+  var heap = BufferHeap.new(100)
+  stale = heap.filled(heap.label("a"), 4)
+  heap.free(stale)
+  fresh = heap.open(heap.label("a"))
+  heap.append(fresh, "mine")
+
+  expect heap.append(stale, "x") fails :freed
+  expect heap.grow(stale, 1) fails :freed
+  expect heap.bytes(stale) fails :freed
+  expect heap.placement(stale) fails :freed
+  expect heap.finish(stale) fails :freed
+  expect heap.free(stale) fails :freed
+  expect heap.bytes(fresh) == "mine".bytes
+}
+
+test "growing never shows what another buffer left behind" {
+  var heap = BufferHeap.new(8)
+  secret = heap.open(heap.label("a"))
+  heap.append(secret, "password")
+  heap.free(secret)
+  expect heap.bytes(heap.filled(heap.label("b"), 8)).all(byte => byte == 0)
+}
+
+test "a buffer can be edited in place, and appended to itself" {
+  var heap = BufferHeap.new(100, Options { default_size: 4 })
+  buffer = heap.filled(heap.label("a"), 4)
+  _ = heap.filled(heap.label("b"), 1)
+  heap.bytes(buffer).copy_from("echo")
+  heap.append(buffer, copy heap.bytes(buffer))
+  expect heap.bytes(buffer) == "echoecho".bytes and heap.placement(buffer).offset > 0
+}
+
+test "a problem explains itself" {
+  shortage = Problem.out_of_space(Shortage { needed: 9, available: 2 })
+  expect "{shortage}" == "the heap needs 9 bytes, but has 2 left"
+  expect "{Problem.finished}" == "the buffer is finished, so it can't grow"
+  expect "{Problem.freed}" == "the buffer has been freed"
+}
