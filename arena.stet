@@ -43,8 +43,8 @@ pub type Arena {
   gaps: FitIndex,
   stale_gaps: List<u32> = [],
   // The total size of the blocks, without and with their claims.
-  pub readonly used: Int = 0,
-  pub readonly reserved: Int = 0,
+  used: Int = 0,
+  reserved: Int = 0,
   pub readonly moves: Int = 0,
   pub readonly bytes_copied: Int = 0,
   pub readonly claim_bytes_taken: Int = 0,
@@ -64,6 +64,8 @@ pub fn Arena.new(capacity: ByteCount) -> Arena {
 
 // Claimed bytes count as available.
 pub fn Arena.available(self) -> ByteCount { @memory.size - @used }
+
+pub fn Arena.claimed(self) -> Int { @reserved - @used }
 
 pub fn Arena.bytes(self, id: u32) -> edit [u8] { @memory[@blocks[id].start..@blocks[id].end] }
 

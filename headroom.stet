@@ -7,16 +7,18 @@ pub module
 import ./arena { Arena }
 import ./history { History }
 import ./size_class
-
-pub type Percentile = history.Percentile
-
-pub type MinHistory = history.MinHistory
-
-pub type DefaultSize = history.DefaultSize
+import ./usage { Doubling, IdleMeter }
 
 // A number of bytes, up to 2^48.
 pub type ByteCount = size_class.ByteCount
+
 pub type Options = history.Options
+pub type DefaultSize = history.DefaultSize
+pub type MinHistory = history.MinHistory
+pub type Percentile = history.Percentile
+
+pub type Report = usage.Report
+pub type Usage = usage.Usage
 
 // Stands for a call site. Use it only with the heap that it came from.
 pub type Label { index: u32 }
@@ -49,10 +51,13 @@ pub type BufferHeap {
   arena: Arena,
   labels: Map<Text, Label> = Map(),
   histories: List<History> = [],
+  doubling: Doubling,
+  heap_idle: IdleMeter = IdleMeter(),
+  doubling_idle: IdleMeter = IdleMeter(),
 }
 
 pub fn BufferHeap.new(capacity: ByteCount, options: Options = Options {}) -> BufferHeap {
-  BufferHeap { options, arena: Arena.new(capacity) }
+  BufferHeap { options, arena: Arena(capacity), doubling: Doubling(options.default_size) }
 }
 
 // Returns the label with this name, which is created on first use and kept for the heap's life.
@@ -105,15 +110,27 @@ pub fn BufferHeap.placement(self, buffer: Buffer) -> Placement fails Problem {
 // Call this for a buffer that you'll keep for a while. Calling it again does nothing.
 pub fn BufferHeap.finish(edit self, buffer: Buffer) fails Problem {
   @check_is_live(buffer)
-  @learn_from(buffer)
+  if @arena.blocks[buffer.id].is_finished { return }
+  @record_final_size(buffer)
   @arena.finish(buffer.id)
+  @sample_idle()
 }
 
 // Releases a buffer's memory. Its label learns its size, unless `finish` has seen to that.
 pub fn BufferHeap.free(edit self, buffer: Buffer) fails Problem {
   @check_is_live(buffer)
-  @learn_from(buffer)
+  if not @arena.blocks[buffer.id].is_finished { @record_final_size(buffer) }
   @arena.remove(buffer.id)
+  @sample_idle()
+}
+
+// Compares the heap's work so far with what ordinary doubling would have done for the same calls.
+pub fn BufferHeap.report(self) -> Report {
+  Report {
+    heap: @heap_idle.usage(@arena.bytes_copied, @arena.moves, @arena.claimed()),
+    doubling: @doubling_idle.usage(@doubling.bytes_copied, @doubling.moves, @doubling.idle),
+    claim_bytes_taken: @arena.claim_bytes_taken,
+  }
 }
 
 // Adds `count` bytes to a buffer and returns its old size. The caller has to overwrite those bytes,
@@ -133,14 +150,20 @@ inline fn BufferHeap.extend(edit self, buffer: Buffer, count: Size) -> ByteCount
     @arena.grow_past_claim(buffer.id, size + count, @predict(buffer.label, size + count))
   }
 
+  @doubling.grow(size, size + count)
+  @sample_idle()
   size
 }
 
-fn BufferHeap.learn_from(edit self, buffer: Buffer) {
-  block = @arena.blocks[buffer.id]
-  if block.size() > 0 and not block.is_finished {
-    @histories[buffer.label.index].record(block.size())
-  }
+fn BufferHeap.record_final_size(edit self, buffer: Buffer) {
+  size = @arena.blocks[buffer.id].size()
+  if size > 0 { @histories[buffer.label.index].record(size) }
+  @doubling.finish(size)
+}
+
+inline fn BufferHeap.sample_idle(edit self) {
+  @heap_idle.sample(@arena.claimed())
+  @doubling_idle.sample(@doubling.idle)
 }
 
 fn BufferHeap.check_is_live(self, buffer: Buffer) fails Problem {

@@ -114,3 +114,33 @@ test "a problem explains itself" {
   expect "{Problem.finished}" == "the buffer is finished, so it can't grow"
   expect "{Problem.freed}" == "the buffer has been freed"
 }
+
+test "a new heap has nothing to report" {
+  nothing = Usage { bytes_copied: 0, moves: 0, idle_now: 0, idle_peak: 0, idle_mean: 0 }
+  expect BufferHeap.new(10).report()
+    == Report { heap: nothing, doubling: nothing, claim_bytes_taken: 0 }
+}
+
+test "the report compares the heap with doubling" {
+  var heap = BufferHeap.new(10_000, Options { min_history: 1 })
+  label = heap.label("reply")
+  heap.free(heap.filled(label, 1280))
+
+  // Doubling goes through capacities of 512, 1024 and 2048, and copies 400 and then 800 bytes.
+  buffer = heap.open(label)
+  for _ in 0..3 { heap.grow(buffer, 400) }
+
+  // The heap's idle bytes were 768, 0, 880, 480 and 80, and doubling's 768, 0, 112, 224 and 848.
+  expect "{heap.report()}" == """
+                           this heap  doubling
+    bytes copied                   0     1,200
+    moves                          0         2
+    bytes idle now                80       848
+    bytes idle at peak           880       848
+    bytes idle on average        441       390
+    claimed bytes taken            0         -
+    """
+
+  heap.finish(buffer)
+  expect heap.report().heap.idle_now == 0 and heap.report().doubling.idle_now == 0
+}
