@@ -1,0 +1,242 @@
+// Checks the rules in NOTES.md after every call, from the outside. The model is a plain list of
+// buffers, and it finds holes by painting the memory a byte at a time.
+
+import headroom { Buffer, BufferHeap, Label, Options, Placement, Report, Usage }
+import random
+
+type Small = Int where 0 <= it <= 40
+type Step = open(u8) | append(u8, Small) | grow(u8, Small) | finish(u8) | free(u8)
+
+// `capacity` is the one that the buffer would have under doubling.
+type Modeled { buffer: Buffer, label: Label, bytes: List<u8>, capacity: Int, is_finished: Bool }
+
+// The ways in which a request to grow can end.
+type Outcome = refused | within_claim | used_hole | took_claim | slid
+
+type Tally { copied: Int = 0, moves: Int = 0, idle: List<Int> = [] }
+
+type World {
+  heap: BufferHeap,
+  capacity: Int,
+  buffers: List<Modeled> = [],
+  next_byte: u8 = 1,
+  heap_tally: Tally = Tally {},
+  doubling_tally: Tally = Tally {},
+  claim_bytes_taken: Int = 0,
+  outcomes: Set<Outcome> = Set(),
+}
+
+const default_size = 8
+
+fn World.new(capacity: Int) -> World {
+  World { heap: BufferHeap(capacity, Options { default_size, min_history: 2 }), capacity }
+}
+
+fn World.placements(self) -> List<Placement> { @buffers.map(each => @heap.placement(each.buffer)) }
+
+fn World.perform(edit self, step: Step) {
+  if step is :open(pick) {
+    label = @heap.label("site {pick % 3}")
+    buffer = @heap.open(label)
+    @buffers.push(Modeled { buffer, label, bytes: [], capacity: 0, is_finished: false })
+  } else if not @buffers.is_empty() {
+    match step {
+      :open(_) => {}
+      :append(pick, count) => @grow(pick % @buffers.size, count, is_zeros: false)
+      :grow(pick, count) => @grow(pick % @buffers.size, count, is_zeros: true)
+      :finish(pick) => @finish(pick % @buffers.size)
+      :free(pick) => @free(pick % @buffers.size)
+    }
+  }
+
+  @check_contents()
+}
+
+fn World.grow(edit self, at: Int, count: Int, is_zeros: Bool) {
+  buffer = @buffers[at].buffer
+  added = List.filled_by(count, i => if is_zeros { u8(0) } else { @next_byte +% u8(i) })
+  @next_byte +%= 41
+  before = @placements()
+  predicted = @heap.predict(@buffers[at].label, before[at].size + count)
+  must_refuse = @buffers[at].is_finished or before.sum(each => each.size) + count > @capacity
+  (if is_zeros { @heap.grow(buffer, count) } else { @heap.append(buffer, added) }) catch problem {
+    expect must_refuse and @placements() == before
+    expect (problem is :finished) == @buffers[at].is_finished
+    @outcomes.add(:refused)
+    return
+  }
+
+  expect not must_refuse
+  @buffers[at].bytes.extend(added)
+  after = @placements()
+  @outcomes.add(check_growth(before, after, at, predicted, @capacity))
+  @tally_growth(before, after, at)
+}
+
+// Works out what the heap was allowed to do for one buffer's growth, and checks that it did no
+// more.
+fn check_growth(
+  before: [Placement],
+  after: [Placement],
+  at: Int,
+  predicted: Int,
+  capacity: Int,
+) -> Outcome {
+  (was, now) = (before[at], after[at])
+  others_before = before[..at] + before[at + 1..]
+  others_after = after[..at] + after[at + 1..]
+  if now.size <= was.size + was.claimed {
+    expect now.offset == was.offset and now.size + now.claimed == was.size + was.claimed
+    expect others_after == others_before
+    return :within_claim
+  }
+
+  expect now.size + now.claimed <= predicted
+  hole = longest_run(capacity, others_before, each => each.size + each.claimed)
+  if hole >= now.size {
+    expect others_after == others_before
+
+    // A buffer that's put somewhere new gets as much of its prediction as any hole holds.
+    if was.size == 0 or now.offset != was.offset {
+      expect now.size + now.claimed == min(predicted, hole)
+    }
+
+    return :used_hole
+  }
+
+  if longest_run(capacity, others_before, each => each.size) >= now.size {
+    expect others_after.map(each => each.offset) == others_before.map(each => each.offset)
+    expect others_after.count(each => not others_before.has(each)) == 1
+    return :took_claim
+  }
+
+  :slid
+}
+
+// The longest run of bytes that none of these buffers covers.
+fn longest_run(capacity: Int, placements: [Placement], extent: fn(Placement) -> Int) -> Int {
+  var is_covered = List.filled(capacity, false), run = 0, longest = 0
+  for each in placements {
+    is_covered[each.offset..each.offset + extent(each)].fill(true)
+  }
+
+  for covered in is_covered {
+    run = if covered { 0 } else { run + 1 }
+    longest = max(longest, run)
+  }
+
+  longest
+}
+
+fn World.tally_growth(edit self, before: [Placement], after: [Placement], at: Int) {
+  for i, was in before {
+    if was.size > 0 and after[i].offset != was.offset {
+      @heap_tally.copied += was.size
+      @heap_tally.moves += 1
+    }
+
+    if i != at {
+      expect after[i].claimed <= was.claimed
+      @claim_bytes_taken += was.claimed - after[i].claimed
+    }
+  }
+
+  edit grown = @buffers[at]
+  if grown.bytes.size > grown.capacity {
+    @doubling_tally.copied += before[at].size
+    if before[at].size > 0 { @doubling_tally.moves += 1 }
+    if grown.capacity == 0 { grown.capacity = default_size }
+    while grown.capacity < grown.bytes.size { grown.capacity *= 2 }
+  }
+
+  @tally_idle()
+}
+
+fn World.finish(edit self, at: Int) {
+  var expected = @placements()
+  expected[at].claimed = 0
+  @heap.finish(@buffers[at].buffer)
+  expect @placements() == expected
+
+  if not @buffers[at].is_finished {
+    @buffers[at].is_finished = true
+    @buffers[at].capacity = @buffers[at].bytes.size
+    @tally_idle()
+  }
+}
+
+fn World.free(edit self, at: Int) {
+  before = @placements()
+  buffer = @buffers.remove(at).buffer
+  @heap.free(buffer)
+  expect @placements() == before[..at] + before[at + 1..]
+  expect @heap.placement(buffer) fails :freed
+  @tally_idle()
+}
+
+fn World.tally_idle(edit self) {
+  @heap_tally.idle.push(@placements().sum(each => each.claimed))
+  @doubling_tally.idle.push(@buffers.sum(each => each.capacity - each.bytes.size))
+}
+
+fn Tally.usage(self) -> Usage {
+  Usage {
+    bytes_copied: @copied,
+    moves: @moves,
+    idle_now: @idle.last() else 0,
+    idle_peak: @idle.max() else 0,
+    idle_mean: @idle.sum() / max(@idle.size, 1),
+  }
+}
+
+fn World.check_contents(self) {
+  for each in @buffers { expect @heap.bytes(each.buffer) == each.bytes }
+  expect @heap.available() == @capacity - @buffers.sum(each => each.bytes.size)
+
+  // No two buffers or claims overlap.
+  var end = 0
+  for each in @placements().sorted_by(each => (each.offset, each.size)) {
+    expect each.offset >= end
+    end = each.offset + each.size + each.claimed
+  }
+
+  expect end <= @capacity
+  expect @heap.report() == Report {
+    heap: @heap_tally.usage(),
+    doubling: @doubling_tally.usage(),
+    claim_bytes_taken: @claim_bytes_taken,
+  }
+}
+
+test "the rules hold for any calls" (capacity: u8, steps: List<Step>) {
+  var world = World(capacity)
+  for pick in 0..3 { world.perform(:open(u8(pick))) }
+  for step in steps { world.perform(step) }
+}
+
+// Generated lists are too short to train a label and then run out of space, so this makes long
+// ones.
+fn busy_run(seed: u64, capacity: Int, step_count: Int) -> World {
+  var rng = random.new(seed), world = World(capacity)
+  for _ in 0..step_count {
+    pick = u8(rng.below(256))
+    count = rng.below(if rng.chance(0.2) { 41 } else { 6 })
+    world.perform(match rng.below(20) {
+      0..=3 if world.buffers.size < 16 => :open(pick)
+      0..=5 => :free(pick)
+      6 => :finish(pick)
+      7 | 8 => :grow(pick, count)
+      else => :append(pick, count)
+    })
+  }
+
+  world
+}
+
+test "the rules hold through a long run in a crowded heap" (seed: u64, capacity: u8) {
+  _ = busy_run(seed, 100 + Int(capacity), 400)
+}
+
+test "a long run ends requests in every way" {
+  expect busy_run(each(1, 2, 3), 200, 1500).outcomes == Set.of(Outcome.all)
+}
