@@ -29,9 +29,11 @@ pub data Block {
 pub fn Block.size(self) -> ByteCount { @end - @start }
 pub fn Block.claimed(self) -> ByteCount { @claim_end - @end }
 
-// How far a slide reaches to one side: the owner of the furthest gap that it draws on, the bytes
-// that it moves, and the room that it gains.
-type Side { outermost: u32, bytes: Int = 0, gain: Int = 0 }
+// A run of neighboring blocks, with the total of their sizes and of their gaps.
+type Window { first: u32, last: u32, length: Int, bytes: Int, free: Int }
+
+// Where a block of a window is to go, and the gap that it's to have.
+type Target { id: u32, start: Int, gap: Int }
 
 pub type Arena {
   memory: List<u8>,
@@ -107,12 +109,7 @@ pub fn Arena.grow_past_claim(edit self, id: u32, size: ByteCount, expected: Byte
 
   count = size - @blocks[id].size()
   has_room = @blocks[id].size() > 0 and count <= @gap(id)
-  if not has_room and not @move_to_fit(id, size, expected) {
-    // Sliding is costly, so it also gathers room to grow, though never more than doubling would.
-    room = min(min(expected - size, size), (@available() - count) / 2)
-    @widen_gap(id, count + room)
-  }
-
+  if not has_room and not @move_to_fit(id, size, expected) { @spread(id, count) }
   @resize(id, size, expected)
 }
 
@@ -178,58 +175,81 @@ fn Arena.cut_claim(edit self, id: u32, limit: Int) {
   @claim_bytes_taken += taken
 }
 
-// Slides nearby blocks away from a block's gap until it's `wanted` bytes wide. The block itself may
-// slide toward the front.
-fn Arena.widen_gap(edit self, id: u32, wanted: ByteCount) {
-  var front = Side { outermost: id }, back = Side { outermost: id }
-  var missing = wanted - @gap(id)
+// Slides a block and its neighbors until it has a gap of at least `count` bytes.
+// They all get a share of what's spare. Packing them tight would make each one's next append start
+// another slide, which copies ten times as much in a heap that's 90% full.
+fn Arena.spread(edit self, id: u32, count: ByteCount) {
+  targets = @targets_in(@window_around(id, count), id, count)
+  for target in targets { @cut_claim(target.id, @blocks[target.id].end + target.gap) }
 
-  // Each pass reaches one gap further, on the side that would then have fewer bytes to copy.
-  while missing > 0 {
-    next = @blocks[back.outermost].next
-    front_bytes = front.bytes + @blocks[front.outermost].size()
-    back_bytes = back.bytes + @blocks[next].size()
-    if next != tail and (front.outermost == head or back_bytes <= front_bytes) {
-      gain = min(@gap(next), missing)
-      back = Side { outermost: next, bytes: back_bytes, gain: back.gain + gain }
-      missing -= gain
+  // In this order, no block lands on one that has yet to move.
+  for target in targets {
+    if target.start < @blocks[target.id].start { @slide(target.id, target.start) }
+  }
+
+  for target in reverse targets {
+    if target.start > @blocks[target.id].start { @slide(target.id, target.start) }
+  }
+
+  for target in targets { @reindex(target.id) }
+}
+
+// Widens a window around a block, as evenly as it can, until it's roomy enough.
+fn Arena.window_around(self, id: u32, count: ByteCount) -> Window {
+  var window = Window { first: id, last: id, length: 1, bytes: @blocks[id].size(), free: @gap(id) }
+  var front_bytes = 0, back_bytes = 0
+  while not @is_roomy(window, count) {
+    var added = @blocks[window.last].next
+    is_back_cheaper =
+      back_bytes + @blocks[added].size() <= front_bytes + @blocks[window.first].size()
+    if added != tail and (window.first == head or is_back_cheaper) {
+      back_bytes += @blocks[added].size()
+      window.last = added
     } else {
-      if front.outermost == head { panic("the gaps add up to the bytes that are available") }
-      previous = @blocks[front.outermost].previous
-      gain = min(@gap(previous), missing)
-      front = Side { outermost: previous, bytes: front_bytes, gain: front.gain + gain }
-      missing -= gain
+      if window.first == head { panic("the whole memory is a roomy window") }
+      front_bytes += @blocks[window.first].size()
+      added = @blocks[window.first].previous
+      window.first = added
     }
+
+    window.length += 1
+    window.bytes += @blocks[added].size()
+    window.free += @gap(added)
   }
 
-  @pack_back(id, back)
-  @pack_front(id, front)
+  window
 }
 
-// Packs the blocks behind `id` together, outermost first, so that none overwrites another.
-fn Arena.pack_back(edit self, id: u32, side: Side) {
-  var moving = side.outermost, end = @blocks[@blocks[id].next].start + side.gain + side.bytes
-  while moving != id {
-    gap_left = @blocks[@blocks[moving].next].start - end
-    @cut_claim(moving, @blocks[moving].end + gap_left)
-    end -= @blocks[moving].size()
-    @slide(moving, end)
-    @reindex(moving)
-    moving = @blocks[moving].previous
-  }
+// Whether a window could give up `count` bytes and still have, for its size, half as much to spare
+// as the whole memory. One that's any tighter would soon have to be spread again.
+fn Arena.is_roomy(self, window: Window, count: ByteCount) -> Bool {
+  spare = window.free - count
+  spare >= 0 and 2 * i128(spare) * @used >= i128(window.bytes) * (@available() - count)
 }
 
-// Packs `id` and the blocks in front of it into the far end of the outermost one's gap.
-fn Arena.pack_front(edit self, id: u32, side: Side) {
-  var owner = side.outermost, start = @blocks[id].end - side.gain - side.bytes
-  while owner != id {
-    moving = @blocks[owner].next
-    @cut_claim(owner, start)
-    @slide(moving, start)
-    @reindex(owner)
-    start = @blocks[moving].end
-    owner = moving
+// Lays a window out again, with `count` extra bytes for the block `id`. What's spare goes to the
+// blocks that can still grow, about half of it evenly and half by their sizes.
+fn Arena.targets_in(self, window: Window, id: u32, count: ByteCount) -> List<Target> {
+  var ids: List<u32> = [window.first]
+  for i in 1..window.length { ids.push(@blocks[ids[i - 1]].next) }
+
+  even_weight = window.bytes / window.length + 1
+  weights = ids.map(each => {
+    if each == head or @blocks[each].is_finished { 0 } else { even_weight + @blocks[each].size() }
+  })
+
+  total_weight = weights.sum()
+  gaps = weights.map(weight => Int(i128(window.free - count) * weight / total_weight))
+  left_over = window.free - gaps.sum()
+
+  var targets = List<Target>(), start: Int = @blocks[window.first].start
+  for i, each in ids {
+    gap = if each == id { gaps[i] + left_over } else { gaps[i] }
+    targets.push(Target { id: each, start, gap })
+    start += @blocks[each].size() + gap
   }
+
+  targets
 }
 
 // Moves a block and its claim, between the same neighbors.

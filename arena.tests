@@ -142,16 +142,16 @@ test "claims that split the free bytes don't stop a block from using them all" {
 }
 
 test "a slide moves the cheaper neighbor, and leaves distant blocks alone" {
-  var arena = Arena.new(20)
+  var arena = Arena.new(22)
   arena.place(1, 3)
   b = arena.place(8, 8)
-  arena.place(2, 6)
+  arena.place(2, 8)
   arena.place(1, 3)
-  expect arena.picture() == "a++bbbbbbbbcc++++d++"
+  expect arena.picture() == "a++bbbbbbbbcc++++++d++"
 
   // The hole at b's own place and the claim in front of it come to 10 bytes.
   arena.grow_to(b, 11, 11)
-  expect arena.picture() == "a++bbbbbbbbbbbcc+d++" and arena.bytes_copied == 2
+  expect arena.picture() == "a++bbbbbbbbbbb..cc+d++" and arena.bytes_copied == 2
 }
 
 test "a block can draw on both sides at once" {

@@ -1,3 +1,5 @@
+import random
+
 fn BufferHeap.filled(edit self, label: Label, size: Size) -> Buffer {
   buffer = @open(label)
   @grow(buffer, size)
@@ -143,4 +145,22 @@ test "the report compares the heap with doubling" {
 
   heap.finish(buffer)
   expect heap.report().heap.idle_now == 0 and heap.report().doubling.idle_now == 0
+}
+
+// When slides packed their neighbors tight, this copied each byte over 60 times.
+test "a heap that stays about 90% full doesn't thrash" {
+  var heap = BufferHeap.new(900_000), rng = random.new(1)
+  label = heap.label("reply")
+  var buffers = List.filled_by(200, _ => (heap.open(label), rng.between(1, 125)))
+  for _ in 0..100_000 {
+    at = rng.below(buffers.size)
+    heap.grow(buffers[at].0, 64)
+    buffers[at].1 -= 1
+    if buffers[at].1 == 0 {
+      heap.free(buffers[at].0)
+      buffers[at] = (heap.open(label), rng.between(90, 150))
+    }
+  }
+
+  expect heap.report().heap.bytes_copied < 20 * 64 * 100_000
 }
