@@ -67,6 +67,9 @@ pub fn Arena.new(capacity: ByteCount) -> Arena {
 // Claimed bytes count as available.
 pub fn Arena.available(self) -> ByteCount { @memory.size - @used }
 
+// The same number for claims, so that a slip in `available` can't change both.
+pub spec fn Arena.free_bytes(self) -> Int { @memory.size - @used }
+
 pub fn Arena.claimed(self) -> Int { @reserved - @used }
 
 pub fn Arena.bytes(self, id: u32) -> edit [u8] { @memory[@blocks[id].start..@blocks[id].end] }

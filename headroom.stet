@@ -4,6 +4,7 @@
 
 pub module
 
+import cost
 import ./arena { Arena }
 import ./history { History }
 import ./size_class
@@ -71,6 +72,9 @@ pub fn BufferHeap.label(edit self, name: Str) -> Label {
 
 // Returns the size that a label's buffer is expected to end at, once it has reached `size` bytes.
 pub fn BufferHeap.predict(self, label: Label, size: ByteCount = 1) -> ByteCount {
+  claim result >= size
+  claim cost.steps() <= 8
+
   @histories[label.index].predict(max(size, 1), @options)
 }
 
@@ -84,12 +88,20 @@ pub fn BufferHeap.open(edit self, label: Label) -> Buffer {
 }
 
 pub fn BufferHeap.append(edit self, buffer: Buffer, bytes: [u8]) fails Problem {
+  claim succeeds == (old self).accepts(buffer, bytes.size)
+  claim if fails { identical(self, old self) }
+  claim if (old self).is_within_claim(buffer, bytes.size) { @has_layout_of(old self) }
+
   from = @extend(buffer, bytes.size)
   @arena.bytes(buffer.id)[from..].copy_from(bytes)
 }
 
 // Adds `count` zeros to a buffer, for the caller to overwrite through `bytes`.
 pub fn BufferHeap.grow(edit self, buffer: Buffer, count: Size) fails Problem {
+  claim succeeds == (old self).accepts(buffer, count)
+  claim if fails { identical(self, old self) }
+  claim if (old self).is_within_claim(buffer, count) { @has_layout_of(old self) }
+
   from = @extend(buffer, count)
   @arena.bytes(buffer.id)[from..].fill(0)
 }
@@ -140,13 +152,13 @@ inline fn BufferHeap.extend(edit self, buffer: Buffer, count: Size) -> ByteCount
   if @arena.blocks[buffer.id].is_finished { fail :finished }
 
   size = @arena.blocks[buffer.id].size()
+  if count > @available() {
+    fail :out_of_space(Shortage { needed: count, available: @available() })
+  }
+
   if count <= @arena.blocks[buffer.id].claimed() {
     @arena.grow_within_claim(buffer.id, count)
   } else {
-    if count > @available() {
-      fail :out_of_space(Shortage { needed: count, available: @available() })
-    }
-
     @arena.grow_past_claim(buffer.id, size + count, @predict(buffer.label, size + count))
   }
 
@@ -168,4 +180,26 @@ inline fn BufferHeap.sample_idle(edit self) {
 
 fn BufferHeap.check_is_live(self, buffer: Buffer) fails Problem {
   if @arena.blocks[buffer.id].generation != buffer.generation { fail :freed }
+}
+
+// The claims above are written in terms of these definitions, which are never compiled.
+
+// Nothing here looks at anybody's claim.
+spec fn BufferHeap.accepts(self, buffer: Buffer, count: Int) -> Bool {
+  @arena.blocks.get(buffer.id) is some(block)
+    and block.generation == buffer.generation
+    and not block.is_finished
+    and count <= @arena.free_bytes()
+}
+
+spec fn BufferHeap.is_within_claim(self, buffer: Buffer, count: Int) -> Bool {
+  @arena.blocks.get(buffer.id) is some(block) and block.end + count <= block.claim_end
+}
+
+// Every buffer starts where it did, and every claim ends where it did.
+spec fn BufferHeap.has_layout_of(self, before: BufferHeap) -> Bool {
+  @arena.blocks.size == before.arena.blocks.size and every id, block in @arena.blocks {
+    block.start == before.arena.blocks[id].start
+      and block.claim_end == before.arena.blocks[id].claim_end
+  }
 }
