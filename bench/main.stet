@@ -3,7 +3,8 @@
 import headroom { Buffer, BufferHeap }
 import random
 
-const piece = [u8(7); 64]
+const small = [u8(7); 64]
+const large = [u8(7); 4096]
 
 fn print_time(title: Str, calls: Int, start: MonotonicTime, bytes_copied: Int?) {
   nanoseconds = F64((Clock.monotonic() - start).micros()) * 1000.0 / F64(calls)
@@ -11,8 +12,10 @@ fn print_time(title: Str, calls: Int, start: MonotonicTime, bytes_copied: Int?) 
   Console.print("{title.pad_end(50)} {nanoseconds.to_fixed(1).pad_start(8)} ns a call{copies}")
 }
 
-// Appends to buffers at random, and replaces each when it reaches a random size near `typical`.
-fn churn_heap(title: Str, capacity: Int, live: Size, typical: Size, calls: Int) {
+// Appends 1.28 GB to buffers at random, and replaces each when it reaches a random size near
+// `typical`.
+fn churn_heap(title: Str, capacity: Int, live: Size, typical: Size, piece: [u8]) {
+  calls = 1_280_000_000 / piece.size
   var heap = BufferHeap(capacity), rng = random.new(1)
   label = heap.label("churn")
   var buffers = List.filled_by(live, _ => (heap.open(label), rng.between(1, typical)))
@@ -30,7 +33,8 @@ fn churn_heap(title: Str, capacity: Int, live: Size, typical: Size, calls: Int) 
   print_time(title, calls, start, heap.report().heap.bytes_copied)
 }
 
-fn churn_lists(title: Str, live: Size, typical: Size, calls: Int) {
+fn churn_lists(title: Str, live: Size, typical: Size, piece: [u8]) {
+  calls = 1_280_000_000 / piece.size
   var rng = random.new(1)
   var buffers = List.filled_by(live, _ => (List<u8>(), rng.between(1, typical)))
   start = Clock.monotonic()
@@ -46,24 +50,26 @@ fn churn_lists(title: Str, live: Size, typical: Size, calls: Int) {
 
 // Grows buffers at random until the heap has no byte left, and frees none.
 fn fill_up(title: Str, live: Size, calls: Int) {
-  var heap = BufferHeap(calls * piece.size), rng = random.new(1)
+  var heap = BufferHeap(calls * small.size), rng = random.new(1)
   label = heap.label("fill")
   buffers = List.filled_by(live, _ => heap.open(label))
   start = Clock.monotonic()
-  for _ in 0..calls { heap.append(buffers[rng.below(live)], piece) }
+  for _ in 0..calls { heap.append(buffers[rng.below(live)], small) }
   print_time(title, calls, start, heap.report().heap.bytes_copied)
 }
 
 fn main() {
-  churn_lists("1,000 Lists of 8 KB", 1000, 8000, 20_000_000)
-  churn_heap("1,000 buffers of 8 KB", 16_000_000, 1000, 8000, 20_000_000)
-  churn_heap("  with the heap about 70% full", 5_800_000, 1000, 8000, 20_000_000)
-  churn_heap("  with the heap about 90% full", 4_500_000, 1000, 8000, 20_000_000)
-  churn_lists("1,000 Lists of 200 B", 1000, 200, 20_000_000)
-  churn_heap("1,000 buffers of 200 B", 1_000_000, 1000, 200, 20_000_000)
-  churn_lists("1,000,000 Lists of 1 KB", 1_000_000, 1000, 20_000_000)
-  churn_heap("1,000,000 buffers of 1 KB", 2_000_000_000, 1_000_000, 1000, 20_000_000)
-  churn_heap("  with the heap about 70% full", 720_000_000, 1_000_000, 1000, 20_000_000)
+  churn_lists("100 Lists of 200 KB, in 4 KB pieces", 100, 200_000, large)
+  churn_heap("100 buffers of 200 KB, in 4 KB pieces", 40_000_000, 100, 200_000, large)
+  churn_lists("1,000 Lists of 8 KB", 1000, 8000, small)
+  churn_heap("1,000 buffers of 8 KB", 16_000_000, 1000, 8000, small)
+  churn_heap("  with the heap about 70% full", 5_800_000, 1000, 8000, small)
+  churn_heap("  with the heap about 90% full", 4_500_000, 1000, 8000, small)
+  churn_lists("1,000 Lists of 200 B", 1000, 200, small)
+  churn_heap("1,000 buffers of 200 B", 1_000_000, 1000, 200, small)
+  churn_lists("1,000,000 Lists of 1 KB", 1_000_000, 1000, small)
+  churn_heap("1,000,000 buffers of 1 KB", 2_000_000_000, 1_000_000, 1000, small)
+  churn_heap("  with the heap about 70% full", 720_000_000, 1_000_000, 1000, small)
   fill_up("filling 64 MB to its last byte, 10 buffers", 10, 1_000_000)
   fill_up("filling 64 MB to its last byte, 1,000 buffers", 1000, 1_000_000)
   fill_up("filling 64 MB to its last byte, 10,000 buffers", 10_000, 1_000_000)

@@ -1,0 +1,52 @@
+// Runs the heap at sizes that the other tests are too slow for, and panics if a byte is lost.
+
+import headroom { BufferHeap, Options }
+import random
+
+// Each buffer holds its own number, over and over.
+fn fill_with_a_million_buffers() {
+  count = 1_000_000
+  appends = 8 * count
+  var heap = BufferHeap(4 * appends + 4 * appends / 5), rng = random.new(1)
+  label = heap.label("small")
+  buffers = List.filled_by(count, _ => heap.open(label))
+  for _ in 0..appends {
+    number = rng.below(count)
+    heap.append(buffers[number], u32(number).le_bytes())
+  }
+
+  // This takes every claim that's left, and slides nearly every buffer.
+  rest = heap.open(heap.label("rest"))
+  heap.grow(rest, heap.available())
+
+  var total = 0
+  for number, buffer in buffers {
+    bytes = heap.bytes(buffer)
+    total += bytes.size
+    if bytes.chunks(4).any(chunk => chunk != u32(number).le_bytes()) {
+      panic("buffer {number} is damaged")
+    }
+  }
+
+  if total != 4 * appends { panic("bytes were lost") }
+}
+
+// Claims aren't written to, so this needs only a few pages of real memory.
+fn place_beyond_four_gigabytes() {
+  var heap = BufferHeap((1 << 32) + 100, Options { default_size: 1 << 32 })
+  label = heap.label("huge")
+  heap.append(heap.open(label), "near")
+  far = heap.open(label)
+  heap.append(far, "far")
+  if heap.placement(far).offset != 1 << 32 {
+    panic("the second buffer is in the first one's claim")
+  }
+
+  heap.grow(far, 200)
+  if heap.bytes(far)[..3] != "far".bytes { panic("the second buffer was damaged as it moved") }
+}
+
+fn main() {
+  fill_with_a_million_buffers()
+  place_beyond_four_gigabytes()
+}
