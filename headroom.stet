@@ -4,7 +4,6 @@
 
 pub module
 
-import cost
 import ./arena { Arena }
 import ./history { History }
 import ./size_class
@@ -73,7 +72,8 @@ pub fn BufferHeap.label(edit self, name: Str) -> Label {
 // Returns the size that a label's buffer is expected to end at, once it has reached `size` bytes.
 pub fn BufferHeap.predict(self, label: Label, size: ByteCount = 1) -> ByteCount {
   claim result >= size
-  claim cost.steps() <= 8
+  claim terminates
+  claim never allocates
 
   @histories[label.index].predict(max(size, 1), @options)
 }

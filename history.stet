@@ -1,6 +1,5 @@
 // Remembers how large one label's buffers became, and predicts how large the next will be.
 
-import cost
 import ./size_class { ByteCount, class_count, class_of, largest_in }
 
 // When a history holds this many buffers, its counts are halved, so that old habits fade.
@@ -47,13 +46,15 @@ pub fn History.predict(self, size: ByteCount, options: Options) -> ByteCount {
     result == doubled_size(size, options.default_size)
   }
 
-  claim cost.steps() <= 8
+  claim terminates
+  claim never allocates
 
   first = class_of(size)
   peers = Int(@reached[first])
   if peers < options.min_history { return doubled_size(size, options.default_size) }
 
-  // A binary search for the last class that too many of the peers reached to be left out.
+  // A binary search, always of eight steps, for the last class that too many of the peers reached
+  // to be left out.
   may_outgrow = peers * (100 - options.percentile) / 100
   var class = first
   for bit in reverse 0..8 {

@@ -58,7 +58,25 @@ fn fill_up(title: Str, live: Size, calls: Int) {
   print_time(title, calls, start, heap.report().heap.bytes_copied)
 }
 
+fn predict_after(history_size: Int) {
+  var heap = BufferHeap(1000), rng = random.new(1), total = 0
+  label = heap.label("predict")
+  for _ in 0..history_size {
+    buffer = heap.open(label)
+    heap.grow(buffer, rng.between(500, 1000))
+    heap.free(buffer)
+  }
+
+  calls = 20_000_000
+  start = Clock.monotonic()
+  for _ in 0..calls { total += heap.predict(label, rng.below(500)) }
+  title = "predicting {total / calls} bytes from {history_size.with_commas()} buffers"
+  print_time(title, calls, start, none)
+}
+
 fn main() {
+  predict_after(10)
+  predict_after(10_000_000)
   churn_lists("100 Lists of 200 KB, in 4 KB pieces", 100, 200_000, large)
   churn_heap("100 buffers of 200 KB, in 4 KB pieces", 40_000_000, 100, 200_000, large)
   churn_lists("1,000 Lists of 8 KB", 1000, 8000, small)
