@@ -18,3 +18,21 @@
 5. A label with too little history gets the default.
 6. A prediction takes constant time, however much history there is.
 7. The report counts every byte that was copied or left idle, for this heap and for doubling alike.
+
+## Other rules that a user would notice
+- A prediction is rounded up to one of four sizes for each power of two, which adds less than a quarter.
+- A buffer that outgrows its claim gets a new prediction, from just the buffers that grew about as
+  large. If there are too few of those, it gets the default.
+- A label's counts are halved whenever they reach 255 buffers, so it follows a change within some 500.
+- A buffer that ends empty teaches its label nothing. One that's freed after a refusal counts at the
+  size that it had reached.
+- If no hole holds a buffer's whole prediction, it takes the largest hole that holds its bytes, with a
+  shorter claim. It doesn't take anybody's claim just to have a longer one of its own.
+- A buffer that has to take a claim uses the widest gap between two buffers. It also claims up to half
+  of what's left there, or its next append would copy it again.
+- A slide shares the spare room among the unfinished buffers that it reaches. That can shorten their
+  claims, and never lengthens them.
+- In the report, an idle byte is one that's claimed, or under doubling, spare capacity. Holes aren't
+  idle. The peak and the average are over the moments just after each growth, finish and free.
+- Under doubling, a finished buffer gives back its spare capacity without a copy, as it does here.
+- A heap holds up to 2^48 bytes, and panics if it's asked for more than 2^32 - 2 buffers at once.
