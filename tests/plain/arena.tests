@@ -1,0 +1,323 @@
+// Lays out growing blocks in one piece of memory.
+//
+//     | bytes | claim | hole | bytes | claim | hole | bytes | ...
+//             '---- gap -----'
+//
+// Blocks are linked in order of address, and each owns the gap behind it. So holes need no records
+// of their own, and they merge as soon as the block between them is unlinked. An empty block isn't
+// linked, since it would split a hole in two.
+
+import ./fit_index { FitIndex }
+import ./size_class { ByteCount }
+
+// Two empty blocks mark the ends of the memory.
+const head: u32 = 0
+const tail: u32 = 1
+
+pub data Block {
+  start: ByteCount = 0,
+  end: ByteCount = 0,
+  claim_end: ByteCount = 0,
+  previous: u32 = head,
+  next: u32 = tail,
+  // Counts how often this id has been freed, which tells an old handle from a new one.
+  generation: Int = 0,
+  is_finished: Bool = false,
+  is_gap_stale: Bool = false,
+}
+
+pub fn Block.size(self) -> ByteCount { @end - @start }
+pub fn Block.claimed(self) -> ByteCount { @claim_end - @end }
+
+// A run of neighboring blocks, with the total of their sizes and of their gaps.
+type Window { first: u32, last: u32, length: Int, bytes: Int, free: Int }
+
+// Where a block of a window is to go, and the gap that it's to have.
+type Target { id: u32, start: Int, gap: Int }
+
+pub type Arena {
+  memory: List<u8>,
+  pub readonly blocks: List<Block>,
+  vacant: List<u32> = [],
+  holes: FitIndex,
+  // Gaps change with every append, but are only searched when space runs short. So this index is
+  // brought up to date just before each search, from a list of the blocks that have changed.
+  gaps: FitIndex,
+  stale_gaps: List<u32> = [],
+  // The total size of the blocks, without and with their claims.
+  used: Int = 0,
+  reserved: Int = 0,
+  pub readonly moves: Int = 0,
+  pub readonly bytes_copied: Int = 0,
+  pub readonly claim_bytes_taken: Int = 0,
+}
+
+pub fn Arena.new(capacity: ByteCount) -> Arena {
+  var arena = Arena {
+    memory: List.filled(capacity, u8(0)),
+    blocks: [Block {}, Block { start: capacity, end: capacity, claim_end: capacity }],
+    holes: FitIndex.new(),
+    gaps: FitIndex.new(),
+  }
+
+  arena.reindex(head)
+  arena
+}
+
+// Claimed bytes count as available.
+pub fn Arena.available(self) -> ByteCount { @memory.size - @used }
+
+pub fn Arena.claimed(self) -> Int { @reserved - @used }
+
+pub fn Arena.bytes(self, id: u32) -> edit [u8] { @memory[@blocks[id].start..@blocks[id].end] }
+
+// Adds an empty block, and returns its id.
+pub fn Arena.add(edit self) -> u32 {
+  if @vacant.pop() is some(id) { return id }
+  id = u32.of(@blocks.size) else panic("a heap holds at most 2^32 - 2 buffers at once")
+  @blocks.push(Block {})
+  id
+}
+
+pub fn Arena.remove(edit self, id: u32) {
+  if @blocks[id].size() > 0 { @unlink(id) }
+  @blocks[id].generation += 1
+  @blocks[id].is_finished = false
+  @vacant.push(id)
+}
+
+// Marks a block as having reached its final size, and turns its claim into a hole.
+pub fn Arena.finish(edit self, id: u32) {
+  size = @blocks[id].size()
+  if @blocks[id].claimed() > 0 { @resize(id, size, size) }
+  @blocks[id].is_finished = true
+}
+
+pub inline fn Arena.grow_within_claim(edit self, id: u32, count: Size) {
+  require id < @blocks.size and count <= @blocks[id].claim_end - @blocks[id].end
+
+  @blocks[id].end += count
+  @used += count
+  @mark_gap_stale(id)
+}
+
+// Grows a block to `size` bytes, and claims as much as it can of the rest of `expected`. The new
+// bytes hold whatever was there before.
+pub fn Arena.grow_past_claim(edit self, id: u32, size: ByteCount, expected: ByteCount) {
+  require id < @blocks.size and @blocks[id].claim_end - @blocks[id].start < size <= expected
+  require size - @blocks[id].size() <= @available()
+
+  count = size - @blocks[id].size()
+  has_room = @blocks[id].size() > 0 and count <= @gap(id)
+  if not has_room and not @move_to_fit(id, size, expected) { @spread(id, count) }
+  @resize(id, size, expected)
+}
+
+// Moves a block to where it can hold `size` bytes: a hole if one fits, and otherwise a claim. If
+// neither fits, this returns false and leaves the block where it was, or links an empty one where
+// there's most room.
+fn Arena.move_to_fit(edit self, id: u32, size: ByteCount, expected: ByteCount) -> Bool {
+  before = copy @blocks[id]
+
+  // This comes before the search, since the block's own place may be part of what fits.
+  if before.size() > 0 { @unlink(id) }
+
+  if @hole_for(size, expected) is some(owner) {
+    @link(id, owner, @blocks[owner].claim_end, before.size())
+  } else {
+    owner = @widest_gap()
+    if @gap(owner) >= size {
+      @link(id, owner, @take_claim(owner, size, expected), before.size())
+    } else if before.size() > 0 {
+      @link(id, before.previous, before.start, before.size())
+      return false
+    } else {
+      @link(id, owner, @blocks[owner].claim_end, 0)
+      return false
+    }
+  }
+
+  @copy_bytes(before.start, @blocks[id].start, before.size())
+  true
+}
+
+// Returns the owner of a hole for the expected size, or else of the largest one if `size` fits.
+fn Arena.hole_for(self, size: ByteCount, expected: ByteCount) -> u32? {
+  hole = try (@holes.find(expected) else @holes.largest())
+  if hole.size >= size { hole.id } else { none }
+}
+
+// Returns the owner of the widest gap. The memory mustn't be full.
+fn Arena.widest_gap(edit self) -> u32 {
+  while @stale_gaps.pop() is some(id) {
+    @blocks[id].is_gap_stale = false
+    is_linked = id == head or @blocks[id].size() > 0
+    @gaps.set(id, if is_linked { @gap(id) } else { 0 })
+  }
+
+  @gaps.largest()?.id else panic("every free byte is in some gap")
+}
+
+// Makes room for `size` bytes at the far end of a gap, and returns where it starts. What's spare is
+// shared with the owner, since a block with no room would be copied again on its next append.
+fn Arena.take_claim(edit self, owner: u32, size: ByteCount, expected: ByteCount) -> ByteCount {
+  room = min(expected - size, (@gap(owner) - size) / 2)
+  start = @blocks[@blocks[owner].next].start - room - size
+  @cut_claim(owner, start)
+  start
+}
+
+// Takes the part of a block's claim that lies beyond `limit`.
+fn Arena.cut_claim(edit self, id: u32, limit: Int) {
+  taken = max(@blocks[id].claim_end - limit, 0)
+  @blocks[id].claim_end -= taken
+  @reserved -= taken
+  @claim_bytes_taken += taken
+}
+
+// Slides a block and its neighbors until it has a gap of at least `count` bytes.
+// They all get a share of what's spare. Packing them tight would make each one's next append start
+// another slide, which copies ten times as much in a heap that's 90% full.
+fn Arena.spread(edit self, id: u32, count: ByteCount) {
+  targets = @targets_in(@window_around(id, count), id, count)
+  for target in targets { @cut_claim(target.id, @blocks[target.id].end + target.gap) }
+
+  // In this order, no block lands on one that has yet to move.
+  for target in targets {
+    if target.start < @blocks[target.id].start { @slide(target.id, target.start) }
+  }
+
+  for target in reverse targets {
+    if target.start > @blocks[target.id].start { @slide(target.id, target.start) }
+  }
+
+  for target in targets { @reindex(target.id) }
+}
+
+// Widens a window around a block, as evenly as it can, until it's roomy enough.
+fn Arena.window_around(self, id: u32, count: ByteCount) -> Window {
+  var window = Window { first: id, last: id, length: 1, bytes: @blocks[id].size(), free: @gap(id) }
+  var front_bytes = 0, back_bytes = 0
+  while not @is_roomy(window, count) {
+    var added = @blocks[window.last].next
+    is_back_cheaper =
+      back_bytes + @blocks[added].size() <= front_bytes + @blocks[window.first].size()
+    if added != tail and (window.first == head or is_back_cheaper) {
+      back_bytes += @blocks[added].size()
+      window.last = added
+    } else {
+      if window.first == head { panic("the whole memory is a roomy window") }
+      front_bytes += @blocks[window.first].size()
+      added = @blocks[window.first].previous
+      window.first = added
+    }
+
+    window.length += 1
+    window.bytes += @blocks[added].size()
+    window.free += @gap(added)
+  }
+
+  window
+}
+
+// Whether a window could give up `count` bytes and still have, for its size, half as much to spare
+// as the whole memory. One that's any tighter would soon have to be spread again.
+fn Arena.is_roomy(self, window: Window, count: ByteCount) -> Bool {
+  spare = window.free - count
+  spare >= 0 and 2 * i128(spare) * @used >= i128(window.bytes) * (@available() - count)
+}
+
+// Lays a window out again, with `count` extra bytes for the block `id`. What's spare goes to the
+// blocks that can still grow, about half of it evenly and half by their sizes.
+fn Arena.targets_in(self, window: Window, id: u32, count: ByteCount) -> List<Target> {
+  var ids: List<u32> = [window.first]
+  for i in 1..window.length { ids.push(@blocks[ids[i - 1]].next) }
+
+  even_weight = window.bytes / window.length + 1
+  weights = ids.map(each => {
+    if each == head or @blocks[each].is_finished { 0 } else { even_weight + @blocks[each].size() }
+  })
+
+  total_weight = weights.sum()
+  gaps = weights.map(weight => Int(i128(window.free - count) * weight / total_weight))
+  left_over = window.free - gaps.sum()
+
+  var targets = List<Target>(), start: Int = @blocks[window.first].start
+  for i, each in ids {
+    gap = if each == id { gaps[i] + left_over } else { gaps[i] }
+    targets.push(Target { id: each, start, gap })
+    start += @blocks[each].size() + gap
+  }
+
+  targets
+}
+
+// Moves a block and its claim, between the same neighbors.
+fn Arena.slide(edit self, id: u32, start: ByteCount) {
+  distance = start - @blocks[id].start
+  @copy_bytes(@blocks[id].start, start, @blocks[id].size())
+  edit block = @blocks[id]
+  block.start += distance
+  block.end += distance
+  block.claim_end += distance
+}
+
+// Sets the size of a block that has room for it, and claims up to `expected` from its own gap.
+fn Arena.resize(edit self, id: u32, size: ByteCount, expected: ByteCount) {
+  limit = @blocks[@blocks[id].next].start
+  edit block = @blocks[id]
+  if size > limit - block.start { panic("a block can't grow over the next one") }
+
+  claim_end = min(block.start + expected, limit)
+  @used += size - block.size()
+  @reserved += claim_end - block.claim_end
+  (block.end, block.claim_end) = (block.start + size, claim_end)
+  @reindex(id)
+}
+
+// Puts a block in the hole of `previous`. Its own hole isn't indexed until it's resized.
+fn Arena.link(edit self, id: u32, previous: u32, start: ByteCount, size: ByteCount) {
+  next = @blocks[previous].next
+  end = start + size
+  @blocks[id] = Block { ..@blocks[id], start, end, claim_end: end, previous, next }
+  @used += size
+  @reserved += size
+  @blocks[previous].next = id
+  @blocks[next].previous = id
+  @reindex(previous)
+}
+
+// Empties a block, and adds its place to the hole in front of it. The memory isn't touched.
+fn Arena.unlink(edit self, id: u32) {
+  block = copy @blocks[id]
+  @blocks[block.previous].next = block.next
+  @blocks[block.next].previous = block.previous
+  @blocks[id] = Block { ..block, start: 0, end: 0, claim_end: 0 }
+  @used -= block.size()
+  @reserved -= block.claim_end - block.start
+  @holes.set(id, 0)
+  @mark_gap_stale(id)
+  @reindex(block.previous)
+}
+
+fn Arena.copy_bytes(edit self, from: ByteCount, to: ByteCount, count: ByteCount) {
+  if count == 0 or from == to { return }
+  @memory.copy_items(from, to, count)
+  @moves += 1
+  @bytes_copied += count
+}
+
+// This has to follow every change to a linked block's hole.
+fn Arena.reindex(edit self, id: u32) {
+  @holes.set(id, @blocks[@blocks[id].next].start - @blocks[id].claim_end)
+  @mark_gap_stale(id)
+}
+
+inline fn Arena.mark_gap_stale(edit self, id: u32) {
+  if not @blocks[id].is_gap_stale {
+    @blocks[id].is_gap_stale = true
+    @stale_gaps.push(id)
+  }
+}
+
+fn Arena.gap(self, id: u32) -> ByteCount { @blocks[@blocks[id].next].start - @blocks[id].end }

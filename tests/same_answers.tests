@@ -1,0 +1,135 @@
+// Makes the same calls on the heap and on its plain version, and compares all that a caller can
+// see, down to each offset and each number in the report.
+
+import headroom { Buffer, BufferHeap, Options }
+import random
+import ./plain/heap as plain
+
+type Twin { buffer: Buffer, plain: plain.Buffer }
+
+// Freed buffers stay in `twins` for a while, so that stale handles get used too.
+type Pair { heap: BufferHeap, plain: plain.BufferHeap, twins: List<Twin> = [] }
+
+fn Pair.new(capacity: Int, options: Options = Options {}) -> Pair {
+  Options { default_size, min_history, percentile } = options
+  Pair {
+    heap: BufferHeap(capacity, options),
+    plain: plain.BufferHeap(capacity, plain.Options { default_size, min_history, percentile }),
+  }
+}
+
+fn Pair.open(edit self, site: Int) -> Twin {
+  (label, plain_label) = (@heap.label("site {site}"), @plain.label("site {site}"))
+  expect @heap.predict(label) == @plain.predict(plain_label)
+  Twin { buffer: @heap.open(label), plain: @plain.open(plain_label) }
+}
+
+fn Pair.append(edit self, twin: Twin, bytes: [u8]) {
+  var problem = "", plain_problem = ""
+  @heap.append(twin.buffer, bytes) catch e { problem = "{e}" }
+  @plain.append(twin.plain, bytes) catch e { plain_problem = "{e}" }
+  expect problem == plain_problem
+}
+
+fn Pair.grow(edit self, twin: Twin, count: Size) {
+  var problem = "", plain_problem = ""
+  @heap.grow(twin.buffer, count) catch e { problem = "{e}" }
+  @plain.grow(twin.plain, count) catch e { plain_problem = "{e}" }
+  expect problem == plain_problem
+}
+
+fn Pair.finish(edit self, twin: Twin) {
+  var problem = "", plain_problem = ""
+  @heap.finish(twin.buffer) catch e { problem = "{e}" }
+  @plain.finish(twin.plain) catch e { plain_problem = "{e}" }
+  expect problem == plain_problem
+}
+
+fn Pair.free(edit self, twin: Twin) {
+  @compare_buffer(twin)
+  var problem = "", plain_problem = ""
+  @heap.free(twin.buffer) catch e { problem = "{e}" }
+  @plain.free(twin.plain) catch e { plain_problem = "{e}" }
+  expect problem == plain_problem
+}
+
+fn Pair.compare_buffer(self, twin: Twin) {
+  expected = @plain.placement(twin.plain) catch _ {
+    expect @heap.placement(twin.buffer) fails :freed
+    return
+  }
+
+  found = @heap.placement(twin.buffer)
+  expect found.offset == expected.offset and found.claimed == expected.claimed
+  expect @heap.bytes(twin.buffer) == @plain.bytes(twin.plain)
+}
+
+fn Pair.compare_all(self) {
+  for twin in @twins { @compare_buffer(twin) }
+  expect @heap.available() == @plain.available()
+  expect "{@heap.report()}" == "{@plain.report()}"
+}
+
+test "any calls get the same answers" (seed: u64) {
+  var rng = random.new(seed)
+  scale = 1 << rng.between(2, 11)
+  options = Options {
+    default_size: 1 << rng.below(12),
+    min_history: rng.between(1, 4),
+    percentile: rng.between(1, 100),
+  }
+
+  var pair = Pair(rng.below(60 * scale), options)
+  source = rng.bytes(2 * scale)
+  pair.twins = List.filled_by(rng.between(1, 30), i => pair.open(i % 3))
+  for step in 0..600 {
+    at = rng.below(pair.twins.size)
+    twin = pair.twins[at]
+    (from, count) = (rng.below(scale), rng.below(if rng.chance(0.3) { scale } else { 4 }))
+    match rng.below(20) {
+      0 | 1 => {
+        pair.free(twin)
+        if rng.chance(0.8) { pair.twins[at] = pair.open(rng.below(3)) }
+      }
+      2 => pair.finish(twin)
+      3 | 4 => pair.grow(twin, count)
+      else => pair.append(twin, source[from..from + count])
+    }
+
+    pair.compare_buffer(twin)
+    if step % 50 == 0 { pair.compare_all() }
+  }
+
+  pair.compare_all()
+}
+
+// Returns a label's number, the largest piece and the final size, as in bench/service.stet.
+fn any_request(edit rng: random.Rng) -> (Int, Int, Int) {
+  (kind, piece, usual) = match rng.below(100) {
+    0..=69 => (0, 32, rng.between(60, 500))
+    70..=98 => (1, 256, rng.between(1024, 8192))
+    else => (2, 8192, rng.between(65_536, 524_288))
+  }
+
+  (kind, piece, if rng.below(20) == 0 { rng.between(usual, 8 * usual) } else { usual })
+}
+
+test "a busy service gets the same answers, whether it's roomy, crowded or full" {
+  var pair = Pair(each(64 << 20, 7 << 20, 2 << 20)), rng = random.new(1)
+  source = rng.bytes(8192)
+  var requests = List.filled_by(200, _ => any_request(edit rng))
+  pair.twins = requests.map(request => pair.open(request.0))
+  for _ in 0..150_000 {
+    at = rng.below(requests.size)
+    count = min(rng.between(1, requests[at].1), requests[at].2)
+    pair.append(pair.twins[at], source[..count])
+    requests[at].2 -= count
+    if requests[at].2 == 0 {
+      pair.free(pair.twins[at])
+      requests[at] = any_request(edit rng)
+      pair.twins[at] = pair.open(requests[at].0)
+    }
+  }
+
+  pair.compare_all()
+}
