@@ -14,6 +14,11 @@ import ./size_class { ByteCount }
 const head: u32 = 0
 const tail: u32 = 1
 
+// Memory is zeroed as blocks and claims first reach it, as long as that comes to no more than this
+// many times the bytes in use, or is little anyway.
+const max_zeroed_ratio = 8
+const always_zeroed = 4 << 20
+
 pub data Block {
   start: ByteCount = 0,
   end: ByteCount = 0,
@@ -36,7 +41,9 @@ type Window { first: u32, last: u32, length: Int, bytes: Int, free: Int }
 type Target { id: u32, start: Int, gap: Int }
 
 pub type Arena {
-  memory: List<u8>,
+  capacity: ByteCount,
+  // This covers every block and claim, but may stop short of the capacity.
+  memory: List<u8> = [],
   pub readonly blocks: List<Block>,
   vacant: List<u32> = [],
   holes: FitIndex,
@@ -54,7 +61,7 @@ pub type Arena {
 
 pub fn Arena.new(capacity: ByteCount) -> Arena {
   var arena = Arena {
-    memory: List.filled(capacity, u8(0)),
+    capacity,
     blocks: [Block {}, Block { start: capacity, end: capacity, claim_end: capacity }],
     holes: FitIndex.new(),
     gaps: FitIndex.new(),
@@ -65,10 +72,10 @@ pub fn Arena.new(capacity: ByteCount) -> Arena {
 }
 
 // Claimed bytes count as available.
-pub fn Arena.available(self) -> ByteCount { @memory.size - @used }
+pub fn Arena.available(self) -> ByteCount { @capacity - @used }
 
 // The same number for claims, so that a slip in `available` can't change both.
-pub spec fn Arena.free_bytes(self) -> Int { @memory.size - @used }
+pub spec fn Arena.free_bytes(self) -> Int { @capacity - @used }
 
 pub fn Arena.claimed(self) -> Int { @reserved - @used }
 
@@ -114,6 +121,7 @@ pub fn Arena.grow_past_claim(edit self, id: u32, size: ByteCount, expected: Byte
   has_room = @blocks[id].size() > 0 and count <= @gap(id)
   if not has_room and not @move_to_fit(id, size, expected) { @spread(id, count) }
   @resize(id, size, expected)
+  @reach(@blocks[id].claim_end)
 }
 
 // Moves a block to where it can hold `size` bytes: a hole if one fits, and otherwise a claim. If
@@ -140,6 +148,7 @@ fn Arena.move_to_fit(edit self, id: u32, size: ByteCount, expected: ByteCount) -
     }
   }
 
+  @reach(@blocks[id].end)
   @copy_bytes(before.start, @blocks[id].start, before.size())
   true
 }
@@ -184,6 +193,8 @@ fn Arena.cut_claim(edit self, id: u32, limit: Int) {
 fn Arena.spread(edit self, id: u32, count: ByteCount) {
   targets = @targets_in(@window_around(id, count), id, count)
   for target in targets { @cut_claim(target.id, @blocks[target.id].end + target.gap) }
+
+  if targets.last() is some(last) { @reach(last.start + @blocks[last.id].size() + last.gap) }
 
   // In this order, no block lands on one that has yet to move.
   for target in targets {
@@ -301,6 +312,23 @@ fn Arena.unlink(edit self, id: u32) {
   @holes.set(id, 0)
   @mark_gap_stale(id)
   @reindex(block.previous)
+}
+
+inline fn Arena.reach(edit self, end: ByteCount) {
+  if end > @memory.size { @extend_memory(end) }
+}
+
+// A list that grows gets huge pages from the runtime, which saves a busy heap 8% of its time.
+// But that writes zeros over claims. So a heap that's nearly all claims changes to a list that's
+// made at full size, whose pages cost nothing until they're written.
+fn Arena.extend_memory(edit self, end: ByteCount) {
+  if end <= max(max_zeroed_ratio * @used, always_zeroed) {
+    @memory.grow_to(end, 0)
+  } else {
+    var whole = List.filled(@capacity, u8(0))
+    whole[..@memory.size].copy_from(@memory)
+    @memory = whole
+  }
 }
 
 fn Arena.copy_bytes(edit self, from: ByteCount, to: ByteCount, count: ByteCount) {

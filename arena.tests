@@ -18,9 +18,9 @@ fn Arena.place(edit self, size: ByteCount, expected: ByteCount) -> ignorable u32
 
 // Draws the memory, with each block's own bytes, "+" for a claim and "." for a hole.
 fn Arena.picture(self) -> Text {
-  var picture = List.filled(@memory.size, u8('.'))
+  var picture = List.filled(@capacity, u8('.'))
   for id, block in @blocks {
-    picture[block.start..block.end].copy_from(@bytes(u32(id)))
+    if block.size() > 0 { picture[block.start..block.end].copy_from(@bytes(u32(id))) }
     picture[block.end..block.claim_end].fill('+')
   }
 
@@ -173,4 +173,20 @@ test "two blocks that fill the memory a byte at a time seldom move" {
   }
 
   expect arena.available() == 0 and arena.moves < 50
+}
+
+test "memory is zeroed only as far as the blocks and their claims reach" {
+  var arena = Arena.new(1 << 30)
+  arena.place(2, 5)
+  arena.place(1, 3)
+  expect arena.memory.size == 8
+}
+
+test "blocks keep their bytes when a vast claim makes the memory full size" {
+  var arena = Arena.new(3 * always_zeroed)
+  a = arena.place(2, 2)
+  b = arena.place(3, 3)
+  arena.grow_to(a, 4, 2 * always_zeroed)
+  expect arena.memory.size == arena.capacity
+  expect arena.bytes(a) == "aaaa".bytes and arena.bytes(b) == "bbb".bytes
 }
