@@ -52,8 +52,8 @@ pub type Arena {
   gaps: FitIndex,
   stale_gaps: List<u32> = [],
   // The total size of the blocks, without and with their claims.
-  used: Int = 0,
-  reserved: Int = 0,
+  pub readonly used: ByteCount = 0,
+  pub readonly reserved: Int = 0,
   pub readonly moves: Int = 0,
   pub readonly bytes_copied: Int = 0,
   pub readonly claim_bytes_taken: Int = 0,
@@ -76,8 +76,6 @@ pub fn Arena.available(self) -> ByteCount { @capacity - @used }
 
 // The same number for claims, so that a slip in `available` can't change both.
 pub spec fn Arena.free_bytes(self) -> Int { @capacity - @used }
-
-pub fn Arena.claimed(self) -> Int { @reserved - @used }
 
 pub fn Arena.bytes(self, id: u32) -> edit [u8] { @memory[@blocks[id].start..@blocks[id].end] }
 

@@ -5,9 +5,9 @@
 pub module
 
 import ./arena { Arena }
-import ./history { History }
+import ./history { History, doubled_size }
 import ./size_class
-import ./usage { Doubling, IdleMeter }
+import ./usage { Meter }
 
 // A number of bytes, up to 2^48.
 pub type ByteCount = size_class.ByteCount
@@ -51,13 +51,11 @@ pub type BufferHeap {
   arena: Arena,
   labels: Map<Text, Label> = Map(),
   histories: List<History> = [],
-  doubling: Doubling,
-  heap_idle: IdleMeter = IdleMeter(),
-  doubling_idle: IdleMeter = IdleMeter(),
+  meter: Meter,
 }
 
 pub fn BufferHeap.new(capacity: ByteCount, options: Options = Options {}) -> BufferHeap {
-  BufferHeap { options, arena: Arena(capacity), doubling: Doubling(options.default_size) }
+  BufferHeap { options, arena: Arena(capacity), meter: Meter(options.default_size) }
 }
 
 // Returns the label with this name, which is created on first use and kept for the heap's life.
@@ -123,24 +121,27 @@ pub fn BufferHeap.placement(self, buffer: Buffer) -> Placement fails Problem {
 pub fn BufferHeap.finish(edit self, buffer: Buffer) fails Problem {
   @check_is_live(buffer)
   if @arena.blocks[buffer.id].is_finished { return }
-  @record_final_size(buffer)
+  size = @arena.blocks[buffer.id].size()
+  @learn(buffer.label, size)
   @arena.finish(buffer.id)
-  @sample_idle()
+  @sample_release(doubled_size(size, @options.default_size) - size)
 }
 
 // Releases a buffer's memory. Its label learns its size, unless `finish` has seen to that.
 pub fn BufferHeap.free(edit self, buffer: Buffer) fails Problem {
   @check_is_live(buffer)
-  if not @arena.blocks[buffer.id].is_finished { @record_final_size(buffer) }
+  size = @arena.blocks[buffer.id].size()
+  is_finished = @arena.blocks[buffer.id].is_finished
+  if not is_finished { @learn(buffer.label, size) }
   @arena.remove(buffer.id)
-  @sample_idle()
+  @sample_release(if is_finished { size } else { doubled_size(size, @options.default_size) })
 }
 
 // Compares the heap's work so far with what ordinary doubling would have done for the same calls.
 pub fn BufferHeap.report(self) -> Report {
   Report {
-    heap: @heap_idle.usage(@arena.bytes_copied, @arena.moves, @arena.claimed()),
-    doubling: @doubling_idle.usage(@doubling.bytes_copied, @doubling.moves, @doubling.idle),
+    heap: @meter.heap_usage(@arena.bytes_copied, @arena.moves, @arena.used),
+    doubling: @meter.doubling_usage(@arena.used),
     claim_bytes_taken: @arena.claim_bytes_taken,
   }
 }
@@ -160,22 +161,20 @@ inline fn BufferHeap.extend(edit self, buffer: Buffer, count: Size) -> ByteCount
     @arena.grow_within_claim(buffer.id, count)
   } else {
     @arena.grow_past_claim(buffer.id, size + count, @predict(buffer.label, size + count))
+    @meter.set_reserved(@arena.reserved, @arena.used)
   }
 
-  @doubling.grow(size, size + count)
-  @sample_idle()
+  @meter.sample_growth(size, size + count, @arena.used)
   size
 }
 
-fn BufferHeap.record_final_size(edit self, buffer: Buffer) {
-  size = @arena.blocks[buffer.id].size()
-  if size > 0 { @histories[buffer.label.index].record(size) }
-  @doubling.finish(size)
+fn BufferHeap.learn(edit self, label: Label, final_size: ByteCount) {
+  if final_size > 0 { @histories[label.index].record(final_size) }
 }
 
-inline fn BufferHeap.sample_idle(edit self) {
-  @heap_idle.sample(@arena.claimed())
-  @doubling_idle.sample(@doubling.idle)
+inline fn BufferHeap.sample_release(edit self, doubling_capacity: Int) {
+  @meter.set_reserved(@arena.reserved, @arena.used)
+  @meter.sample_release(doubling_capacity, @arena.used)
 }
 
 fn BufferHeap.check_is_live(self, buffer: Buffer) fails Problem {

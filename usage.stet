@@ -30,43 +30,75 @@ fn row(title: Str, heap: Int, doubling: Int) -> List<Text> {
   [title, heap.with_commas(), doubling.with_commas()]
 }
 
-pub type IdleMeter { samples: Int = 0, total: i128 = 0, peak: Int = 0 }
+// The bytes that one way of growing has set aside, whether or not the buffers have grown into them.
+// That seldom changes, so its total over all the samples isn't added up as they're taken. It's
+// `now` for each sample, less a correction for those that came before each change.
+type Reserve { now: Int = 0, correction: i128 = 0, idle_peak: Int = 0 }
 
-pub fn IdleMeter.new() -> IdleMeter { IdleMeter {} }
-
-pub fn IdleMeter.sample(edit self, idle: Int) {
-  @samples += 1
-  @total += idle
-  @peak = max(@peak, idle)
+inline fn Reserve.set(edit self, bytes: Int, used: Int, samples: Size) {
+  @correction += i128(bytes - @now) * samples
+  @now = bytes
+  @idle_peak = max(@idle_peak, bytes - used)
 }
 
-pub fn IdleMeter.usage(self, bytes_copied: Int, moves: Int, idle_now: Int) -> Usage {
-  idle_mean = if @samples == 0 { 0 } else { Int(@total / @samples) }
-  Usage { bytes_copied, moves, idle_now, idle_peak: @peak, idle_mean }
-}
-
-// Follows the same buffers as if each had the capacity `doubled_size`, and was copied whenever that
-// changed. A capacity follows from a size, so this needs no record for each buffer.
-pub type Doubling {
+// Samples the idle bytes of the heap and of doubling. It follows the same buffers as if each had
+// the capacity `doubled_size`, and was copied whenever that changed. A capacity follows from a
+// size, so this needs no record for each buffer.
+pub type Meter {
   default_size: DefaultSize,
-  pub readonly bytes_copied: Int = 0,
-  pub readonly moves: Int = 0,
-  pub readonly idle: Int = 0,
+  samples: Size = 0,
+  used_total: i128 = 0,
+  heap: Reserve = Reserve {},
+  doubling: Reserve = Reserve {},
+  doubling_bytes_copied: Int = 0,
+  doubling_moves: Int = 0,
 }
 
-pub fn Doubling.new(default_size: DefaultSize) -> Doubling { Doubling { default_size } }
+pub fn Meter.new(default_size: DefaultSize) -> Meter { Meter { default_size } }
 
-pub inline fn Doubling.grow(edit self, from: ByteCount, to: ByteCount) {
+// Call this, and then `sample`, whenever a claim has changed or a buffer has gone.
+pub inline fn Meter.set_reserved(edit self, reserved: Int, used: Int) {
+  @heap.set(reserved, used, @samples)
+}
+
+// Takes a sample after a buffer has grown. `used` is the total size of all the buffers.
+pub inline fn Meter.sample_growth(edit self, from: ByteCount, to: ByteCount, used: Int) {
   capacity = doubled_size(from, @default_size)
-  @idle -= to - from
   if to > capacity {
-    @idle += doubled_size(to, @default_size) - capacity
-    @bytes_copied += from
-    @moves += Int(from > 0)
+    @doubling.set(@doubling.now + doubled_size(to, @default_size) - capacity, used, @samples)
+    @doubling_bytes_copied += from
+    @doubling_moves += Int(from > 0)
   }
+
+  @sample(used)
 }
 
-// A buffer that has stopped growing gives back its spare capacity at no cost, as it does its claim.
-pub fn Doubling.finish(edit self, size: ByteCount) {
-  @idle -= doubled_size(size, @default_size) - size
+// Takes a sample after a buffer was finished or freed, and so gave back some capacity at no cost.
+pub inline fn Meter.sample_release(edit self, capacity: Int, used: Int) {
+  @doubling.set(@doubling.now - capacity, used, @samples)
+  @sample(used)
+}
+
+inline fn Meter.sample(edit self, used: Int) {
+  @samples += 1
+  @used_total += used
+}
+
+pub fn Meter.heap_usage(self, bytes_copied: Int, moves: Int, used: Int) -> Usage {
+  @usage(@heap, bytes_copied, moves, used)
+}
+
+pub fn Meter.doubling_usage(self, used: Int) -> Usage {
+  @usage(@doubling, @doubling_bytes_copied, @doubling_moves, used)
+}
+
+fn Meter.usage(self, reserve: Reserve, bytes_copied: Int, moves: Int, used: Int) -> Usage {
+  idle_total = i128(reserve.now) * @samples - reserve.correction - @used_total
+  Usage {
+    bytes_copied,
+    moves,
+    idle_now: reserve.now - used,
+    idle_peak: reserve.idle_peak,
+    idle_mean: if @samples == 0 { 0 } else { Int(idle_total / @samples) },
+  }
 }
