@@ -6,6 +6,7 @@ pub module
 
 import ./arena { Arena }
 import ./history { History, doubled_size }
+import ./short_copy { copy_bytes }
 import ./size_class
 import ./usage { Meter }
 
@@ -91,7 +92,7 @@ pub fn BufferHeap.append(edit self, buffer: Buffer, bytes: [u8]) fails Problem {
   claim if (old self).is_within_claim(buffer, bytes.size) { @has_layout_of(old self) }
 
   from = @extend(buffer, bytes.size)
-  @arena.bytes(buffer.id)[from..].copy_from(bytes)
+  copy_bytes(edit @arena.bytes(buffer.id)[from..], bytes)
 }
 
 // Adds `count` zeros to a buffer, for the caller to overwrite through `bytes`.
