@@ -190,3 +190,14 @@ test "blocks keep their bytes when a vast claim makes the memory full size" {
   expect arena.memory.size == arena.capacity
   expect arena.bytes(a) == "aaaa".bytes and arena.bytes(b) == "bbb".bytes
 }
+
+test "an id is retired before its generation could repeat" {
+  var arena = Arena.new(8)
+  a = arena.add()
+  arena.blocks[a].generation = last_generation - 2
+  arena.remove(a)
+  expect arena.add() == a
+
+  arena.remove(a)
+  expect arena.add() != a and arena.blocks[a].generation == last_generation
+}

@@ -25,7 +25,7 @@ pub type Usage = usage.Usage
 pub type Label { index: u32 }
 
 // Refers to a buffer, wherever that has moved. Use it only with the heap that it came from.
-pub type Buffer { id: u32, label: Label, generation: Int }
+pub type Buffer { id: u32, label: Label, generation: u32 }
 
 Label is Equal
 Buffer is Equal
@@ -87,22 +87,22 @@ pub fn BufferHeap.open(edit self, label: Label) -> Buffer {
 }
 
 pub fn BufferHeap.append(edit self, buffer: Buffer, bytes: [u8]) fails Problem {
-  claim succeeds == (old self).accepts(buffer, bytes.size)
-  claim if fails { identical(self, old self) }
-  claim if (old self).is_within_claim(buffer, bytes.size) { @has_layout_of(old self) }
+  tested claim succeeds == (old self).accepts(buffer, bytes.size)
+  tested claim if fails { identical(self, old self) }
+  tested claim if (old self).is_within_claim(buffer, bytes.size) { @has_layout_of(old self) }
 
-  from = @extend(buffer, bytes.size)
-  copy_bytes(edit @arena.bytes(buffer.id)[from..], bytes)
+  at = @extend(buffer, bytes.size)
+  copy_bytes(edit @arena.bytes_at(at, bytes.size), bytes)
 }
 
 // Adds `count` zeros to a buffer, for the caller to overwrite through `bytes`.
 pub fn BufferHeap.grow(edit self, buffer: Buffer, count: Size) fails Problem {
-  claim succeeds == (old self).accepts(buffer, count)
-  claim if fails { identical(self, old self) }
-  claim if (old self).is_within_claim(buffer, count) { @has_layout_of(old self) }
+  tested claim succeeds == (old self).accepts(buffer, count)
+  tested claim if fails { identical(self, old self) }
+  tested claim if (old self).is_within_claim(buffer, count) { @has_layout_of(old self) }
 
-  from = @extend(buffer, count)
-  @arena.bytes(buffer.id)[from..].fill(0)
+  at = @extend(buffer, count)
+  @arena.bytes_at(at, count).fill(0)
 }
 
 // Returns the buffer's own bytes and not a copy, so they can be changed in place.
@@ -147,26 +147,40 @@ pub fn BufferHeap.report(self) -> Report {
   }
 }
 
-// Adds `count` bytes to a buffer and returns its old size. The caller has to overwrite those bytes,
-// since they may hold what another buffer left behind.
+// Adds `count` bytes to a buffer, and returns where they are in the memory. The caller has to
+// overwrite them, since they may hold what another buffer left behind.
 inline fn BufferHeap.extend(edit self, buffer: Buffer, count: Size) -> ByteCount fails Problem {
   @check_is_live(buffer)
   if @arena.blocks[buffer.id].is_finished { fail :finished }
-
-  size = @arena.blocks[buffer.id].size()
   if count > @available() {
     fail :out_of_space(Shortage { needed: count, available: @available() })
   }
 
+  var at = @arena.blocks[buffer.id].end
+  if count < @arena.blocks[buffer.id].quick_room {
+    @arena.grow_quickly(buffer.id, count)
+  } else {
+    @extend_slowly(buffer, count)
+    at = @arena.blocks[buffer.id].end - count
+  }
+
+  @meter.sample(@arena.used)
+  at
+}
+
+// For growth that may outgrow the claim, or the capacity that doubling would have given the buffer.
+inline fn BufferHeap.extend_slowly(edit self, buffer: Buffer, count: ByteCount) {
+  from = @arena.blocks[buffer.id].size()
+  to = from + count
   if count <= @arena.blocks[buffer.id].claimed() {
     @arena.grow_within_claim(buffer.id, count)
   } else {
-    @arena.grow_past_claim(buffer.id, size + count, @predict(buffer.label, size + count))
+    @arena.grow_past_claim(buffer.id, to, @predict(buffer.label, to))
     @meter.set_reserved(@arena.reserved, @arena.used)
   }
 
-  @meter.sample_growth(size, size + count, @arena.used)
-  size
+  @meter.grow(from, to, @arena.used)
+  @arena.allow_quick_growth(buffer.id, doubled_size(to, @options.default_size) - to)
 }
 
 fn BufferHeap.learn(edit self, label: Label, final_size: ByteCount) {
@@ -175,7 +189,8 @@ fn BufferHeap.learn(edit self, label: Label, final_size: ByteCount) {
 
 inline fn BufferHeap.sample_release(edit self, doubling_capacity: Int) {
   @meter.set_reserved(@arena.reserved, @arena.used)
-  @meter.sample_release(doubling_capacity, @arena.used)
+  @meter.release(doubling_capacity, @arena.used)
+  @meter.sample(@arena.used)
 }
 
 fn BufferHeap.check_is_live(self, buffer: Buffer) fails Problem {

@@ -35,7 +35,7 @@ fn row(title: Str, heap: Int, doubling: Int) -> List<Text> {
 // `now` for each sample, less a correction for those that came before each change.
 type Reserve { now: Int = 0, correction: i128 = 0, idle_peak: Int = 0 }
 
-inline fn Reserve.set(edit self, bytes: Int, used: Int, samples: Size) {
+inline fn Reserve.set(edit self, bytes: Int, used: Int, samples: Int) {
   @correction += i128(bytes - @now) * samples
   @now = bytes
   @idle_peak = max(@idle_peak, bytes - used)
@@ -46,7 +46,7 @@ inline fn Reserve.set(edit self, bytes: Int, used: Int, samples: Size) {
 // size, so this needs no record for each buffer.
 pub type Meter {
   default_size: DefaultSize,
-  samples: Size = 0,
+  samples: Int = 0,
   used_total: i128 = 0,
   heap: Reserve = Reserve {},
   doubling: Reserve = Reserve {},
@@ -56,30 +56,28 @@ pub type Meter {
 
 pub fn Meter.new(default_size: DefaultSize) -> Meter { Meter { default_size } }
 
-// Call this, and then `sample`, whenever a claim has changed or a buffer has gone.
+// This and the next two record a change, and have to be followed by a sample. `used` is the total
+// size of the buffers after the change.
 pub inline fn Meter.set_reserved(edit self, reserved: Int, used: Int) {
   @heap.set(reserved, used, @samples)
 }
 
-// Takes a sample after a buffer has grown. `used` is the total size of all the buffers.
-pub inline fn Meter.sample_growth(edit self, from: ByteCount, to: ByteCount, used: Int) {
+// There's no need to call this for growth within doubling's capacity.
+pub inline fn Meter.grow(edit self, from: ByteCount, to: ByteCount, used: Int) {
   capacity = doubled_size(from, @default_size)
   if to > capacity {
     @doubling.set(@doubling.now + doubled_size(to, @default_size) - capacity, used, @samples)
     @doubling_bytes_copied += from
     @doubling_moves += Int(from > 0)
   }
-
-  @sample(used)
 }
 
-// Takes a sample after a buffer was finished or freed, and so gave back some capacity at no cost.
-pub inline fn Meter.sample_release(edit self, capacity: Int, used: Int) {
+// A buffer that's finished or freed gives back capacity at no cost, as it does its claim.
+pub inline fn Meter.release(edit self, capacity: Int, used: Int) {
   @doubling.set(@doubling.now - capacity, used, @samples)
-  @sample(used)
 }
 
-inline fn Meter.sample(edit self, used: Int) {
+pub inline fn Meter.sample(edit self, used: Int) {
   @samples += 1
   @used_total += used
 }
