@@ -8,6 +8,7 @@
 // linked, since it would split a hole in two.
 
 import ./fit_index { FitIndex }
+import ./read_ahead { ReadAhead }
 import ./size_class { ByteCount }
 
 // Two empty blocks mark the ends of the memory.
@@ -52,6 +53,7 @@ pub type Arena {
   capacity: ByteCount,
   // This covers every block and claim, but may stop short of the capacity.
   memory: List<u8> = [],
+  read_ahead: ReadAhead = ReadAhead(),
   pub readonly blocks: List<Block>,
   links: List<Links> = [Links {}, Links {}],
   vacant: List<u32> = [],
@@ -83,14 +85,19 @@ pub fn Arena.new(capacity: ByteCount) -> Arena {
 // Claimed bytes count as available.
 pub fn Arena.available(self) -> ByteCount { @capacity - @used }
 
+pub fn Arena.can_hold(self, count: Size) -> Bool { count <= @capacity - @used }
+
 // The same number for claims, so that a slip in `available` can't change both.
 pub spec fn Arena.free_bytes(self) -> Int { @capacity - @used }
 
-pub inline fn Arena.bytes_at(self, at: ByteCount, count: Size) -> edit [u8] {
-  @memory[at..at + count]
-}
+pub inline fn Arena.bytes_at(self, at: Int, count: Size) -> edit [u8] { @memory[at..at + count] }
 
 pub fn Arena.bytes(self, id: u32) -> edit [u8] { @memory[@blocks[id].start..@blocks[id].end] }
+
+// Call this after `count` bytes have been written at the end of a block.
+pub inline fn Arena.fetch_ahead(edit self, id: u32, count: ByteCount) {
+  @read_ahead.step(@memory, count, @blocks[id].end, @blocks[id].claim_end)
+}
 
 // Adds an empty block, and returns its id.
 pub fn Arena.add(edit self) -> u32 {

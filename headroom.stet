@@ -93,6 +93,7 @@ pub fn BufferHeap.append(edit self, buffer: Buffer, bytes: [u8]) fails Problem {
 
   at = @extend(buffer, bytes.size)
   copy_bytes(edit @arena.bytes_at(at, bytes.size), bytes)
+  @arena.fetch_ahead(buffer.id, bytes.size)
 }
 
 // Adds `count` zeros to a buffer, for the caller to overwrite through `bytes`.
@@ -103,6 +104,7 @@ pub fn BufferHeap.grow(edit self, buffer: Buffer, count: Size) fails Problem {
 
   at = @extend(buffer, count)
   @arena.bytes_at(at, count).fill(0)
+  @arena.fetch_ahead(buffer.id, count)
 }
 
 // Returns the buffer's own bytes and not a copy, so they can be changed in place.
@@ -149,10 +151,10 @@ pub fn BufferHeap.report(self) -> Report {
 
 // Adds `count` bytes to a buffer, and returns where they are in the memory. The caller has to
 // overwrite them, since they may hold what another buffer left behind.
-inline fn BufferHeap.extend(edit self, buffer: Buffer, count: Size) -> ByteCount fails Problem {
+inline fn BufferHeap.extend(edit self, buffer: Buffer, count: Size) -> Int fails Problem {
   @check_is_live(buffer)
   if @arena.blocks[buffer.id].is_finished { fail :finished }
-  if count > @available() {
+  if not @arena.can_hold(count) {
     fail :out_of_space(Shortage { needed: count, available: @available() })
   }
 
