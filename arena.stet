@@ -23,11 +23,12 @@ const always_zeroed = 4 << 20
 // An id that has been freed this often is retired, so an old handle never matches a new block.
 const last_generation = u32.max_value()
 
-// Every append reads one of these, so it's kept to 32 bytes.
 pub data Block {
   start: ByteCount = 0,
   end: ByteCount = 0,
   claim_end: ByteCount = 0,
+  previous: u32 = head,
+  next: u32 = tail,
   // Counts how often this id has been freed, which tells an old handle from a new one.
   generation: u32 = 0,
   // Growth by less than this needs nothing but `grow_quickly`. It has to go back to 0 whenever the
@@ -39,9 +40,6 @@ pub data Block {
 
 pub fn Block.size(self) -> ByteCount { @end - @start }
 pub fn Block.claimed(self) -> ByteCount { @claim_end - @end }
-
-// A block's neighbors, which appends don't need.
-type Links { previous: u32 = head, next: u32 = tail }
 
 // A run of neighboring blocks, with the total of their sizes and of their gaps.
 type Window { first: u32, last: u32, length: Int, bytes: Int, free: Int }
@@ -55,7 +53,6 @@ pub type Arena {
   memory: List<u8> = [],
   read_ahead: ReadAhead = ReadAhead(),
   pub readonly blocks: List<Block>,
-  links: List<Links> = [Links {}, Links {}],
   vacant: List<u32> = [],
   holes: FitIndex,
   // Gaps change with every append, but are only searched when space runs short. So this index is
@@ -94,7 +91,7 @@ pub inline fn Arena.bytes_at(self, at: Int, count: Size) -> edit [u8] { @memory[
 
 pub fn Arena.bytes(self, id: u32) -> edit [u8] { @memory[@blocks[id].start..@blocks[id].end] }
 
-// Call this after `count` bytes have been written at the end of a block.
+// Call this after a block has grown by `count` bytes.
 pub inline fn Arena.fetch_ahead(edit self, id: u32, count: ByteCount) {
   @read_ahead.step(@memory, count, @blocks[id].end, @blocks[id].claim_end)
 }
@@ -104,7 +101,6 @@ pub fn Arena.add(edit self) -> u32 {
   if @vacant.pop() is some(id) { return id }
   id = u32.of(@blocks.size) else panic("a heap holds at most 2^32 - 2 buffers at once")
   @blocks.push(Block {})
-  @links.push(Links {})
   id
 }
 
@@ -162,7 +158,7 @@ pub fn Arena.grow_past_claim(edit self, id: u32, size: ByteCount, expected: Byte
 // neither fits, this returns false and leaves the block where it was, or links an empty one where
 // there's most room.
 fn Arena.move_to_fit(edit self, id: u32, size: ByteCount, expected: ByteCount) -> Bool {
-  (before, previous) = (copy @blocks[id], @links[id].previous)
+  before = copy @blocks[id]
 
   // This comes before the search, since the block's own place may be part of what fits.
   if before.size() > 0 { @unlink(id) }
@@ -174,7 +170,7 @@ fn Arena.move_to_fit(edit self, id: u32, size: ByteCount, expected: ByteCount) -
     if @gap(owner) >= size {
       @link(id, owner, @take_claim(owner, size, expected), before.size())
     } else if before.size() > 0 {
-      @link(id, previous, before.start, before.size())
+      @link(id, before.previous, before.start, before.size())
       return false
     } else {
       @link(id, owner, @blocks[owner].claim_end, 0)
@@ -209,7 +205,7 @@ fn Arena.widest_gap(edit self) -> u32 {
 // shared with the owner, since a block with no room would be copied again on its next append.
 fn Arena.take_claim(edit self, owner: u32, size: ByteCount, expected: ByteCount) -> ByteCount {
   room = min(expected - size, (@gap(owner) - size) / 2)
-  start = @blocks[@links[owner].next].start - room - size
+  start = @blocks[@blocks[owner].next].start - room - size
   @cut_claim(owner, start)
   start
 }
@@ -249,7 +245,7 @@ fn Arena.window_around(self, id: u32, count: ByteCount) -> Window {
   var window = Window { first: id, last: id, length: 1, bytes: @blocks[id].size(), free: @gap(id) }
   var front_bytes = 0, back_bytes = 0
   while not @is_roomy(window, count) {
-    var added = @links[window.last].next
+    var added = @blocks[window.last].next
     is_back_cheaper =
       back_bytes + @blocks[added].size() <= front_bytes + @blocks[window.first].size()
     if added != tail and (window.first == head or is_back_cheaper) {
@@ -258,7 +254,7 @@ fn Arena.window_around(self, id: u32, count: ByteCount) -> Window {
     } else {
       if window.first == head { panic("the whole memory is a roomy window") }
       front_bytes += @blocks[window.first].size()
-      added = @links[window.first].previous
+      added = @blocks[window.first].previous
       window.first = added
     }
 
@@ -281,7 +277,7 @@ fn Arena.is_roomy(self, window: Window, count: ByteCount) -> Bool {
 // blocks that can still grow, about half of it evenly and half by their sizes.
 fn Arena.targets_in(self, window: Window, id: u32, count: ByteCount) -> List<Target> {
   var ids: List<u32> = [window.first]
-  for i in 1..window.length { ids.push(@links[ids[i - 1]].next) }
+  for i in 1..window.length { ids.push(@blocks[ids[i - 1]].next) }
 
   even_weight = window.bytes / window.length + 1
   weights = ids.map(each => {
@@ -314,7 +310,7 @@ fn Arena.slide(edit self, id: u32, start: ByteCount) {
 
 // Sets the size of a block that has room for it, and claims up to `expected` from its own gap.
 fn Arena.resize(edit self, id: u32, size: ByteCount, expected: ByteCount) {
-  limit = @blocks[@links[id].next].start
+  limit = @blocks[@blocks[id].next].start
   edit block = @blocks[id]
   if size > limit - block.start { panic("a block can't grow over the next one") }
 
@@ -327,29 +323,27 @@ fn Arena.resize(edit self, id: u32, size: ByteCount, expected: ByteCount) {
 
 // Puts a block in the hole of `previous`. Its own hole isn't indexed until it's resized.
 fn Arena.link(edit self, id: u32, previous: u32, start: ByteCount, size: ByteCount) {
-  next = @links[previous].next
+  next = @blocks[previous].next
   end = start + size
-  @blocks[id] = Block { ..@blocks[id], start, end, claim_end: end }
-  @links[id] = Links { previous, next }
+  @blocks[id] = Block { ..@blocks[id], start, end, claim_end: end, previous, next }
   @used += size
   @reserved += size
-  @links[previous].next = id
-  @links[next].previous = id
+  @blocks[previous].next = id
+  @blocks[next].previous = id
   @reindex(previous)
 }
 
 // Empties a block, and adds its place to the hole in front of it. The memory isn't touched.
 fn Arena.unlink(edit self, id: u32) {
   block = copy @blocks[id]
-  Links { previous, next } = copy @links[id]
-  @links[previous].next = next
-  @links[next].previous = previous
+  @blocks[block.previous].next = block.next
+  @blocks[block.next].previous = block.previous
   @blocks[id] = Block { ..block, start: 0, end: 0, claim_end: 0, quick_room: 0 }
   @used -= block.size()
   @reserved -= block.claim_end - block.start
   @holes.set(id, 0)
   @mark_gap_stale(id)
-  @reindex(previous)
+  @reindex(block.previous)
 }
 
 inline fn Arena.reach(edit self, end: ByteCount) {
@@ -378,7 +372,7 @@ fn Arena.copy_bytes(edit self, from: ByteCount, to: ByteCount, count: ByteCount)
 
 // This has to follow every change to a linked block's hole.
 fn Arena.reindex(edit self, id: u32) {
-  @holes.set(id, @blocks[@links[id].next].start - @blocks[id].claim_end)
+  @holes.set(id, @blocks[@blocks[id].next].start - @blocks[id].claim_end)
   @mark_gap_stale(id)
 }
 
@@ -389,4 +383,4 @@ inline fn Arena.mark_gap_stale(edit self, id: u32) {
   }
 }
 
-fn Arena.gap(self, id: u32) -> ByteCount { @blocks[@links[id].next].start - @blocks[id].end }
+fn Arena.gap(self, id: u32) -> ByteCount { @blocks[@blocks[id].next].start - @blocks[id].end }

@@ -92,8 +92,8 @@ pub fn BufferHeap.append(edit self, buffer: Buffer, bytes: [u8]) fails Problem {
   tested claim if (old self).is_within_claim(buffer, bytes.size) { @has_layout_of(old self) }
 
   at = @extend(buffer, bytes.size)
-  copy_bytes(edit @arena.bytes_at(at, bytes.size), bytes)
   @arena.fetch_ahead(buffer.id, bytes.size)
+  copy_bytes(edit @arena.bytes_at(at, bytes.size), bytes)
 }
 
 // Adds `count` zeros to a buffer, for the caller to overwrite through `bytes`.
@@ -103,8 +103,8 @@ pub fn BufferHeap.grow(edit self, buffer: Buffer, count: Size) fails Problem {
   tested claim if (old self).is_within_claim(buffer, count) { @has_layout_of(old self) }
 
   at = @extend(buffer, count)
-  @arena.bytes_at(at, count).fill(0)
   @arena.fetch_ahead(buffer.id, count)
+  @arena.bytes_at(at, count).fill(0)
 }
 
 // Returns the buffer's own bytes and not a copy, so they can be changed in place.
