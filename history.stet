@@ -5,6 +5,11 @@ import ./size_class { ByteCount, class_count, class_of, largest_in }
 // When a history holds this many buffers, its counts are halved, so that old habits fade.
 const max_remembered = 255
 
+// A histogram is padded to a whole number of vectors. Recording and predicting each pass over all
+// of it, which is faster than branching on a size.
+const slot_count = (class_count + 31) / 32 * 32
+const ones_then_zeros: List<u8> = List.filled(slot_count, u8(1)) + List.filled(slot_count, u8(0))
+
 pub type DefaultSize = ByteCount where it.is_power_of_two()
 pub type MinHistory = Int where 1 <= it <= max_remembered / 2
 pub type Percentile = Int where 1 <= it <= 100
@@ -20,10 +25,10 @@ pub data Options {
 }
 
 // A cumulative histogram: reached[class] counts the buffers that ended in that class or a later
-// one.
-pub type History { reached: [u8; class_count] }
+// one. So the counts never rise from one class to the next.
+pub type History { reached: [u8; slot_count] }
 
-pub fn History.new() -> History { History { reached: [u8(0); class_count] } }
+pub fn History.new() -> History { History { reached: [u8(0); slot_count] } }
 
 pub fn History.record(edit self, final_size: ByteCount) {
   require final_size > 0
@@ -32,7 +37,8 @@ pub fn History.record(edit self, final_size: ByteCount) {
     for edit count in @reached { count /= 2 }
   }
 
-  for edit count in @reached[..class_of(final_size) + 1] { count += 1 }
+  added = ones_then_zeros[slot_count - 1 - class_of(final_size)..][..slot_count]
+  for class in 0..slot_count { @reached[class] += added[class] }
 }
 
 // Returns the size that a buffer is expected to end at, given the size that it has reached. Buffers
@@ -53,18 +59,10 @@ pub fn History.predict(self, size: ByteCount, options: Options) -> ByteCount {
   peers = Int(@reached[first])
   if peers < options.min_history { return doubled_size(size, options.default_size) }
 
-  // A binary search, always of eight steps, for the last class that too many of the peers reached
-  // to be left out.
-  may_outgrow = peers * (100 - options.percentile) / 100
-  var class = first
-  for bit in reverse 0..8 {
-    invariant first <= class < class_count
-
-    later = class + (1 << bit)
-    if later < class_count and @reached[later] > may_outgrow { class = later }
-  }
-
-  largest_in(class)
+  // Find the last class that too many of the peers reached to be left out. The peers' own class is
+  // always one of those, and the `max` only says so for the prover.
+  may_outgrow = u8(peers * (100 - options.percentile) / 100)
+  largest_in(max(first, @reached.count(count => count > may_outgrow) - 1))
 }
 
 // The capacity at which ordinary doubling holds `size` bytes. An empty buffer has none.
