@@ -355,6 +355,8 @@ inline fn Arena.reach(edit self, end: ByteCount) {
 // made at full size, whose pages cost nothing until they're written.
 fn Arena.extend_memory(edit self, end: ByteCount) {
   if end <= max(max_zeroed_ratio * @used, always_zeroed) {
+    // Left to itself, the list could double to well past the capacity.
+    @memory.reserve_exact(min(1 << (end - 1).bit_width(), @capacity) - @memory.size)
     @memory.grow_to(end, 0)
   } else {
     var whole = List.filled(@capacity, u8(0))
