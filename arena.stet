@@ -15,10 +15,13 @@ import ./size_class { ByteCount }
 const head: u32 = 0
 const tail: u32 = 1
 
-// Memory is zeroed as blocks and claims first reach it, as long as that comes to no more than this
-// many times the bytes in use, or is little anyway.
-const max_zeroed_ratio = 8
+// Memory is zeroed as blocks first reach it, as long as that comes to no more than this
+// many times the most that has been seen in use, or is little anyway.
+const max_zeroed_ratio = 3
 const always_zeroed = 4 << 20
+
+const page_size = 4096
+const blank_page = [u8(0); page_size]
 
 // An id that has been freed this often is retired, so an old handle never matches a new block.
 const last_generation = u32.max_value()
@@ -49,8 +52,9 @@ type Target { id: u32, start: Int, gap: Int }
 
 pub type Arena {
   capacity: ByteCount,
-  // This covers every block and claim, but may stop short of the capacity.
+  // This covers every block and its quick room, but may stop short of the capacity.
   memory: List<u8> = [],
+  may_zero: Int = always_zeroed,
   read_ahead: ReadAhead = ReadAhead(),
   pub readonly blocks: List<Block>,
   vacant: List<u32> = [],
@@ -130,7 +134,9 @@ pub inline fn Arena.grow_quickly(edit self, id: u32, count: Size) {
 
 // Lets a block that has just grown add up to `count` more bytes quickly, if it has claimed them.
 pub inline fn Arena.allow_quick_growth(edit self, id: u32, count: ByteCount) {
-  @blocks[id].quick_room = u16(min(min(count, @blocks[id].claimed()) + 1, u16.max_value()))
+  room = min(min(count, @blocks[id].claimed()), u16.max_value() - 1)
+  @reach(@blocks[id].end + room)
+  @blocks[id].quick_room = u16(room + 1)
 }
 
 pub inline fn Arena.grow_within_claim(edit self, id: u32, count: Size) {
@@ -138,6 +144,7 @@ pub inline fn Arena.grow_within_claim(edit self, id: u32, count: Size) {
 
   @blocks[id].end += count
   @used += count
+  @reach(@blocks[id].end)
   @mark_gap_stale(id)
 }
 
@@ -151,7 +158,7 @@ pub fn Arena.grow_past_claim(edit self, id: u32, size: ByteCount, expected: Byte
   has_room = @blocks[id].size() > 0 and count <= @gap(id)
   if not has_room and not @move_to_fit(id, size, expected) { @spread(id, count) }
   @resize(id, size, expected)
-  @reach(@blocks[id].claim_end)
+  @reach(@blocks[id].end)
 }
 
 // Moves a block to where it can hold `size` bytes: a hole if one fits, and otherwise a claim. If
@@ -226,7 +233,7 @@ fn Arena.spread(edit self, id: u32, count: ByteCount) {
   targets = @targets_in(@window_around(id, count), id, count)
   for target in targets { @cut_claim(target.id, @blocks[target.id].end + target.gap) }
 
-  if targets.last() is some(last) { @reach(last.start + @blocks[last.id].size() + last.gap) }
+  if targets.last() is some(last) { @reach(last.start + @blocks[last.id].size()) }
 
   // In this order, no block lands on one that has yet to move.
   for target in targets {
@@ -351,16 +358,21 @@ inline fn Arena.reach(edit self, end: ByteCount) {
 }
 
 // A list that grows gets huge pages from the runtime, which saves a busy heap 8% of its time.
-// But that writes zeros over claims. So a heap that's nearly all claims changes to a list that's
+// But that writes zeros over claims. So a heap that's mostly claims changes to a list that's
 // made at full size, whose pages cost nothing until they're written.
 fn Arena.extend_memory(edit self, end: ByteCount) {
-  if end <= max(max_zeroed_ratio * @used, always_zeroed) {
+  @may_zero = max(@may_zero, max_zeroed_ratio * @used)
+  if end <= @may_zero {
     // Left to itself, the list could double to well past the capacity.
     @memory.reserve_exact(min(1 << (end - 1).bit_width(), @capacity) - @memory.size)
     @memory.grow_to(end, 0)
   } else {
     var whole = List.filled(@capacity, u8(0))
-    whole[..@memory.size].copy_from(@memory)
+    for at in 0..@memory.size by page_size {
+      page = @memory[at..].first_items(page_size)
+      if page != blank_page[..page.size] { whole[at..at + page.size].copy_from(page) }
+    }
+
     @memory = whole
   }
 }

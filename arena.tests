@@ -175,11 +175,11 @@ test "two blocks that fill the memory a byte at a time seldom move" {
   expect arena.available() == 0 and arena.moves < 50
 }
 
-test "memory is zeroed only as far as the blocks and their claims reach" {
+test "memory is zeroed only as far as the blocks reach" {
   var arena = Arena.new(1 << 30)
   arena.place(2, 5)
   arena.place(1, 3)
-  expect arena.memory.size == 8
+  expect arena.memory.size == 6
 }
 
 test "blocks keep their bytes when a vast claim makes the memory full size" {
@@ -187,6 +187,9 @@ test "blocks keep their bytes when a vast claim makes the memory full size" {
   a = arena.place(2, 2)
   b = arena.place(3, 3)
   arena.grow_to(a, 4, 2 * always_zeroed)
+  expect arena.memory.size == 9
+
+  arena.place(6, 6)
   expect arena.memory.size == arena.capacity
   expect arena.bytes(a) == "aaaa".bytes and arena.bytes(b) == "bbb".bytes
 }

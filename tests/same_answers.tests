@@ -133,3 +133,18 @@ test "a busy service gets the same answers, whether it's roomy, crowded or full"
 
   pair.compare_all()
 }
+
+// The memory is kept another way once the heap is mostly claims, which happens midway here.
+test "a heap that's mostly claims gets the same answers" (seed: u64) {
+  var rng = random.new(seed)
+  var pair = Pair(rng.between(5, 12) << 20, Options { default_size: 1 << 19 })
+  source = rng.bytes(9000)
+  for _ in 0..60 {
+    if pair.twins.is_empty() or rng.chance(0.4) { pair.twins.push(pair.open(0)) }
+    twin = pair.twins[rng.below(pair.twins.size)]
+    if rng.chance(0.3) { pair.grow(twin, rng.below(9000)) }
+    pair.append(twin, source[rng.below(9000)..])
+  }
+
+  pair.compare_all()
+}
