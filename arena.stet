@@ -15,8 +15,8 @@ import ./size_class { ByteCount }
 const head: u32 = 0
 const tail: u32 = 1
 
-// Memory is zeroed as blocks first reach it, as long as that comes to no more than this
-// many times the most that has been seen in use, or is little anyway.
+// Memory is zeroed as blocks first reach it, as long as that comes to no more than this many times
+// the most that has been seen in use, or is little anyway.
 const max_zeroed_ratio = 3
 const always_zeroed = 4 << 20
 
@@ -54,6 +54,7 @@ pub type Arena {
   capacity: ByteCount,
   // This covers every block and its quick room, but may stop short of the capacity.
   memory: List<u8> = [],
+  // How far the list may grow before `extend_memory` gives up on growing it.
   may_zero: Int = always_zeroed,
   read_ahead: ReadAhead = ReadAhead(),
   pub readonly blocks: List<Block>,

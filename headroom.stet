@@ -87,9 +87,9 @@ pub fn BufferHeap.open(edit self, label: Label) -> Buffer {
 }
 
 pub fn BufferHeap.append(edit self, buffer: Buffer, bytes: [u8]) fails Problem {
-  tested claim succeeds == (old self).accepts(buffer, bytes.size)
-  tested claim if fails { identical(self, old self) }
-  tested claim if (old self).is_within_claim(buffer, bytes.size) { @has_layout_of(old self) }
+  claim succeeds == (old self).accepts(buffer, bytes.size)
+  claim if fails { identical(self, old self) }
+  claim if (old self).is_within_claim(buffer, bytes.size) { @has_layout_of(old self) }
 
   at = @extend(buffer, bytes.size)
   @arena.fetch_ahead(buffer.id, bytes.size)
@@ -98,9 +98,9 @@ pub fn BufferHeap.append(edit self, buffer: Buffer, bytes: [u8]) fails Problem {
 
 // Adds `count` zeros to a buffer, for the caller to overwrite through `bytes`.
 pub fn BufferHeap.grow(edit self, buffer: Buffer, count: Size) fails Problem {
-  tested claim succeeds == (old self).accepts(buffer, count)
-  tested claim if fails { identical(self, old self) }
-  tested claim if (old self).is_within_claim(buffer, count) { @has_layout_of(old self) }
+  claim succeeds == (old self).accepts(buffer, count)
+  claim if fails { identical(self, old self) }
+  claim if (old self).is_within_claim(buffer, count) { @has_layout_of(old self) }
 
   at = @extend(buffer, count)
   @arena.fetch_ahead(buffer.id, count)
