@@ -8,6 +8,9 @@
 - **What is "ordinary doubling"?** We take it to be a buffer that starts at the default size, doubles
   whenever it's full, and is copied each time, in memory that never runs short.
 - **What is "the default"?** We take it to be that same doubling, with its spare room held as a claim.
+- **May tuning change where buffers go?** We take offsets and the report to be answers that have to
+  stay the same. So the heap reaches as far into its memory as it always has, and that's nearly all
+  the memory that it uses.
 
 ## Rules that must always hold
 1. A buffer that grows within its claim stays where it is.
@@ -36,3 +39,6 @@
   idle. The peak and the average are over the moments just after each growth, finish and free.
 - Under doubling, a finished buffer gives back its spare capacity without a copy, as it does here.
 - A heap holds up to 2^48 bytes, and panics if it's asked for more than 2^32 - 2 buffers at once.
+  Each slot for a buffer is retired after 2^32 - 1 uses, so that a freed handle never works again.
+- A heap asks the system for memory as it's used. So a capacity that the machine can't supply shows
+  up as the heap grows, and not in `new`.
