@@ -194,6 +194,28 @@ test "blocks keep their bytes when a vast claim makes the memory full size" {
   expect arena.bytes(a) == "aaaa".bytes and arena.bytes(b) == "bbb".bytes
 }
 
+// The numbers in these two are README.md's. A list of full size is one whose pages aren't touched.
+test "a small heap zeroes its claims up to 4 MB, and no further" {
+  var arena = Arena.new(64 << 20)
+  arena.place(1, (4 << 20) - 1)
+  arena.place(1, 1)
+  expect arena.memory.size == 4 << 20
+
+  arena.place(1, 1)
+  expect arena.memory.size == arena.capacity
+}
+
+test "a large heap zeroes its claims up to three times its bytes, and no further" {
+  var arena = Arena.new(64 << 20)
+  arena.place(2 << 20, (6 << 20) - 1)
+  arena.place(1, 7)
+  expect arena.memory.size == 6 << 20
+
+  // This ends one byte past three times what the three blocks hold.
+  arena.place(1, 1)
+  expect arena.memory.size == arena.capacity
+}
+
 test "an id is retired before its generation could repeat" {
   var arena = Arena.new(8)
   a = arena.add()

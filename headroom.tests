@@ -101,6 +101,20 @@ test "growing never shows what another buffer left behind" {
   expect heap.bytes(heap.filled(heap.label("b"), 8)).all(byte => byte == 0)
 }
 
+// Each size is tried on the short path if it can take that, within a claim, and past one.
+test "growth of any size overwrites what another buffer left behind" {
+  count = each(1, 255, 257, 4097, 65_534, 65_535, 65_536, 70_000, 1 << 20, 5 << 20)
+  var heap = BufferHeap.new(count + 1, Options { default_size: each(1, 8 << 20) })
+  label = heap.label("a")
+  secret = heap.open(label)
+  heap.append(secret, List.filled(count + 1, u8('s')))
+  heap.free(secret)
+
+  buffer = heap.filled(label, 1)
+  heap.grow(buffer, count)
+  expect heap.bytes(buffer) == List.filled(count + 1, u8(0))
+}
+
 test "a buffer can be edited in place, and appended to itself" {
   var heap = BufferHeap.new(100, Options { default_size: 4 })
   buffer = heap.filled(heap.label("a"), 4)
