@@ -22,3 +22,9 @@ pub fn largest_in(class: Class) -> ByteCount {
   shift = max(class / 4 - 1, 0)
   (class - 4 * shift + 1) << shift
 }
+
+pub proof fn classes_are_in_order(small: Int, large: Int) {
+  require 0 < small <= large <= max_bytes
+
+  claim class_of(small) <= class_of(large)
+}
