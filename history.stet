@@ -1,6 +1,6 @@
 // Remembers how large one label's buffers became, and predicts how large the next will be.
 
-import ./size_class { ByteCount, class_count, class_of, largest_in }
+import ./size_class { ByteCount, Class, class_count, class_of, largest_in }
 
 // When a history holds this many buffers, its counts are halved, so that old habits fade.
 const max_remembered = 255
@@ -26,19 +26,61 @@ pub data Options {
 
 // A cumulative histogram: reached[class] counts the buffers that ended in that class or a later
 // one. So the counts never rise from one class to the next.
-pub type History { reached: [u8; slot_count] }
+pub type History {
+  reached: [u8; slot_count],
+  // The class of every final size that has been recorded.
+  pub readonly recorded: ProofOnly<List<Class>> = proof_only([]),
+}
+  claim every class in 0..slot_count { @reached[class] <= @reached[0] }
+  claim every class in class_count..slot_count { @reached[class] == 0 }
 
-pub fn History.new() -> History { History { reached: [u8(0); slot_count] } }
+  // No buffer is made up, and none is forgotten until the counts are first halved.
+  claim every class in 0..slot_count { @reached[class] <= count_from(@recorded, class) }
+  claim if @recorded.size <= max_remembered {
+    every class in 0..slot_count { @reached[class] == count_from(@recorded, class) }
+  }
+
+spec fn count_from(classes: [Class], first: Int) -> Int { classes.count(class => class >= first) }
+
+// Whether too few of the buffers that were ever recorded grew about as large as `size`.
+pub spec fn History.is_too_short(self, size: ByteCount, options: Options) -> Bool {
+  size > 0 and count_from(@recorded, class_of(size)) < options.min_history
+}
+
+pub fn History.new() -> History {
+  claim result.recorded.is_empty()
+
+  History { reached: [u8(0); slot_count] }
+}
 
 pub fn History.record(edit self, final_size: ByteCount) {
   require final_size > 0
 
+  claim @recorded == old @recorded + [class_of(final_size)]
+  claim never panics
+  claim terminates
+
   if @reached[0] == max_remembered {
-    for edit count in @reached { count /= 2 }
+    for at, edit count in @reached {
+      invariant every class in 0..slot_count {
+        @reached[class] == (old @reached)[class] / if class < at { 2 } else { 1 }
+      }
+
+      count /= 2
+    }
   }
 
   added = ones_then_zeros[slot_count - 1 - class_of(final_size)..][..slot_count]
-  for class in 0..slot_count { @reached[class] += added[class] }
+  spec before = @reached
+  for class in 0..slot_count {
+    invariant every each in 0..slot_count {
+      @reached[each] == before[each] + Int(each < class and each <= class_of(final_size))
+    }
+
+    @reached[class] += added[class]
+  }
+
+  @recorded = proof_only(@recorded + [class_of(final_size)])
 }
 
 // Returns the size that a buffer is expected to end at, given the size that it has reached. Buffers
@@ -52,6 +94,8 @@ pub fn History.predict(self, size: ByteCount, options: Options) -> ByteCount {
     result == doubled_size(size, options.default_size)
   }
 
+  claim if @is_too_short(size, options) { result == doubled_size(size, options.default_size) }
+  claim never panics
   claim terminates
   claim never allocates
 
@@ -70,6 +114,7 @@ pub fn doubled_size(size: ByteCount, default_size: DefaultSize) -> ByteCount {
   claim if size == 0 { result == 0 } else { result.is_power_of_two() }
   claim if 0 < size <= default_size { result == default_size }
   claim if size > default_size { size <= result < 2 * size }
+  claim never panics
 
   if size == 0 { 0 } else { max(default_size, 1 << (size - 1).bit_width()) }
 }
