@@ -26,6 +26,9 @@ const blank_page = [u8(0); page_size]
 // An id that has been freed this often is retired, so an old handle never matches a new block.
 const last_generation = u32.max_value()
 
+// The two ends count as unused, and so does an id that's vacant or retired.
+pub type Stage = unused | growing | finished
+
 pub data Block {
   start: ByteCount = 0,
   end: ByteCount = 0,
@@ -37,7 +40,7 @@ pub data Block {
   // Growth by less than this needs nothing but `grow_quickly`. It has to go back to 0 whenever the
   // claim is cut or given up, or the gap stops being stale.
   quick_room: u16 = 0,
-  is_finished: Bool = false,
+  stage: Stage = :unused,
   is_gap_stale: Bool = false,
 }
 
@@ -103,16 +106,20 @@ pub inline fn Arena.fetch_ahead(edit self, id: u32, count: ByteCount) {
 
 // Adds an empty block, and returns its id.
 pub fn Arena.add(edit self) -> u32 {
-  if @vacant.pop() is some(id) { return id }
+  if @vacant.pop() is some(id) {
+    @blocks[id].stage = :growing
+    return id
+  }
+
   id = u32.of(@blocks.size) else panic("a heap holds at most 2^32 - 2 buffers at once")
-  @blocks.push(Block {})
+  @blocks.push(Block { stage: :growing })
   id
 }
 
 pub fn Arena.remove(edit self, id: u32) {
   if @blocks[id].size() > 0 { @unlink(id) }
   @blocks[id].generation += 1
-  @blocks[id].is_finished = false
+  @blocks[id].stage = :unused
   if @blocks[id].generation < last_generation { @vacant.push(id) }
 }
 
@@ -120,7 +127,7 @@ pub fn Arena.remove(edit self, id: u32) {
 pub fn Arena.finish(edit self, id: u32) {
   size = @blocks[id].size()
   if @blocks[id].claimed() > 0 { @resize(id, size, size) }
-  @blocks[id].is_finished = true
+  @blocks[id].stage = :finished
   @blocks[id].quick_room = 0
 }
 
@@ -289,7 +296,7 @@ fn Arena.targets_in(self, window: Window, id: u32, count: ByteCount) -> List<Tar
 
   even_weight = window.bytes / window.length + 1
   weights = ids.map(each => {
-    if each == head or @blocks[each].is_finished { 0 } else { even_weight + @blocks[each].size() }
+    if @blocks[each].stage is :growing { even_weight + @blocks[each].size() } else { 0 }
   })
 
   total_weight = weights.sum()

@@ -123,7 +123,7 @@ pub fn BufferHeap.placement(self, buffer: Buffer) -> Placement fails Problem {
 // Call this for a buffer that you'll keep for a while. Calling it again does nothing.
 pub fn BufferHeap.finish(edit self, buffer: Buffer) fails Problem {
   @check_is_live(buffer)
-  if @arena.blocks[buffer.id].is_finished { return }
+  if @arena.blocks[buffer.id].stage is :finished { return }
   size = @arena.blocks[buffer.id].size()
   @learn(buffer.label, size)
   @arena.finish(buffer.id)
@@ -134,7 +134,7 @@ pub fn BufferHeap.finish(edit self, buffer: Buffer) fails Problem {
 pub fn BufferHeap.free(edit self, buffer: Buffer) fails Problem {
   @check_is_live(buffer)
   size = @arena.blocks[buffer.id].size()
-  is_finished = @arena.blocks[buffer.id].is_finished
+  is_finished = @arena.blocks[buffer.id].stage is :finished
   if not is_finished { @learn(buffer.label, size) }
   @arena.remove(buffer.id)
   @sample_release(if is_finished { size } else { doubled_size(size, @options.default_size) })
@@ -153,7 +153,7 @@ pub fn BufferHeap.report(self) -> Report {
 // overwrite them, since they may hold what another buffer left behind.
 inline fn BufferHeap.extend(edit self, buffer: Buffer, count: Size) -> Int fails Problem {
   @check_is_live(buffer)
-  if @arena.blocks[buffer.id].is_finished { fail :finished }
+  if @arena.blocks[buffer.id].stage is :finished { fail :finished }
   if not @arena.can_hold(count) {
     fail :out_of_space(Shortage { needed: count, available: @available() })
   }
@@ -196,7 +196,10 @@ inline fn BufferHeap.sample_release(edit self, doubling_capacity: Int) {
 }
 
 fn BufferHeap.check_is_live(self, buffer: Buffer) fails Problem {
-  if @arena.blocks[buffer.id].generation != buffer.generation { fail :freed }
+  block = @arena.blocks[buffer.id]
+
+  // Only a handle from another heap can match a slot that's unused.
+  if block.generation != buffer.generation or block.stage is :unused { fail :freed }
 }
 
 // The claims above are written in terms of these definitions, which are never compiled.
@@ -205,7 +208,7 @@ fn BufferHeap.check_is_live(self, buffer: Buffer) fails Problem {
 spec fn BufferHeap.accepts(self, buffer: Buffer, count: Int) -> Bool {
   @arena.blocks.get(buffer.id) is some(block)
     and block.generation == buffer.generation
-    and not block.is_finished
+    and block.stage is :growing
     and count <= @arena.free_bytes()
 }
 

@@ -93,6 +93,19 @@ test "a freed buffer can't reach the one that takes its place" {
   expect heap.bytes(fresh) == "mine".bytes
 }
 
+// Freeing such a handle used to list its slot as vacant twice, so that two buffers then shared it.
+test "another heap's buffer can't reach a slot that's vacant here" {
+  var heap = BufferHeap.new(100)
+  label = heap.label("a")
+  heap.free(heap.filled(label, 4))
+  var other = copy heap
+  stray = other.open(label)
+
+  expect heap.append(stray, "x") fails :freed
+  expect heap.free(stray) fails :freed
+  expect heap.open(label) != heap.open(label)
+}
+
 test "growing never shows what another buffer left behind" {
   var heap = BufferHeap.new(8)
   secret = heap.open(heap.label("a"))
