@@ -7,6 +7,8 @@
 // of their own, and they merge as soon as the block between them is unlinked. An empty block isn't
 // linked, since it would split a hole in two.
 
+part proofs/arena
+
 import ./fit_index { FitIndex }
 import ./read_ahead { ReadAhead }
 import ./size_class { ByteCount }
@@ -38,7 +40,7 @@ pub data Block {
   // Counts how often this id has been freed, which tells an old handle from a new one.
   generation: u32 = 0,
   // Growth by less than this needs nothing but `grow_quickly`. It has to go back to 0 whenever the
-  // claim is cut or given up, or the gap stops being stale.
+  // block grows another way, its claim is cut or given up, or its gap stops being stale.
   quick_room: u16 = 0,
   stage: Stage = :unused,
   is_gap_stale: Bool = false,
@@ -54,13 +56,14 @@ type Window { first: u32, last: u32, length: Int, bytes: Int, free: Int }
 type Target { id: u32, start: Int, gap: Int }
 
 pub type Arena {
-  capacity: ByteCount,
+  pub readonly capacity: ByteCount,
   // This covers every block and its quick room, but may stop short of the capacity.
   memory: List<u8> = [],
   // How far the list may grow before `extend_memory` gives up on growing it.
   may_zero: Int = always_zeroed,
   read_ahead: ReadAhead = ReadAhead(),
   pub readonly blocks: List<Block>,
+  order: ProofOnly<Order> = proof_only(Order { ranks: [0, 1] }),
   vacant: List<u32> = [],
   holes: FitIndex,
   // Gaps change with every append, but are only searched when space runs short. So this index is
@@ -76,6 +79,8 @@ pub type Arena {
 }
 
 pub fn Arena.new(capacity: ByteCount) -> Arena {
+  claim result.is_valid()
+
   var arena = Arena {
     capacity,
     blocks: [Block {}, Block { start: capacity, end: capacity, claim_end: capacity }],
@@ -92,8 +97,10 @@ pub fn Arena.available(self) -> ByteCount { @capacity - @used }
 
 pub fn Arena.can_hold(self, count: Size) -> Bool { count <= @capacity - @used }
 
-// The same number for claims, so that a slip in `available` can't change both.
-pub spec fn Arena.free_bytes(self) -> Int { @capacity - @used }
+// The same number for claims, which doesn't rely on the running total.
+pub spec fn Arena.free_bytes(self) -> Int {
+  @capacity - @blocks.sum(block => block.end - block.start)
+}
 
 pub inline fn Arena.bytes_at(self, at: Int, count: Size) -> edit [u8] { @memory[at..at + count] }
 
@@ -106,6 +113,10 @@ pub inline fn Arena.fetch_ahead(edit self, id: u32, count: ByteCount) {
 
 // Adds an empty block, and returns its id.
 pub fn Arena.add(edit self) -> u32 {
+  proved require @is_valid()
+
+  claim @is_valid()
+
   if @vacant.pop() is some(id) {
     @blocks[id].stage = :growing
     return id
@@ -113,10 +124,15 @@ pub fn Arena.add(edit self) -> u32 {
 
   id = u32.of(@blocks.size) else panic("a heap holds at most 2^32 - 2 buffers at once")
   @blocks.push(Block { stage: :growing })
+  @order = proof_only(Order { ranks: @order.ranks + [-1] })
   id
 }
 
 pub fn Arena.remove(edit self, id: u32) {
+  proved require @is_valid() and id < @blocks.size and @blocks[id].stage is not :unused
+
+  claim @is_valid()
+
   if @blocks[id].size() > 0 { @unlink(id) }
   @blocks[id].generation += 1
   @blocks[id].stage = :unused
@@ -125,14 +141,20 @@ pub fn Arena.remove(edit self, id: u32) {
 
 // Marks a block as having reached its final size, and turns its claim into a hole.
 pub fn Arena.finish(edit self, id: u32) {
+  proved require @is_valid() and @is_growing(id)
+
+  claim @is_valid()
+
   size = @blocks[id].size()
   if @blocks[id].claimed() > 0 { @resize(id, size, size) }
   @blocks[id].stage = :finished
-  @blocks[id].quick_room = 0
 }
 
 pub inline fn Arena.grow_quickly(edit self, id: u32, count: Size) {
   require id < @blocks.size and count < @blocks[id].quick_room
+  proved require @is_valid() and @is_growing(id)
+
+  claim @is_valid()
 
   edit block = @blocks[id]
   block.end += count
@@ -142,6 +164,10 @@ pub inline fn Arena.grow_quickly(edit self, id: u32, count: Size) {
 
 // Lets a block that has just grown add up to `count` more bytes quickly, if it has claimed them.
 pub inline fn Arena.allow_quick_growth(edit self, id: u32, count: ByteCount) {
+  proved require @is_valid() and id < @blocks.size and @blocks[id].is_gap_stale
+
+  claim @is_valid()
+
   room = min(min(count, @blocks[id].claimed()), u16.max_value() - 1)
   @reach(@blocks[id].end + room)
   @blocks[id].quick_room = u16(room + 1)
@@ -149,8 +175,12 @@ pub inline fn Arena.allow_quick_growth(edit self, id: u32, count: ByteCount) {
 
 pub inline fn Arena.grow_within_claim(edit self, id: u32, count: Size) {
   require id < @blocks.size and count <= @blocks[id].claim_end - @blocks[id].end
+  proved require @is_valid() and @is_growing(id)
+
+  claim @is_valid() and @blocks[id].is_gap_stale
 
   @blocks[id].end += count
+  @blocks[id].quick_room = 0
   @used += count
   @reach(@blocks[id].end)
   @mark_gap_stale(id)
@@ -161,6 +191,10 @@ pub inline fn Arena.grow_within_claim(edit self, id: u32, count: Size) {
 pub fn Arena.grow_past_claim(edit self, id: u32, size: ByteCount, expected: ByteCount) {
   require id < @blocks.size and @blocks[id].claim_end - @blocks[id].start < size <= expected
   require size - @blocks[id].size() <= @available()
+  proved require @is_valid() and @is_growing(id)
+
+  claim @is_valid() and keeps_stages(@blocks, old @blocks) and @blocks[id].is_gap_stale
+  claim @size_of(id) == size and keeps_other_sizes(@blocks, old @blocks, id)
 
   count = size - @blocks[id].size()
   has_room = @blocks[id].size() > 0 and count <= @gap(id)
@@ -173,6 +207,14 @@ pub fn Arena.grow_past_claim(edit self, id: u32, size: ByteCount, expected: Byte
 // neither fits, this returns false and leaves the block where it was, or links an empty one where
 // there's most room.
 fn Arena.move_to_fit(edit self, id: u32, size: ByteCount, expected: ByteCount) -> Bool {
+  proved require @is_valid() and @is_growing(id) and @size_of(id) < size <= expected
+  proved require size - @size_of(id) <= @free_bytes()
+
+  claim @is_valid_but_for(id) and @owns_gap(id) and keeps_stages(@blocks, old @blocks)
+  claim @size_of(id) == (old self).size_of(id) and @used == old @used
+  claim moves_no_others(@blocks, old @blocks, id)
+  claim if result { @blocks[id].start + size <= @limit(id) }
+
   before = copy @blocks[id]
 
   // This comes before the search, since the block's own place may be part of what fits.
@@ -200,13 +242,25 @@ fn Arena.move_to_fit(edit self, id: u32, size: ByteCount, expected: ByteCount) -
 
 // Returns the owner of a hole for the expected size, or else of the largest one if `size` fits.
 fn Arena.hole_for(self, size: ByteCount, expected: ByteCount) -> u32? {
+  proved require @is_valid() and 0 < size <= expected
+
+  claim if result is some(owner) { @owns_gap(owner) and @holes.size_of(owner) >= size }
+
   hole = try (@holes.find(expected) else @holes.largest())
   if hole.size >= size { hole.id } else { none }
 }
 
 // Returns the owner of the widest gap. The memory mustn't be full.
 fn Arena.widest_gap(edit self) -> u32 {
+  proved require @is_valid()
+
+  claim @is_valid() and @owns_gap(result)
+  claim leaves_others(@blocks, old @blocks, -1) and keeps_stages(@blocks, old @blocks)
+
   while @stale_gaps.pop() is some(id) {
+    invariant @is_valid()
+    invariant leaves_others(@blocks, old @blocks, -1) and keeps_stages(@blocks, old @blocks)
+
     @blocks[id].is_gap_stale = false
     @blocks[id].quick_room = 0
     is_linked = id == head or @blocks[id].size() > 0
@@ -219,6 +273,12 @@ fn Arena.widest_gap(edit self) -> u32 {
 // Makes room for `size` bytes at the far end of a gap, and returns where it starts. What's spare is
 // shared with the owner, since a block with no room would be copied again on its next append.
 fn Arena.take_claim(edit self, owner: u32, size: ByteCount, expected: ByteCount) -> ByteCount {
+  proved require @is_valid() and @owns_gap(owner) and size <= expected
+  proved require @blocks[owner].end + size <= @limit(owner)
+
+  claim @is_valid_but_for(owner) and @blocks[owner].claim_end <= result <= @limit(owner) - size
+  claim moves_no_others(@blocks, old @blocks, -1) and keeps_stages(@blocks, old @blocks)
+
   room = min(expected - size, (@gap(owner) - size) / 2)
   start = @blocks[@blocks[owner].next].start - room - size
   @cut_claim(owner, start)
@@ -227,6 +287,15 @@ fn Arena.take_claim(edit self, owner: u32, size: ByteCount, expected: ByteCount)
 
 // Takes the part of a block's claim that lies beyond `limit`.
 fn Arena.cut_claim(edit self, id: u32, limit: Int) {
+  proved require @is_laid_out() and id < @blocks.size and limit >= @blocks[id].end
+
+  claim @is_laid_out()
+  claim @blocks == (old @blocks).with_item_at(id, Block {
+    ..(old @blocks)[id],
+    claim_end: min((old @blocks)[id].claim_end, limit),
+    quick_room: 0,
+  })
+
   taken = max(@blocks[id].claim_end - limit, 0)
   @blocks[id].claim_end -= taken
   @blocks[id].quick_room = 0
@@ -238,28 +307,92 @@ fn Arena.cut_claim(edit self, id: u32, limit: Int) {
 // They all get a share of what's spare. Packing them tight would make each one's next append start
 // another slide, which copies ten times as much in a heap that's 90% full.
 fn Arena.spread(edit self, id: u32, count: ByteCount) {
+  proved require @is_valid_but_for(id)
+    and @owns_gap(id)
+    and @is_growing(id)
+    and 0 < count <= @free_bytes()
+
+  claim @is_valid_but_for(id) and @owns_gap(id) and @blocks[id].end + count <= @limit(id)
+  claim keeps_other_sizes(@blocks, old @blocks, -1) and keeps_stages(@blocks, old @blocks)
+
   targets = @targets_in(@window_around(id, count), id, count)
-  for target in targets { @cut_claim(target.id, @blocks[target.id].end + target.gap) }
+  @cut_claims_for(targets)
+  @slide_to(targets)
+  spec slid = self
+  spec place = @rank(id) - @rank(targets[0].id)
+  proof neighbors_in_plan(self, targets, place)
+  prove targets[place].id == id and @blocks[id].end + count <= @limit(id)
+  for done, target in targets {
+    invariant @is_laid_out() and is_covered(@blocks, @memory.size)
+    invariant only_marks_gaps(@blocks, slid.blocks)
+    invariant every other: u32 {
+      other == id
+        or @is_indexed(other)
+        or @is_planned(targets, other) and @rank(other) >= @rank(targets[0].id) + done
+    }
+
+    @reindex(target.id)
+  }
+}
+
+fn Arena.cut_claims_for(edit self, targets: [Target]) {
+  proved require @is_laid_out() and is_covered(@blocks, @memory.size) and @is_plan(targets)
+
+  claim @is_laid_out() and is_covered(@blocks, @memory.size) and @is_ready_for(targets)
+  claim @differs_within(old self, targets) and moves_no_others(@blocks, old @blocks, -1)
+
+  for done, target in targets {
+    invariant @is_laid_out() and is_covered(@blocks, @memory.size)
+    invariant @differs_within(old self, targets) and moves_no_others(@blocks, old @blocks, -1)
+    invariant every k in 0..done { @fits(targets[k]) }
+
+    @cut_claim(target.id, @blocks[target.id].end + target.gap)
+  }
+}
+
+fn Arena.slide_to(edit self, targets: [Target]) {
+  proved require @is_laid_out() and is_covered(@blocks, @memory.size) and @is_ready_for(targets)
+
+  claim @is_laid_out() and is_covered(@blocks, @memory.size) and @differs_within(old self, targets)
+  claim @is_plan(targets) and every target in targets { @blocks[target.id].start == target.start }
 
   if targets.last() is some(last) { @reach(last.start + @blocks[last.id].size()) }
 
   // In this order, no block lands on one that has yet to move.
-  for target in targets {
-    if target.start < @blocks[target.id].start { @slide(target.id, target.start) }
+  for done, target in targets {
+    invariant @is_sliding(old self, targets)
+    invariant every k in 0..done { @blocks[targets[k].id].start <= targets[k].start }
+
+    if target.start < @blocks[target.id].start {
+      proof neighbors_in_plan(self, targets, done)
+      @slide(target.id, target.start)
+    }
   }
 
-  for target in reverse targets {
-    if target.start > @blocks[target.id].start { @slide(target.id, target.start) }
-  }
+  for left, target in reverse targets {
+    invariant @is_sliding(old self, targets)
+    invariant every each in targets { @blocks[each.id].start <= each.start }
+    invariant every k in left..targets.size { @blocks[targets[k].id].start == targets[k].start }
 
-  for target in targets { @reindex(target.id) }
+    if target.start > @blocks[target.id].start {
+      proof neighbors_in_plan(self, targets, left)
+      @slide(target.id, target.start)
+    }
+  }
 }
 
 // Widens a window around a block, as evenly as it can, until it's roomy enough.
 fn Arena.window_around(self, id: u32, count: ByteCount) -> Window {
+  proved require @is_valid_but_for(id) and @owns_gap(id) and id != head and count <= @free_bytes()
+
+  claim @is_window(result, id) and result.free >= count
+
   var window = Window { first: id, last: id, length: 1, bytes: @blocks[id].size(), free: @gap(id) }
   var front_bytes = 0, back_bytes = 0
+  proof counts_one_more(self, id)
   while not @is_roomy(window, count) {
+    invariant @is_window(window, id)
+
     var added = @blocks[window.last].next
     is_back_cheaper =
       back_bytes + @blocks[added].size() <= front_bytes + @blocks[window.first].size()
@@ -273,6 +406,7 @@ fn Arena.window_around(self, id: u32, count: ByteCount) -> Window {
       window.first = added
     }
 
+    proof counts_one_more(self, added)
     window.length += 1
     window.bytes += @blocks[added].size()
     window.free += @gap(added)
@@ -291,20 +425,44 @@ fn Arena.is_roomy(self, window: Window, count: ByteCount) -> Bool {
 // Lays a window out again, with `count` extra bytes for the block `id`. What's spare goes to the
 // blocks that can still grow, about half of it evenly and half by their sizes.
 fn Arena.targets_in(self, window: Window, id: u32, count: ByteCount) -> List<Target> {
-  var ids: List<u32> = [window.first]
-  for i in 1..window.length { ids.push(@blocks[ids[i - 1]].next) }
+  proved require @is_laid_out() and @is_window(window, id) and @is_growing(id)
+  proved require window.free >= count
 
+  claim @is_plan(result) and @is_planned(result, id)
+  claim result[@rank(id) - @rank(result[0].id)].gap >= count
+
+  ids = @ids_in(window)
   even_weight = window.bytes / window.length + 1
   weights = ids.map(each => {
     if @blocks[each].stage is :growing { even_weight + @blocks[each].size() } else { 0 }
   })
 
-  total_weight = weights.sum()
-  gaps = weights.map(weight => Int(i128(window.free - count) * weight / total_weight))
+  prove weights[@rank(id) - @rank(window.first)] > 0
+  proof item_is_within_sum(weights, @rank(id) - @rank(window.first))
+  gaps = shares_of(window.free - count, weights)
   left_over = window.free - gaps.sum()
 
+  spec first = @rank(window.first)
   var targets = List<Target>(), start: Int = @blocks[window.first].start
   for i, each in ids {
+    invariant targets.size == i and start >= @blocks[window.first].start
+    invariant start
+      == @blocks[window.first].start
+        + @bytes_before(first + i)
+        - @bytes_before(first)
+        + gaps[..i].sum()
+        + if first + i > @rank(id) { left_over } else { 0 }
+    invariant i == 0 or targets[0].start == @blocks[window.first].start
+    invariant every k, target in targets {
+      target.id == ids[k]
+        and target.gap >= (if ids[k] == id { count } else { 0 })
+        and @blocks[window.first].start <= target.start
+        and @end_of(target) <= start
+    }
+
+    invariant @are_apart(targets)
+
+    proof counts_one_more(self, each)
     gap = if each == id { gaps[i] + left_over } else { gaps[i] }
     targets.push(Target { id: each, start, gap })
     start += @blocks[each].size() + gap
@@ -313,8 +471,43 @@ fn Arena.targets_in(self, window: Window, id: u32, count: ByteCount) -> List<Tar
   targets
 }
 
+fn Arena.ids_in(self, window: Window) -> List<u32> {
+  proved require @is_laid_out() and @is_window(window, window.first)
+
+  claim result.size == window.length
+  claim every i, id in result { id < @blocks.size and @rank(id) == @rank(window.first) + i }
+
+  var ids: List<u32> = [window.first]
+  for i in 1..window.length {
+    invariant ids.size == i
+    invariant every k, id in ids { id < @blocks.size and @rank(id) == @rank(window.first) + k }
+
+    ids.push(@blocks[ids[i - 1]].next)
+  }
+
+  ids
+}
+
+// Divides an amount in proportion to the weights, and rounds each share down.
+fn shares_of(amount: ByteCount, weights: [Int]) -> List<Int> {
+  proved require weights.all(weight => weight >= 0) and weights.sum() > 0
+
+  claim result.size == weights.size and result.all(share => share >= 0) and result.sum() <= amount
+
+  total_weight = weights.sum()
+  proof shares_are_within(amount, weights, total_weight)
+  weights.map(weight => Int(i128(amount) * weight / total_weight))
+}
+
 // Moves a block and its claim, between the same neighbors.
 fn Arena.slide(edit self, id: u32, start: ByteCount) {
+  proved require @is_laid_out() and @owns_gap(id) and id != head
+  proved require @blocks[@blocks[id].previous].claim_end <= start
+  proved require start + @blocks[id].claim_end - @blocks[id].start <= @limit(id)
+
+  claim @is_laid_out() and @memory.size == old @memory.size
+  claim @blocks == (old @blocks).with_item_at(id, (old @blocks)[id].moved_to(start))
+
   distance = start - @blocks[id].start
   @copy_bytes(@blocks[id].start, start, @blocks[id].size())
   edit block = @blocks[id]
@@ -325,6 +518,17 @@ fn Arena.slide(edit self, id: u32, start: ByteCount) {
 
 // Sets the size of a block that has room for it, and claims up to `expected` from its own gap.
 fn Arena.resize(edit self, id: u32, size: ByteCount, expected: ByteCount) {
+  proved require @is_valid_but_for(id) and @owns_gap(id) and @blocks[id].stage is not :unused
+  proved require 0 < size <= expected and @blocks[id].start + size <= @limit(id)
+
+  claim @is_laid_out() and @is_settled_but_for(-1) and @blocks[id].is_gap_stale
+  claim leaves_others(@blocks, old @blocks, id) and keeps_stages(@blocks, old @blocks)
+  claim every other in 0..@blocks.size { other == id or @blocks[other] == (old @blocks)[other] }
+  claim @blocks[id].start == (old @blocks)[id].start
+    and @size_of(id) == size
+    and @blocks[id].quick_room == 0
+  claim @blocks[id].claim_end == min(@blocks[id].start + expected, (old self).limit(id))
+
   limit = @blocks[@blocks[id].next].start
   edit block = @blocks[id]
   if size > limit - block.start { panic("a block can't grow over the next one") }
@@ -333,11 +537,27 @@ fn Arena.resize(edit self, id: u32, size: ByteCount, expected: ByteCount) {
   @used += size - block.size()
   @reserved += claim_end - block.claim_end
   (block.end, block.claim_end) = (block.start + size, claim_end)
+  block.quick_room = 0
   @reindex(id)
 }
 
 // Puts a block in the hole of `previous`. Its own hole isn't indexed until it's resized.
 fn Arena.link(edit self, id: u32, previous: u32, start: ByteCount, size: ByteCount) {
+  proved require @is_valid_but_for(previous) and @is_growing(id) and not @is_linked(id)
+  proved require @owns_gap(previous) and (previous == head or @size_of(previous) > 0)
+  proved require @blocks[previous].claim_end <= start <= @limit(previous) - size
+
+  claim @is_laid_out() and @is_settled_but_for(id) and @owns_gap(id)
+  claim leaves_others(@blocks, old @blocks, id) and keeps_stages(@blocks, old @blocks)
+  claim every other in 0..@blocks.size {
+    @blocks[other].quick_room == (old @blocks)[other].quick_room
+  }
+
+  claim @blocks[id].start == start
+    and @size_of(id) == size
+    and @limit(id) == (old self).limit(previous)
+  claim @used == old @used + size
+
   next = @blocks[previous].next
   end = start + size
   @blocks[id] = Block { ..@blocks[id], start, end, claim_end: end, previous, next }
@@ -345,15 +565,24 @@ fn Arena.link(edit self, id: u32, previous: u32, start: ByteCount, size: ByteCou
   @reserved += size
   @blocks[previous].next = id
   @blocks[next].previous = id
+  @order = proof_only(@order.linking(id, @rank(previous) + 1))
   @reindex(previous)
 }
 
 // Empties a block, and adds its place to the hole in front of it. The memory isn't touched.
 fn Arena.unlink(edit self, id: u32) {
+  proved require @is_valid() and @size_of(id) > 0
+
+  claim @is_valid() and @size_of(id) == 0 and @used == old @used - (old self).size_of(id)
+  claim leaves_others(@blocks, old @blocks, id) and keeps_stages(@blocks, old @blocks)
+  claim @owns_gap((old @blocks)[id].previous)
+    and @limit((old @blocks)[id].previous) == (old self).limit(id)
+
   block = copy @blocks[id]
   @blocks[block.previous].next = block.next
   @blocks[block.next].previous = block.previous
   @blocks[id] = Block { ..block, start: 0, end: 0, claim_end: 0, quick_room: 0 }
+  @order = proof_only(@order.unlinking(id))
   @used -= block.size()
   @reserved -= block.claim_end - block.start
   @holes.set(id, 0)
@@ -369,6 +598,10 @@ inline fn Arena.reach(edit self, end: ByteCount) {
 // But that writes zeros over claims. So a heap that's mostly claims changes to a list that's
 // made at full size, whose pages cost nothing until they're written.
 fn Arena.extend_memory(edit self, end: ByteCount) {
+  proved require @memory.size < end <= @capacity
+
+  claim end <= @memory.size <= @capacity
+
   @may_zero = max(@may_zero, max_zeroed_ratio * @used)
   if end <= @may_zero {
     // Left to itself, the list could double to well past the capacity.
@@ -377,6 +610,8 @@ fn Arena.extend_memory(edit self, end: ByteCount) {
   } else {
     var whole = List.filled(@capacity, u8(0))
     for at in 0..@memory.size by page_size {
+      invariant whole.size == @capacity
+
       page = @memory[at..].first_items(page_size)
       if page != blank_page[..page.size] { whole[at..at + page.size].copy_from(page) }
     }
@@ -394,6 +629,14 @@ fn Arena.copy_bytes(edit self, from: ByteCount, to: ByteCount, count: ByteCount)
 
 // This has to follow every change to a linked block's hole.
 fn Arena.reindex(edit self, id: u32) {
+  proved require @is_laid_out() and @owns_gap(id)
+
+  claim @is_laid_out() and only_marks_gaps(@blocks, old @blocks)
+  claim @blocks == (old @blocks).with_item_at(id, Block { ..(old @blocks)[id], is_gap_stale: true })
+  claim @is_indexed(id) and every other: u32 {
+    if (old self).is_indexed(other) { @is_indexed(other) }
+  }
+
   @holes.set(id, @blocks[@blocks[id].next].start - @blocks[id].claim_end)
   @mark_gap_stale(id)
 }

@@ -54,8 +54,26 @@ pub type BufferHeap {
   histories: List<History> = [],
   meter: Meter,
 }
+  claim @arena.is_valid()
+  claim every pub method except [bytes] {
+    @arena.capacity == old @arena.capacity and @options == old @options
+  }
+
+// No two buffers or claims overlap, and all of them are inside the heap.
+pub proof fn buffers_stay_apart(heap: BufferHeap, one: Buffer, other: Buffer) {
+  claim if heap.placement(one) returns a { a.offset + a.size + a.claimed <= heap.arena.capacity }
+  claim if one.id != other.id
+      and heap.placement(one) returns a
+      and heap.placement(other) returns b {
+    a.offset + a.size + a.claimed <= b.offset or b.offset + b.size + b.claimed <= a.offset
+  }
+}
 
 pub fn BufferHeap.new(capacity: ByteCount, options: Options = Options {}) -> BufferHeap {
+  claim result.arena.capacity == capacity
+    and result.available() == capacity
+    and result.options == options
+
   BufferHeap { options, arena: Arena(capacity), meter: Meter(options.default_size) }
 }
 
@@ -78,7 +96,11 @@ pub fn BufferHeap.predict(self, label: Label, size: ByteCount = 1) -> ByteCount 
 }
 
 // How many more bytes the buffers can hold between them. Claimed bytes count as available.
-pub fn BufferHeap.available(self) -> ByteCount { @arena.available() }
+pub fn BufferHeap.available(self) -> ByteCount {
+  claim result == @arena.free_bytes()
+
+  @arena.available()
+}
 
 // Returns an empty buffer. It takes its place in the heap, and its claim, when it first grows.
 pub fn BufferHeap.open(edit self, label: Label) -> Buffer {
@@ -172,6 +194,8 @@ inline fn BufferHeap.extend(edit self, buffer: Buffer, count: Size) -> Int fails
 
 // For growth that may outgrow the claim, or the capacity that doubling would have given the buffer.
 inline fn BufferHeap.extend_slowly(edit self, buffer: Buffer, count: ByteCount) {
+  proved require @accepts(buffer, count)
+
   from = @arena.blocks[buffer.id].size()
   to = from + count
   if count <= @arena.blocks[buffer.id].claimed() {
