@@ -116,6 +116,11 @@ pub fn Arena.add(edit self) -> u32 {
   proved require @is_valid()
 
   claim @is_valid()
+  claim @is_growing(result) and @size_of(result) == 0
+  claim result == old @blocks.size or (old @blocks)[result].stage is :unused
+  claim old @blocks.size <= @blocks.size
+    and every id, block in old @blocks { id == result or @blocks[id] == block }
+  claim every id in old @blocks.size..@blocks.size { id == result }
 
   if @vacant.pop() is some(id) {
     @blocks[id].stage = :growing
@@ -132,6 +137,11 @@ pub fn Arena.remove(edit self, id: u32) {
   proved require @is_valid() and id < @blocks.size and @blocks[id].stage is not :unused
 
   claim @is_valid()
+  claim @blocks[id].stage is :unused and leaves_others(@blocks, old @blocks, id)
+  claim every other, block in old @blocks {
+    @blocks[other].generation == block.generation + Int(other == id)
+      and (other == id or @blocks[other].stage == block.stage)
+  }
 
   if @blocks[id].size() > 0 { @unlink(id) }
   @blocks[id].generation += 1
@@ -144,6 +154,13 @@ pub fn Arena.finish(edit self, id: u32) {
   proved require @is_valid() and @is_growing(id)
 
   claim @is_valid()
+  claim leaves_others(@blocks, old @blocks, id)
+  claim @blocks[id].start == (old @blocks)[id].start and @blocks[id].end == (old @blocks)[id].end
+  claim @blocks[id].claim_end == @blocks[id].end
+  claim every other, block in old @blocks {
+    @blocks[other].generation == block.generation
+      and @blocks[other].stage == if other == id { Stage.finished } else { block.stage }
+  }
 
   size = @blocks[id].size()
   if @blocks[id].claimed() > 0 { @resize(id, size, size) }
@@ -155,6 +172,7 @@ pub inline fn Arena.grow_quickly(edit self, id: u32, count: Size) {
   proved require @is_valid() and @is_growing(id)
 
   claim @is_valid()
+  claim @only_adds_to(old self, id)
 
   edit block = @blocks[id]
   block.end += count
@@ -167,6 +185,7 @@ pub inline fn Arena.allow_quick_growth(edit self, id: u32, count: ByteCount) {
   proved require @is_valid() and id < @blocks.size and @blocks[id].is_gap_stale
 
   claim @is_valid()
+  claim @keeps_contents(old self, -1)
 
   room = min(min(count, @blocks[id].claimed()), u16.max_value() - 1)
   @reach(@blocks[id].end + room)
@@ -178,6 +197,7 @@ pub inline fn Arena.grow_within_claim(edit self, id: u32, count: Size) {
   proved require @is_valid() and @is_growing(id)
 
   claim @is_valid() and @blocks[id].is_gap_stale
+  claim @only_adds_to(old self, id)
 
   @blocks[id].end += count
   @blocks[id].quick_room = 0
@@ -195,6 +215,7 @@ pub fn Arena.grow_past_claim(edit self, id: u32, size: ByteCount, expected: Byte
 
   claim @is_valid() and keeps_stages(@blocks, old @blocks) and @blocks[id].is_gap_stale
   claim @size_of(id) == size and keeps_other_sizes(@blocks, old @blocks, id)
+  claim @only_adds_to(old self, id)
 
   count = size - @blocks[id].size()
   has_room = @blocks[id].size() > 0 and count <= @gap(id)
@@ -214,6 +235,7 @@ fn Arena.move_to_fit(edit self, id: u32, size: ByteCount, expected: ByteCount) -
   claim @size_of(id) == (old self).size_of(id) and @used == old @used
   claim moves_no_others(@blocks, old @blocks, id)
   claim if result { @blocks[id].start + size <= @limit(id) }
+  claim @keeps_contents(old self, -1)
 
   before = copy @blocks[id]
 
@@ -314,6 +336,7 @@ fn Arena.spread(edit self, id: u32, count: ByteCount) {
 
   claim @is_valid_but_for(id) and @owns_gap(id) and @blocks[id].end + count <= @limit(id)
   claim keeps_other_sizes(@blocks, old @blocks, -1) and keeps_stages(@blocks, old @blocks)
+  claim @keeps_contents(old self, -1)
 
   targets = @targets_in(@window_around(id, count), id, count)
   @cut_claims_for(targets)
@@ -355,12 +378,13 @@ fn Arena.slide_to(edit self, targets: [Target]) {
 
   claim @is_laid_out() and is_covered(@blocks, @memory.size) and @differs_within(old self, targets)
   claim @is_plan(targets) and every target in targets { @blocks[target.id].start == target.start }
+  claim @keeps_contents(old self, -1)
 
   if targets.last() is some(last) { @reach(last.start + @blocks[last.id].size()) }
 
   // In this order, no block lands on one that has yet to move.
   for done, target in targets {
-    invariant @is_sliding(old self, targets)
+    invariant @is_sliding(old self, targets) and @keeps_contents(old self, -1)
     invariant every k in 0..done { @blocks[targets[k].id].start <= targets[k].start }
 
     if target.start < @blocks[target.id].start {
@@ -370,7 +394,7 @@ fn Arena.slide_to(edit self, targets: [Target]) {
   }
 
   for left, target in reverse targets {
-    invariant @is_sliding(old self, targets)
+    invariant @is_sliding(old self, targets) and @keeps_contents(old self, -1)
     invariant every each in targets { @blocks[each.id].start <= each.start }
     invariant every k in left..targets.size { @blocks[targets[k].id].start == targets[k].start }
 
@@ -502,11 +526,13 @@ fn shares_of(amount: ByteCount, weights: [Int]) -> List<Int> {
 // Moves a block and its claim, between the same neighbors.
 fn Arena.slide(edit self, id: u32, start: ByteCount) {
   proved require @is_laid_out() and @owns_gap(id) and id != head
+  proved require is_covered(@blocks, @memory.size) and start + @size_of(id) <= @memory.size
   proved require @blocks[@blocks[id].previous].claim_end <= start
   proved require start + @blocks[id].claim_end - @blocks[id].start <= @limit(id)
 
   claim @is_laid_out() and @memory.size == old @memory.size
   claim @blocks == (old @blocks).with_item_at(id, (old @blocks)[id].moved_to(start))
+  claim @keeps_contents(old self, -1)
 
   distance = start - @blocks[id].start
   @copy_bytes(@blocks[id].start, start, @blocks[id].size())
@@ -601,6 +627,7 @@ fn Arena.extend_memory(edit self, end: ByteCount) {
   proved require @memory.size < end <= @capacity
 
   claim end <= @memory.size <= @capacity
+  claim (old @memory).is_prefix_of(@memory)
 
   @may_zero = max(@may_zero, max_zeroed_ratio * @used)
   if end <= @may_zero {
@@ -611,6 +638,9 @@ fn Arena.extend_memory(edit self, end: ByteCount) {
     var whole = List.filled(@capacity, u8(0))
     for at in 0..@memory.size by page_size {
       invariant whole.size == @capacity
+      invariant every i in 0..@capacity {
+        whole[i] == if i < min(at, @memory.size) { @memory[i] } else { 0 }
+      }
 
       page = @memory[at..].first_items(page_size)
       if page != blank_page[..page.size] { whole[at..at + page.size].copy_from(page) }
@@ -621,6 +651,12 @@ fn Arena.extend_memory(edit self, end: ByteCount) {
 }
 
 fn Arena.copy_bytes(edit self, from: ByteCount, to: ByteCount, count: ByteCount) {
+  proved require count == 0 or max(from, to) + count <= @memory.size
+
+  claim @memory.size == old @memory.size
+  claim count == 0 or @memory[to..to + count] == (old @memory)[from..from + count]
+  claim every at in 0..@memory.size { to <= at < to + count or @memory[at] == (old @memory)[at] }
+
   if count == 0 or from == to { return }
   @memory.copy_items(from, to, count)
   @moves += 1

@@ -4,7 +4,9 @@
 
 pub module
 
-import ./arena { Arena }
+part proofs/headroom
+
+import ./arena { Arena, keeps_stages, leaves_others }
 import ./history { History, doubled_size }
 import ./short_copy { copy_bytes }
 import ./size_class
@@ -104,6 +106,14 @@ pub fn BufferHeap.available(self) -> ByteCount {
 
 // Returns an empty buffer. It takes its place in the heap, and its claim, when it first grows.
 pub fn BufferHeap.open(edit self, label: Label) -> Buffer {
+  claim @is_live(result) and @arena.is_growing(result.id) and @contents(result).is_empty()
+  claim result.label == label
+  claim every other: Buffer {
+    if (old self).is_live(other) { other.id != result.id }
+  }
+
+  claim @keeps_others(old self, result)
+
   id = @arena.add()
   Buffer { id, label, generation: @arena.blocks[id].generation }
 }
@@ -112,6 +122,8 @@ pub fn BufferHeap.append(edit self, buffer: Buffer, bytes: [u8]) fails Problem {
   claim succeeds == (old self).accepts(buffer, bytes.size)
   claim if fails { identical(self, old self) }
   claim if (old self).is_within_claim(buffer, bytes.size) { @has_layout_of(old self) }
+  claim if succeeds { @contents(buffer) == (old self).contents(buffer) + bytes }
+  claim keeps_stages(@arena.blocks, old @arena.blocks) and @keeps_others(old self, buffer)
 
   at = @extend(buffer, bytes.size)
   @arena.fetch_ahead(buffer.id, bytes.size)
@@ -123,6 +135,11 @@ pub fn BufferHeap.grow(edit self, buffer: Buffer, count: Size) fails Problem {
   claim succeeds == (old self).accepts(buffer, count)
   claim if fails { identical(self, old self) }
   claim if (old self).is_within_claim(buffer, count) { @has_layout_of(old self) }
+  claim if succeeds {
+    @contents(buffer) == (old self).contents(buffer) + repeated_byte(0, count)
+  }
+
+  claim keeps_stages(@arena.blocks, old @arena.blocks) and @keeps_others(old self, buffer)
 
   at = @extend(buffer, count)
   @arena.fetch_ahead(buffer.id, count)
@@ -135,7 +152,16 @@ pub fn BufferHeap.bytes(self, buffer: Buffer) -> edit [u8] fails Problem {
   @arena.bytes(buffer.id)
 }
 
+// `bytes` can't have claims of its own, since it returns a place.
+pub proof fn bytes_are_the_contents(heap: BufferHeap, buffer: Buffer) {
+  claim if heap.is_live(buffer) { heap.bytes(buffer) == heap.contents(buffer) }
+  claim if heap.bytes(buffer) returns _ { heap.is_live(buffer) }
+}
+
 pub fn BufferHeap.placement(self, buffer: Buffer) -> Placement fails Problem {
+  claim succeeds == @is_live(buffer)
+  claim if succeeds { result.size == @contents(buffer).size }
+
   @check_is_live(buffer)
   block = @arena.blocks[buffer.id]
   Placement { offset: block.start, size: block.size(), claimed: block.claimed() }
@@ -144,6 +170,12 @@ pub fn BufferHeap.placement(self, buffer: Buffer) -> Placement fails Problem {
 // Says that a buffer won't grow any more. Its label learns its size now, and its claim is given up.
 // Call this for a buffer that you'll keep for a while. Calling it again does nothing.
 pub fn BufferHeap.finish(edit self, buffer: Buffer) fails Problem {
+  claim succeeds == (old self).is_live(buffer)
+  claim if fails { identical(self, old self) }
+  claim if succeeds { @is_live(buffer) and not @arena.is_growing(buffer.id) }
+  claim @contents(buffer) == (old self).contents(buffer) and @keeps_others(old self, buffer)
+  claim leaves_others(@arena.blocks, old @arena.blocks, buffer.id)
+
   @check_is_live(buffer)
   if @arena.blocks[buffer.id].stage is :finished { return }
   size = @arena.blocks[buffer.id].size()
@@ -154,6 +186,12 @@ pub fn BufferHeap.finish(edit self, buffer: Buffer) fails Problem {
 
 // Releases a buffer's memory. Its label learns its size, unless `finish` has seen to that.
 pub fn BufferHeap.free(edit self, buffer: Buffer) fails Problem {
+  claim succeeds == (old self).is_live(buffer)
+  claim if fails { identical(self, old self) }
+  claim if succeeds { not @is_live(buffer) and @contents(buffer).is_empty() }
+  claim @keeps_others(old self, buffer)
+    and leaves_others(@arena.blocks, old @arena.blocks, buffer.id)
+
   @check_is_live(buffer)
   size = @arena.blocks[buffer.id].size()
   is_finished = @arena.blocks[buffer.id].stage is :finished
@@ -174,6 +212,16 @@ pub fn BufferHeap.report(self) -> Report {
 // Adds `count` bytes to a buffer, and returns where they are in the memory. The caller has to
 // overwrite them, since they may hold what another buffer left behind.
 inline fn BufferHeap.extend(edit self, buffer: Buffer, count: Size) -> Int fails Problem {
+  claim succeeds == (old self).accepts(buffer, count)
+  claim if fails { identical(self, old self) }
+  claim if (old self).is_within_claim(buffer, count) { @has_layout_of(old self) }
+  claim keeps_stages(@arena.blocks, old @arena.blocks)
+    and @arena.only_adds_to(old @arena, buffer.id)
+  claim if succeeds {
+    @arena.size_of(buffer.id) == (old @arena).size_of(buffer.id) + count
+      and result == @arena.blocks[buffer.id].end - count
+  }
+
   @check_is_live(buffer)
   if @arena.blocks[buffer.id].stage is :finished { fail :finished }
   if not @arena.can_hold(count) {
@@ -195,6 +243,10 @@ inline fn BufferHeap.extend(edit self, buffer: Buffer, count: Size) -> Int fails
 // For growth that may outgrow the claim, or the capacity that doubling would have given the buffer.
 inline fn BufferHeap.extend_slowly(edit self, buffer: Buffer, count: ByteCount) {
   proved require @accepts(buffer, count)
+  claim if (old self).is_within_claim(buffer, count) { @has_layout_of(old self) }
+  claim keeps_stages(@arena.blocks, old @arena.blocks)
+    and @arena.only_adds_to(old @arena, buffer.id)
+  claim @arena.size_of(buffer.id) == (old @arena).size_of(buffer.id) + count
 
   from = @arena.blocks[buffer.id].size()
   to = from + count
@@ -245,5 +297,25 @@ spec fn BufferHeap.has_layout_of(self, before: BufferHeap) -> Bool {
   @arena.blocks.size == before.arena.blocks.size and every id, block in @arena.blocks {
     block.start == before.arena.blocks[id].start
       and block.claim_end == before.arena.blocks[id].claim_end
+  }
+}
+
+spec fn BufferHeap.is_live(self, buffer: Buffer) -> Bool {
+  @arena.blocks.get(buffer.id) is some(block)
+    and block.generation == buffer.generation
+    and block.stage is not :unused
+}
+
+// What `bytes` returns.
+spec fn BufferHeap.contents(self, buffer: Buffer) -> [u8] { @arena.contents(buffer.id) }
+
+// Every other buffer is still there, with the same bytes, and can grow if it could before.
+spec fn BufferHeap.keeps_others(self, before: BufferHeap, buffer: Buffer) -> Bool {
+  every other: Buffer {
+    if other.id != buffer.id {
+      @is_live(other) == before.is_live(other)
+        and @arena.is_growing(other.id) == before.arena.is_growing(other.id)
+        and @contents(other) == before.contents(other)
+    }
   }
 }

@@ -324,3 +324,21 @@ proof fn item_is_within_sum(items: [Int], at: Int) {
 
   claim items[at] <= items.sum()
 }
+
+pub spec fn Arena.contents(self, id: Int) -> [u8] {
+  if @blocks.get(id) is some(block) and block.start < block.end <= @memory.size {
+    @memory[block.start..block.end]
+  } else {
+    []
+  }
+}
+
+// Every block but this one holds just what it did.
+pub spec fn Arena.keeps_contents(self, before: Arena, but: Int) -> Bool {
+  every id in 0..before.blocks.size { id == but or @contents(id) == before.contents(id) }
+}
+
+// Every block still starts with what it held, and the others have no more than that.
+pub spec fn Arena.only_adds_to(self, before: Arena, id: Int) -> Bool {
+  @keeps_contents(before, id) and before.contents(id).is_prefix_of(@contents(id))
+}

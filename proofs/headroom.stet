@@ -1,0 +1,13 @@
+// Rules about calls that can't have claims of their own.
+
+part of headroom
+
+// Writing through `bytes` changes that buffer, and no other.
+fn BufferHeap.overwrite(edit self, buffer: Buffer, bytes: [u8]) fails Problem {
+  proved require bytes.size == @contents(buffer).size
+
+  claim if succeeds { @contents(buffer) == bytes }
+  claim @keeps_others(old self, buffer)
+
+  @bytes(buffer).copy_from(bytes)
+}
