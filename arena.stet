@@ -216,6 +216,7 @@ pub fn Arena.grow_past_claim(edit self, id: u32, size: ByteCount, expected: Byte
   claim @is_valid() and keeps_stages(@blocks, old @blocks) and @blocks[id].is_gap_stale
   claim @size_of(id) == size and keeps_other_sizes(@blocks, old @blocks, id)
   claim @only_adds_to(old self, id)
+  claim @disturbs_least(old self, id)
 
   count = size - @blocks[id].size()
   has_room = @blocks[id].size() > 0 and count <= @gap(id)
@@ -236,16 +237,24 @@ fn Arena.move_to_fit(edit self, id: u32, size: ByteCount, expected: ByteCount) -
   claim moves_no_others(@blocks, old @blocks, id)
   claim if result { @blocks[id].start + size <= @limit(id) }
   claim @keeps_contents(old self, -1)
+  claim if (old self).has_space(id, size, :bytes) { result }
+  claim if (old self).has_space(id, size, :bytes_and_claims) {
+    result
+      and leaves_others(@blocks, old @blocks, id)
+      and @claim_bytes_taken == old @claim_bytes_taken
+  }
 
   before = copy @blocks[id]
 
   // This comes before the search, since the block's own place may be part of what fits.
   if before.size() > 0 { @unlink(id) }
 
+  proof space_has_owner(self, old self, id, size, :bytes_and_claims)
   if @hole_for(size, expected) is some(owner) {
     @link(id, owner, @blocks[owner].claim_end, before.size())
   } else {
     owner = @widest_gap()
+    proof space_has_owner(self, old self, id, size, :bytes)
     if @gap(owner) >= size {
       @link(id, owner, @take_claim(owner, size, expected), before.size())
     } else if before.size() > 0 {
@@ -267,6 +276,10 @@ fn Arena.hole_for(self, size: ByteCount, expected: ByteCount) -> u32? {
   proved require @is_valid() and 0 < size <= expected
 
   claim if result is some(owner) { @owns_gap(owner) and @holes.size_of(owner) >= size }
+  claim if @has_owner_of(size, :bytes_and_claims) { result is not none }
+  claim if @has_owner_of(expected, :bytes_and_claims) {
+    result is some(owner) and @holes.size_of(owner) >= expected
+  }
 
   hole = try (@holes.find(expected) else @holes.largest())
   if hole.size >= size { hole.id } else { none }
@@ -278,6 +291,11 @@ fn Arena.widest_gap(edit self) -> u32 {
 
   claim @is_valid() and @owns_gap(result)
   claim leaves_others(@blocks, old @blocks, -1) and keeps_stages(@blocks, old @blocks)
+  claim every id in 0..@blocks.size {
+    if @owns_gap(id) {
+      @limit(id) - @blocks[id].end <= @limit(result) - @blocks[result].end
+    }
+  }
 
   while @stale_gaps.pop() is some(id) {
     invariant @is_valid()

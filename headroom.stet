@@ -124,6 +124,7 @@ pub fn BufferHeap.append(edit self, buffer: Buffer, bytes: [u8]) fails Problem {
   claim if (old self).is_within_claim(buffer, bytes.size) { @has_layout_of(old self) }
   claim if succeeds { @contents(buffer) == (old self).contents(buffer) + bytes }
   claim keeps_stages(@arena.blocks, old @arena.blocks) and @keeps_others(old self, buffer)
+  claim if succeeds { @arena.disturbs_least(old @arena, buffer.id) }
 
   at = @extend(buffer, bytes.size)
   @arena.fetch_ahead(buffer.id, bytes.size)
@@ -140,6 +141,7 @@ pub fn BufferHeap.grow(edit self, buffer: Buffer, count: Size) fails Problem {
   }
 
   claim keeps_stages(@arena.blocks, old @arena.blocks) and @keeps_others(old self, buffer)
+  claim if succeeds { @arena.disturbs_least(old @arena, buffer.id) }
 
   at = @extend(buffer, count)
   @arena.fetch_ahead(buffer.id, count)
@@ -222,6 +224,8 @@ inline fn BufferHeap.extend(edit self, buffer: Buffer, count: Size) -> Int fails
       and result == @arena.blocks[buffer.id].end - count
   }
 
+  claim if succeeds { @arena.disturbs_least(old @arena, buffer.id) }
+
   @check_is_live(buffer)
   if @arena.blocks[buffer.id].stage is :finished { fail :finished }
   if not @arena.can_hold(count) {
@@ -247,6 +251,7 @@ inline fn BufferHeap.extend_slowly(edit self, buffer: Buffer, count: ByteCount) 
   claim keeps_stages(@arena.blocks, old @arena.blocks)
     and @arena.only_adds_to(old @arena, buffer.id)
   claim @arena.size_of(buffer.id) == (old @arena).size_of(buffer.id) + count
+  claim @arena.disturbs_least(old @arena, buffer.id)
 
   from = @arena.blocks[buffer.id].size()
   to = from + count

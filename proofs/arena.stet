@@ -342,3 +342,70 @@ pub spec fn Arena.keeps_contents(self, before: Arena, but: Int) -> Bool {
 pub spec fn Arena.only_adds_to(self, before: Arena, id: Int) -> Bool {
   @keeps_contents(before, id) and before.contents(id).is_prefix_of(@contents(id))
 }
+
+// What a request has to stay clear of.
+pub spec type Obstacle = bytes | bytes_and_claims
+
+spec fn Block.end_of(self, obstacle: Obstacle) -> Int {
+  if obstacle is :bytes { @end } else { @claim_end }
+}
+
+// Whether some stretch of the memory would hold this block at this size. It looks at no link and no
+// index.
+pub spec fn Arena.has_space(self, id: Int, size: Int, obstacle: Obstacle) -> Bool {
+  any at in 0..=@capacity - size { is_clear(@blocks, id, at, size, obstacle) }
+}
+
+spec fn is_clear(blocks: [Block], id: Int, at: Int, size: Int, obstacle: Obstacle) -> Bool {
+  every other, block in blocks {
+    other == id
+      or block.start == block.end
+      or block.end_of(obstacle) <= at
+      or at + size <= block.start
+  }
+}
+
+// Once a block is unlinked, any space that there was for it is behind one of the others.
+proof fn space_has_owner(arena: Arena, before: Arena, id: Int, size: Int, obstacle: Obstacle) {
+  require arena.is_valid() and arena.size_of(id) == 0 and size > 0
+  require arena.capacity == before.capacity and leaves_others(arena.blocks, before.blocks, id)
+
+  claim if before.has_space(id, size, obstacle) { arena.has_owner_of(size, obstacle) }
+
+  prove every at in 0..=arena.capacity - size {
+    if is_clear(before.blocks, id, at, size, obstacle) { arena.has_owner_of(size, obstacle) }
+  } by {
+    prove is_clear(arena.blocks, -1, at, size, obstacle)
+    walk_to_owner(arena, head, at, size, obstacle)
+  }
+}
+
+spec fn Arena.has_owner_of(self, size: Int, obstacle: Obstacle) -> Bool {
+  any owner in 0..@blocks.size {
+    @owns_gap(owner) and @blocks[owner].end_of(obstacle) + size <= @limit(owner)
+  }
+}
+
+proof fn walk_to_owner(arena: Arena, from: Int, at: Int, size: Int, obstacle: Obstacle) {
+  require arena.is_valid() and arena.owns_gap(from) and arena.blocks[from].end_of(obstacle) <= at
+  require 0 < size <= arena.capacity - at and is_clear(arena.blocks, -1, at, size, obstacle)
+  decreases arena.rank(tail) - arena.rank(from)
+
+  claim arena.has_owner_of(size, obstacle)
+
+  if arena.limit(from) < at + size {
+    walk_to_owner(arena, arena.blocks[from].next, at, size, obstacle)
+  }
+}
+
+// A block that has grown took nobody's claim if a hole would have held it, and moved nobody else if
+// a claim would have.
+pub spec fn Arena.disturbs_least(self, before: Arena, id: Int) -> Bool {
+  (if before.has_space(id, @size_of(id), :bytes_and_claims) {
+    leaves_others(@blocks, before.blocks, id) and @claim_bytes_taken == before.claim_bytes_taken
+  })
+    and (if before.has_space(id, @size_of(id), :bytes) {
+      moves_no_others(@blocks, before.blocks, id)
+    })
+    and keeps_other_sizes(@blocks, before.blocks, id)
+}
