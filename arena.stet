@@ -217,6 +217,7 @@ pub fn Arena.grow_past_claim(edit self, id: u32, size: ByteCount, expected: Byte
   claim @size_of(id) == size and keeps_other_sizes(@blocks, old @blocks, id)
   claim @only_adds_to(old self, id)
   claim @disturbs_least(old self, id)
+  claim @has_given_room(old self, id, expected)
 
   count = size - @blocks[id].size()
   has_room = @blocks[id].size() > 0 and count <= @gap(id)
@@ -244,12 +245,17 @@ fn Arena.move_to_fit(edit self, id: u32, size: ByteCount, expected: ByteCount) -
       and @claim_bytes_taken == old @claim_bytes_taken
   }
 
+  claim if (old self).has_space(id, expected, :bytes_and_claims) {
+    result and @blocks[id].start + expected <= @limit(id)
+  }
+
   before = copy @blocks[id]
 
   // This comes before the search, since the block's own place may be part of what fits.
   if before.size() > 0 { @unlink(id) }
 
   proof space_has_owner(self, old self, id, size, :bytes_and_claims)
+  proof space_has_owner(self, old self, id, expected, :bytes_and_claims)
   if @hole_for(size, expected) is some(owner) {
     @link(id, owner, @blocks[owner].claim_end, before.size())
   } else {

@@ -9,7 +9,7 @@ part proofs/headroom
 import ./arena { Arena, keeps_stages, leaves_others }
 import ./history { History, doubled_size }
 import ./short_copy { copy_bytes }
-import ./size_class
+import ./size_class { class_of, max_bytes }
 import ./usage { Meter }
 
 // A number of bytes, up to 2^48.
@@ -57,6 +57,13 @@ pub type BufferHeap {
   meter: Meter,
 }
   claim @arena.is_valid()
+
+  // Each name has a history of its own, which only `finish` and `free` add to.
+  claim @labels.size == @histories.size
+  claim every at, entry in @labels.entry_list() { entry.value.index == at }
+  claim every pub method except [bytes, label, finish, free] {
+    identical(@histories, old @histories)
+  }
   claim every pub method except [bytes] {
     @arena.capacity == old @arena.capacity and @options == old @options
   }
@@ -81,6 +88,15 @@ pub fn BufferHeap.new(capacity: ByteCount, options: Options = Options {}) -> Buf
 
 // Returns the label with this name, which is created on first use and kept for the heap's life.
 pub fn BufferHeap.label(edit self, name: Str) -> Label {
+  claim @labels.get(name) == result and result.index < @histories.size
+  claim identical(@arena, old @arena)
+    and identical(@histories[..old @histories.size], old @histories)
+  claim if (old @labels).get(name) is some(known) {
+    result == known and identical(self, old self)
+  } else {
+    result.index == old @histories.size and @histories[result.index].recorded.is_empty()
+  }
+
   if @labels.get(name) is some(known) { return known }
   label = Label { index: u32(@histories.size) }
   @labels[name] = label
@@ -91,6 +107,10 @@ pub fn BufferHeap.label(edit self, name: Str) -> Label {
 // Returns the size that a label's buffer is expected to end at, once it has reached `size` bytes.
 pub fn BufferHeap.predict(self, label: Label, size: ByteCount = 1) -> ByteCount {
   claim result >= size
+  claim if @lacks_history(label, max(size, 1)) {
+    result == doubled_size(max(size, 1), @options.default_size)
+  }
+
   claim terminates
   claim never allocates
 
@@ -125,6 +145,13 @@ pub fn BufferHeap.append(edit self, buffer: Buffer, bytes: [u8]) fails Problem {
   claim if succeeds { @contents(buffer) == (old self).contents(buffer) + bytes }
   claim keeps_stages(@arena.blocks, old @arena.blocks) and @keeps_others(old self, buffer)
   claim if succeeds { @arena.disturbs_least(old @arena, buffer.id) }
+  claim if succeeds and not (old self).is_within_claim(buffer, bytes.size) {
+    size = (old self).size_after(buffer, bytes.size)
+    @arena.has_given_room(old @arena, buffer.id, (old self).predict(buffer.label, size))
+      and if (old self).lacks_history(buffer.label, size) {
+        @arena.has_given_room(old @arena, buffer.id, doubled_size(size, @options.default_size))
+      }
+  }
 
   at = @extend(buffer, bytes.size)
   @arena.fetch_ahead(buffer.id, bytes.size)
@@ -142,6 +169,13 @@ pub fn BufferHeap.grow(edit self, buffer: Buffer, count: Size) fails Problem {
 
   claim keeps_stages(@arena.blocks, old @arena.blocks) and @keeps_others(old self, buffer)
   claim if succeeds { @arena.disturbs_least(old @arena, buffer.id) }
+  claim if succeeds and not (old self).is_within_claim(buffer, count) {
+    size = (old self).size_after(buffer, count)
+    @arena.has_given_room(old @arena, buffer.id, (old self).predict(buffer.label, size))
+      and if (old self).lacks_history(buffer.label, size) {
+        @arena.has_given_room(old @arena, buffer.id, doubled_size(size, @options.default_size))
+      }
+  }
 
   at = @extend(buffer, count)
   @arena.fetch_ahead(buffer.id, count)
@@ -162,7 +196,12 @@ pub proof fn bytes_are_the_contents(heap: BufferHeap, buffer: Buffer) {
 
 pub fn BufferHeap.placement(self, buffer: Buffer) -> Placement fails Problem {
   claim succeeds == @is_live(buffer)
-  claim if succeeds { result.size == @contents(buffer).size }
+  claim if succeeds {
+    block = @arena.blocks[buffer.id]
+    result.offset == block.start
+      and result.size == @contents(buffer).size
+      and result.claimed == block.claim_end - block.end
+  }
 
   @check_is_live(buffer)
   block = @arena.blocks[buffer.id]
@@ -177,6 +216,7 @@ pub fn BufferHeap.finish(edit self, buffer: Buffer) fails Problem {
   claim if succeeds { @is_live(buffer) and not @arena.is_growing(buffer.id) }
   claim @contents(buffer) == (old self).contents(buffer) and @keeps_others(old self, buffer)
   claim leaves_others(@arena.blocks, old @arena.blocks, buffer.id)
+  claim if succeeds { @has_learned(old self, buffer) }
 
   @check_is_live(buffer)
   if @arena.blocks[buffer.id].stage is :finished { return }
@@ -193,6 +233,7 @@ pub fn BufferHeap.free(edit self, buffer: Buffer) fails Problem {
   claim if succeeds { not @is_live(buffer) and @contents(buffer).is_empty() }
   claim @keeps_others(old self, buffer)
     and leaves_others(@arena.blocks, old @arena.blocks, buffer.id)
+  claim if succeeds { @has_learned(old self, buffer) }
 
   @check_is_live(buffer)
   size = @arena.blocks[buffer.id].size()
@@ -225,6 +266,13 @@ inline fn BufferHeap.extend(edit self, buffer: Buffer, count: Size) -> Int fails
   }
 
   claim if succeeds { @arena.disturbs_least(old @arena, buffer.id) }
+  claim if succeeds and not (old self).is_within_claim(buffer, count) {
+    size = (old self).size_after(buffer, count)
+    @arena.has_given_room(old @arena, buffer.id, (old self).predict(buffer.label, size))
+      and if (old self).lacks_history(buffer.label, size) {
+        @arena.has_given_room(old @arena, buffer.id, doubled_size(size, @options.default_size))
+      }
+  }
 
   @check_is_live(buffer)
   if @arena.blocks[buffer.id].stage is :finished { fail :finished }
@@ -252,6 +300,13 @@ inline fn BufferHeap.extend_slowly(edit self, buffer: Buffer, count: ByteCount) 
     and @arena.only_adds_to(old @arena, buffer.id)
   claim @arena.size_of(buffer.id) == (old @arena).size_of(buffer.id) + count
   claim @arena.disturbs_least(old @arena, buffer.id)
+  claim if not (old self).is_within_claim(buffer, count) {
+    size = (old self).size_after(buffer, count)
+    @arena.has_given_room(old @arena, buffer.id, (old self).predict(buffer.label, size))
+      and if (old self).lacks_history(buffer.label, size) {
+        @arena.has_given_room(old @arena, buffer.id, doubled_size(size, @options.default_size))
+      }
+  }
 
   from = @arena.blocks[buffer.id].size()
   to = from + count
@@ -321,6 +376,32 @@ spec fn BufferHeap.keeps_others(self, before: BufferHeap, buffer: Buffer) -> Boo
       @is_live(other) == before.is_live(other)
         and @arena.is_growing(other.id) == before.arena.is_growing(other.id)
         and @contents(other) == before.contents(other)
+    }
+  }
+}
+
+spec fn BufferHeap.size_after(self, buffer: Buffer, count: Int) -> Int {
+  @arena.size_of(buffer.id) + count
+}
+
+// Too few of this label's buffers have ended at about this size or more.
+spec fn BufferHeap.lacks_history(self, label: Label, size: Int) -> Bool {
+  0 < size <= max_bytes
+    and @histories.get(label.index) is some(history)
+    and history.is_too_short(size, @options)
+}
+
+// The buffer's label has recorded its size, unless it's empty or was finished before. No other
+// label has changed.
+spec fn BufferHeap.has_learned(self, before: BufferHeap, buffer: Buffer) -> Bool {
+  size = before.arena.size_of(buffer.id)
+  @histories.size == before.histories.size and every index, history in before.histories {
+    if index == buffer.label.index
+        and before.arena.is_growing(buffer.id)
+        and 0 < size <= max_bytes {
+      @histories[index].recorded == history.recorded + [class_of(size)]
+    } else {
+      identical(@histories[index], history)
     }
   }
 }

@@ -409,3 +409,20 @@ pub spec fn Arena.disturbs_least(self, before: Arena, id: Int) -> Bool {
     })
     and keeps_other_sizes(@blocks, before.blocks, id)
 }
+
+// A block that has outgrown its claim now holds and claims `room` bytes in all, unless the next
+// block or the end of the memory is in the way. If it was put somewhere new, that's only so when no
+// hole had the room.
+pub spec fn Arena.has_given_room(self, before: Arena, id: Int, room: Int) -> Bool {
+  @blocks.get(id) is some(now)
+    and before.blocks.get(id) is some(was)
+    and now.claim_end <= now.start + room
+    and (now.claim_end == now.start + room
+      or (@is_taken(now.claim_end)
+        and ((was.start < was.end and now.start == was.start)
+          or not before.has_space(id, room, :bytes_and_claims))))
+}
+
+spec fn Arena.is_taken(self, at: Int) -> Bool {
+  at == @capacity or any block in @blocks { block.start == at < block.end }
+}
