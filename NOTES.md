@@ -38,6 +38,7 @@
 - In the report, an idle byte is one that's claimed, or under doubling, spare capacity. Holes aren't
   idle. The peak and the average are over the moments just after each growth, finish and free.
 - Under doubling, a finished buffer gives back its spare capacity without a copy, as it does here.
+- The report shows 2^63 - 1 for a number of idle or taken bytes that's larger than that.
 - A heap holds up to 2^48 bytes, and panics if it's asked for more than 2^32 - 2 buffers at once.
   Each slot for a buffer is retired after 2^32 - 1 uses, so that a freed handle never works again.
 - A heap asks the system for memory as it's used. So a capacity that the machine can't supply shows

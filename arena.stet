@@ -75,7 +75,7 @@ pub type Arena {
   pub readonly reserved: Int = 0,
   pub readonly moves: Int = 0,
   pub readonly bytes_copied: Int = 0,
-  pub readonly claim_bytes_taken: Int = 0,
+  pub readonly claim_bytes_taken: i128 = 0,
 }
 
 pub fn Arena.new(capacity: ByteCount) -> Arena {

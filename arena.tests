@@ -112,6 +112,14 @@ test "a block that takes a claim leaves its owner at least half of what's spare"
   expect arena.picture() == "a+++++bb++++" and arena.claim_bytes_taken == 6
 }
 
+test "the total of claimed bytes that were taken can pass 2^63" {
+  var arena = Arena.new(12)
+  arena.claim_bytes_taken = Int.max_value()
+  arena.place(1, 12)
+  arena.place(2, 2)
+  expect arena.claim_bytes_taken == i128(Int.max_value()) + 2
+}
+
 test "a claim that has been filled since the last search isn't taken" {
   var arena = Arena.new(16)
   a = arena.place(1, 10)

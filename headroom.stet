@@ -10,7 +10,7 @@ import ./arena { Arena, keeps_stages, leaves_others }
 import ./history { History, doubled_size }
 import ./short_copy { copy_bytes }
 import ./size_class { class_of, max_bytes }
-import ./usage { Meter }
+import ./usage { Meter, reported }
 
 // A number of bytes, up to 2^48.
 pub type ByteCount = size_class.ByteCount
@@ -248,7 +248,7 @@ pub fn BufferHeap.report(self) -> Report {
   Report {
     heap: @meter.heap_usage(@arena.bytes_copied, @arena.moves, @arena.used),
     doubling: @meter.doubling_usage(@arena.used),
-    claim_bytes_taken: @arena.claim_bytes_taken,
+    claim_bytes_taken: reported(@arena.claim_bytes_taken),
   }
 }
 

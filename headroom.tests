@@ -174,6 +174,18 @@ test "the report compares the heap with doubling" {
   expect heap.report().heap.idle_now == 0 and heap.report().doubling.idle_now == 0
 }
 
+// Doubling's idle bytes used to overflow here, and panic in the middle of an append.
+test "a total that's too large for the report doesn't stop the heap" {
+  var heap = BufferHeap.new(40_000, Options { default_size: 1 << 48 })
+  label = heap.label("vast")
+  buffers = List.filled_by(40_000, _ => heap.filled(label, 1))
+  expect heap.report().doubling.idle_now == Int.max_value()
+
+  for buffer in buffers[1..] { heap.free(buffer) }
+  expect heap.report().doubling.idle_now == (1 << 48) - 1
+  expect heap.report().doubling.idle_peak == Int.max_value()
+}
+
 // When slides packed their neighbors tight, this copied each byte over 60 times.
 test "a heap that stays about 90% full doesn't thrash" {
   var heap = BufferHeap.new(900_000), rng = random.new(1)

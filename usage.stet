@@ -26,6 +26,9 @@ Report is Shown {
   }
 }
 
+// Bytes that are only set aside cost nothing, so a total of them can outgrow an Int.
+pub fn reported(total: i128) -> Int { Int(min(total, Int.max_value())) }
+
 fn row(title: Str, heap: Int, doubling: Int) -> List<Text> {
   [title, heap.with_commas(), doubling.with_commas()]
 }
@@ -33,10 +36,10 @@ fn row(title: Str, heap: Int, doubling: Int) -> List<Text> {
 // The bytes that one way of growing has set aside, whether or not the buffers have grown into them.
 // That seldom changes, so its total over all the samples isn't added up as they're taken. It's
 // `now` for each sample, less a correction for those that came before each change.
-type Reserve { now: Int = 0, correction: i128 = 0, idle_peak: Int = 0 }
+type Reserve { now: i128 = 0, correction: i128 = 0, idle_peak: i128 = 0 }
 
-inline fn Reserve.set(edit self, bytes: Int, used: Int, samples: Int) {
-  @correction += i128(bytes - @now) * samples
+inline fn Reserve.set(edit self, bytes: i128, used: Int, samples: Int) {
+  @correction += (bytes - @now) * samples
   @now = bytes
   @idle_peak = max(@idle_peak, bytes - used)
 }
@@ -91,12 +94,12 @@ pub fn Meter.doubling_usage(self, used: Int) -> Usage {
 }
 
 fn Meter.usage(self, reserve: Reserve, bytes_copied: Int, moves: Int, used: Int) -> Usage {
-  idle_total = i128(reserve.now) * @samples - reserve.correction - @used_total
+  idle_total = reserve.now * @samples - reserve.correction - @used_total
   Usage {
     bytes_copied,
     moves,
-    idle_now: reserve.now - used,
-    idle_peak: reserve.idle_peak,
-    idle_mean: if @samples == 0 { 0 } else { Int(idle_total / @samples) },
+    idle_now: reported(reserve.now - used),
+    idle_peak: reported(reserve.idle_peak),
+    idle_mean: if @samples == 0 { 0 } else { reported(idle_total / @samples) },
   }
 }
