@@ -80,6 +80,7 @@ pub type Arena {
 
 pub fn Arena.new(capacity: ByteCount) -> Arena {
   claim result.is_valid()
+  claim never panics
 
   var arena = Arena {
     capacity,
@@ -118,20 +119,25 @@ pub fn Arena.add(edit self) -> u32 {
   claim @is_valid()
   claim @is_growing(result) and @size_of(result) == 0
   claim result == old @blocks.size or (old @blocks)[result].stage is :unused
-  claim old @blocks.size <= @blocks.size
-    and every id, block in old @blocks { id == result or @blocks[id] == block }
+  claim old @blocks.size <= @blocks.size and every id, block in old @blocks {
+    @blocks[id] == if id == result { Block { ..block, stage: :growing } } else { block }
+  }
+
   claim every id in old @blocks.size..@blocks.size { id == result }
+  claim never panics except [out_of_ids]
 
   if @vacant.pop() is some(id) {
     @blocks[id].stage = :growing
     return id
   }
 
-  id = u32.of(@blocks.size) else panic("a heap holds at most 2^32 - 2 buffers at once")
+  id = u32.of(@blocks.size) else out_of_ids()
   @blocks.push(Block { stage: :growing })
   @order = proof_only(Order { ranks: @order.ranks + [-1] })
   id
 }
+
+fn out_of_ids() -> never { panic("a heap holds at most 2^32 - 2 buffers at once") }
 
 pub fn Arena.remove(edit self, id: u32) {
   proved require @is_valid() and id < @blocks.size and @blocks[id].stage is not :unused
@@ -142,6 +148,8 @@ pub fn Arena.remove(edit self, id: u32) {
     @blocks[other].generation == block.generation + Int(other == id)
       and (other == id or @blocks[other].stage == block.stage)
   }
+
+  claim never panics
 
   if @blocks[id].size() > 0 { @unlink(id) }
   @blocks[id].generation += 1
@@ -162,6 +170,8 @@ pub fn Arena.finish(edit self, id: u32) {
       and @blocks[other].stage == if other == id { Stage.finished } else { block.stage }
   }
 
+  claim never panics
+
   size = @blocks[id].size()
   if @blocks[id].claimed() > 0 { @resize(id, size, size) }
   @blocks[id].stage = :finished
@@ -169,10 +179,11 @@ pub fn Arena.finish(edit self, id: u32) {
 
 pub inline fn Arena.grow_quickly(edit self, id: u32, count: Size) {
   require id < @blocks.size and count < @blocks[id].quick_room
-  proved require @is_valid() and @is_growing(id)
+  proved require @is_valid() and @is_growing(id) and count <= @free_bytes()
 
   claim @is_valid()
   claim @only_adds_to(old self, id)
+  claim never panics
 
   edit block = @blocks[id]
   block.end += count
@@ -186,6 +197,7 @@ pub inline fn Arena.allow_quick_growth(edit self, id: u32, count: ByteCount) {
 
   claim @is_valid()
   claim @keeps_contents(old self, -1)
+  claim never panics
 
   room = min(min(count, @blocks[id].claimed()), u16.max_value() - 1)
   @reach(@blocks[id].end + room)
@@ -194,10 +206,11 @@ pub inline fn Arena.allow_quick_growth(edit self, id: u32, count: ByteCount) {
 
 pub inline fn Arena.grow_within_claim(edit self, id: u32, count: Size) {
   require id < @blocks.size and count <= @blocks[id].claim_end - @blocks[id].end
-  proved require @is_valid() and @is_growing(id)
+  proved require @is_valid() and @is_growing(id) and count <= @free_bytes()
 
   claim @is_valid() and @blocks[id].is_gap_stale
   claim @only_adds_to(old self, id)
+  claim never panics
 
   @blocks[id].end += count
   @blocks[id].quick_room = 0
@@ -218,6 +231,8 @@ pub fn Arena.grow_past_claim(edit self, id: u32, size: ByteCount, expected: Byte
   claim @only_adds_to(old self, id)
   claim @disturbs_least(old self, id)
   claim @has_given_room(old self, id, expected)
+  claim never panics except [Arena.tally]
+  claim terminates
 
   count = size - @blocks[id].size()
   has_room = @blocks[id].size() > 0 and count <= @gap(id)
@@ -248,6 +263,8 @@ fn Arena.move_to_fit(edit self, id: u32, size: ByteCount, expected: ByteCount) -
   claim if (old self).has_space(id, expected, :bytes_and_claims) {
     result and @blocks[id].start + expected <= @limit(id)
   }
+
+  claim never panics except [Arena.tally]
 
   before = copy @blocks[id]
 
@@ -287,13 +304,15 @@ fn Arena.hole_for(self, size: ByteCount, expected: ByteCount) -> u32? {
     result is some(owner) and @holes.size_of(owner) >= expected
   }
 
+  claim never panics
+
   hole = try (@holes.find(expected) else @holes.largest())
   if hole.size >= size { hole.id } else { none }
 }
 
 // Returns the owner of the widest gap. The memory mustn't be full.
 fn Arena.widest_gap(edit self) -> u32 {
-  proved require @is_valid()
+  proved require @is_valid() and @free_bytes() > 0
 
   claim @is_valid() and @owns_gap(result)
   claim leaves_others(@blocks, old @blocks, -1) and keeps_stages(@blocks, old @blocks)
@@ -302,6 +321,8 @@ fn Arena.widest_gap(edit self) -> u32 {
       @limit(id) - @blocks[id].end <= @limit(result) - @blocks[result].end
     }
   }
+
+  claim never panics
 
   while @stale_gaps.pop() is some(id) {
     invariant @is_valid()
@@ -313,6 +334,8 @@ fn Arena.widest_gap(edit self) -> u32 {
     @gaps.set(id, if is_linked { @gap(id) } else { 0 })
   }
 
+  proof some_gap_is_open(self, tail)
+  proof all_bytes_are_counted(self)
   @gaps.largest()?.id else panic("every free byte is in some gap")
 }
 
@@ -324,6 +347,7 @@ fn Arena.take_claim(edit self, owner: u32, size: ByteCount, expected: ByteCount)
 
   claim @is_valid_but_for(owner) and @blocks[owner].claim_end <= result <= @limit(owner) - size
   claim moves_no_others(@blocks, old @blocks, -1) and keeps_stages(@blocks, old @blocks)
+  claim never panics except [Arena.tally]
 
   room = min(expected - size, (@gap(owner) - size) / 2)
   start = @blocks[@blocks[owner].next].start - room - size
@@ -342,11 +366,13 @@ fn Arena.cut_claim(edit self, id: u32, limit: Int) {
     quick_room: 0,
   })
 
+  claim never panics except [Arena.tally]
+
   taken = max(@blocks[id].claim_end - limit, 0)
   @blocks[id].claim_end -= taken
   @blocks[id].quick_room = 0
   @reserved -= taken
-  @claim_bytes_taken += taken
+  @tally(taken: taken)
 }
 
 // Slides a block and its neighbors until it has a gap of at least `count` bytes.
@@ -361,6 +387,7 @@ fn Arena.spread(edit self, id: u32, count: ByteCount) {
   claim @is_valid_but_for(id) and @owns_gap(id) and @blocks[id].end + count <= @limit(id)
   claim keeps_other_sizes(@blocks, old @blocks, -1) and keeps_stages(@blocks, old @blocks)
   claim @keeps_contents(old self, -1)
+  claim never panics except [Arena.tally]
 
   targets = @targets_in(@window_around(id, count), id, count)
   @cut_claims_for(targets)
@@ -387,6 +414,7 @@ fn Arena.cut_claims_for(edit self, targets: [Target]) {
 
   claim @is_laid_out() and is_covered(@blocks, @memory.size) and @is_ready_for(targets)
   claim @differs_within(old self, targets) and moves_no_others(@blocks, old @blocks, -1)
+  claim never panics except [Arena.tally]
 
   for done, target in targets {
     invariant @is_laid_out() and is_covered(@blocks, @memory.size)
@@ -403,6 +431,7 @@ fn Arena.slide_to(edit self, targets: [Target]) {
   claim @is_laid_out() and is_covered(@blocks, @memory.size) and @differs_within(old self, targets)
   claim @is_plan(targets) and every target in targets { @blocks[target.id].start == target.start }
   claim @keeps_contents(old self, -1)
+  claim never panics except [Arena.tally]
 
   if targets.last() is some(last) { @reach(last.start + @blocks[last.id].size()) }
 
@@ -434,12 +463,22 @@ fn Arena.window_around(self, id: u32, count: ByteCount) -> Window {
   proved require @is_valid_but_for(id) and @owns_gap(id) and id != head and count <= @free_bytes()
 
   claim @is_window(result, id) and result.free >= count
+  claim never panics
+  claim terminates
 
   var window = Window { first: id, last: id, length: 1, bytes: @blocks[id].size(), free: @gap(id) }
   var front_bytes = 0, back_bytes = 0
   proof counts_one_more(self, id)
+  proof all_bytes_are_counted(self)
   while not @is_roomy(window, count) {
     invariant @is_window(window, id)
+    invariant 0 <= front_bytes and 0 <= back_bytes <= window.bytes
+    invariant front_bytes + @size_of(window.first) <= window.bytes
+    decreases @rank(tail) - window.length
+
+    prove if window.first == head and @blocks[window.last].next == tail {
+      window.bytes == @used and window.free == @capacity - @used
+    }
 
     var added = @blocks[window.last].next
     is_back_cheaper =
@@ -466,6 +505,14 @@ fn Arena.window_around(self, id: u32, count: ByteCount) -> Window {
 // Whether a window could give up `count` bytes and still have, for its size, half as much to spare
 // as the whole memory. One that's any tighter would soon have to be spread again.
 fn Arena.is_roomy(self, window: Window, count: ByteCount) -> Bool {
+  proved require 0 <= window.bytes <= @capacity
+    and 0 <= window.free <= @capacity
+    and count <= @capacity - @used
+
+  claim if result { window.free >= count }
+  claim if window.bytes == @used and window.free == @capacity - @used { result }
+  claim never panics
+
   spare = window.free - count
   spare >= 0 and 2 * i128(spare) * @used >= i128(window.bytes) * (@available() - count)
 }
@@ -478,13 +525,20 @@ fn Arena.targets_in(self, window: Window, id: u32, count: ByteCount) -> List<Tar
 
   claim @is_plan(result) and @is_planned(result, id)
   claim result[@rank(id) - @rank(result[0].id)].gap >= count
+  claim never panics
 
   ids = @ids_in(window)
+  prove every each in ids {
+    each < @blocks.size and @blocks[each].start <= @blocks[each].end
+  }
+
   even_weight = window.bytes / window.length + 1
   weights = ids.map(each => {
     if @blocks[each].stage is :growing { even_weight + @blocks[each].size() } else { 0 }
   })
 
+  proof weights_are_within(self, ids, weights, even_weight)
+  prove even_weight * window.length <= window.bytes + window.length
   prove weights[@rank(id) - @rank(window.first)] > 0
   proof item_is_within_sum(weights, @rank(id) - @rank(window.first))
   gaps = shares_of(window.free - count, weights)
@@ -511,6 +565,8 @@ fn Arena.targets_in(self, window: Window, id: u32, count: ByteCount) -> List<Tar
     invariant @are_apart(targets)
 
     proof counts_one_more(self, each)
+    proof bytes_before_rises(self, first + i + 1, first + ids.size)
+    prove gaps[..i + 1].sum() <= gaps.sum()
     gap = if each == id { gaps[i] + left_over } else { gaps[i] }
     targets.push(Target { id: each, start, gap })
     start += @blocks[each].size() + gap
@@ -524,12 +580,18 @@ fn Arena.ids_in(self, window: Window) -> List<u32> {
 
   claim result.size == window.length
   claim every i, id in result { id < @blocks.size and @rank(id) == @rank(window.first) + i }
+  claim never panics
+  claim result.sum(id => @size_of(id)) == window.bytes
 
   var ids: List<u32> = [window.first]
+  proof counts_one_more(self, window.first)
   for i in 1..window.length {
     invariant ids.size == i
+    invariant ids.sum(id => @size_of(id))
+      == @bytes_before(@rank(window.first) + i) - @bytes_before(@rank(window.first))
     invariant every k, id in ids { id < @blocks.size and @rank(id) == @rank(window.first) + k }
 
+    proof counts_one_more(self, @blocks[ids[i - 1]].next)
     ids.push(@blocks[ids[i - 1]].next)
   }
 
@@ -538,9 +600,10 @@ fn Arena.ids_in(self, window: Window) -> List<u32> {
 
 // Divides an amount in proportion to the weights, and rounds each share down.
 fn shares_of(amount: ByteCount, weights: [Int]) -> List<Int> {
-  proved require weights.all(weight => weight >= 0) and weights.sum() > 0
+  proved require weights.all(weight => weight >= 0) and 0 < weights.sum() <= Int.max_value()
 
   claim result.size == weights.size and result.all(share => share >= 0) and result.sum() <= amount
+  claim never panics
 
   total_weight = weights.sum()
   proof shares_are_within(amount, weights, total_weight)
@@ -557,6 +620,7 @@ fn Arena.slide(edit self, id: u32, start: ByteCount) {
   claim @is_laid_out() and @memory.size == old @memory.size
   claim @blocks == (old @blocks).with_item_at(id, (old @blocks)[id].moved_to(start))
   claim @keeps_contents(old self, -1)
+  claim never panics except [Arena.tally]
 
   distance = start - @blocks[id].start
   @copy_bytes(@blocks[id].start, start, @blocks[id].size())
@@ -570,6 +634,7 @@ fn Arena.slide(edit self, id: u32, start: ByteCount) {
 fn Arena.resize(edit self, id: u32, size: ByteCount, expected: ByteCount) {
   proved require @is_valid_but_for(id) and @owns_gap(id) and @blocks[id].stage is not :unused
   proved require 0 < size <= expected and @blocks[id].start + size <= @limit(id)
+  proved require size - @size_of(id) <= @free_bytes()
 
   claim @is_laid_out() and @is_settled_but_for(-1) and @blocks[id].is_gap_stale
   claim leaves_others(@blocks, old @blocks, id) and keeps_stages(@blocks, old @blocks)
@@ -578,7 +643,9 @@ fn Arena.resize(edit self, id: u32, size: ByteCount, expected: ByteCount) {
     and @size_of(id) == size
     and @blocks[id].quick_room == 0
   claim @blocks[id].claim_end == min(@blocks[id].start + expected, (old self).limit(id))
+  claim never panics
 
+  proof claims_fit(self)
   limit = @blocks[@blocks[id].next].start
   edit block = @blocks[id]
   if size > limit - block.start { panic("a block can't grow over the next one") }
@@ -596,6 +663,7 @@ fn Arena.link(edit self, id: u32, previous: u32, start: ByteCount, size: ByteCou
   proved require @is_valid_but_for(previous) and @is_growing(id) and not @is_linked(id)
   proved require @owns_gap(previous) and (previous == head or @size_of(previous) > 0)
   proved require @blocks[previous].claim_end <= start <= @limit(previous) - size
+  proved require size <= @free_bytes()
 
   claim @is_laid_out() and @is_settled_but_for(id) and @owns_gap(id)
   claim leaves_others(@blocks, old @blocks, id) and keeps_stages(@blocks, old @blocks)
@@ -607,7 +675,9 @@ fn Arena.link(edit self, id: u32, previous: u32, start: ByteCount, size: ByteCou
     and @size_of(id) == size
     and @limit(id) == (old self).limit(previous)
   claim @used == old @used + size
+  claim never panics
 
+  proof claims_fit(self)
   next = @blocks[previous].next
   end = start + size
   @blocks[id] = Block { ..@blocks[id], start, end, claim_end: end, previous, next }
@@ -627,6 +697,7 @@ fn Arena.unlink(edit self, id: u32) {
   claim leaves_others(@blocks, old @blocks, id) and keeps_stages(@blocks, old @blocks)
   claim @owns_gap((old @blocks)[id].previous)
     and @limit((old @blocks)[id].previous) == (old self).limit(id)
+  claim never panics
 
   block = copy @blocks[id]
   @blocks[block.previous].next = block.next
@@ -652,6 +723,7 @@ fn Arena.extend_memory(edit self, end: ByteCount) {
 
   claim end <= @memory.size <= @capacity
   claim (old @memory).is_prefix_of(@memory)
+  claim never panics
 
   @may_zero = max(@may_zero, max_zeroed_ratio * @used)
   if end <= @may_zero {
@@ -680,11 +752,18 @@ fn Arena.copy_bytes(edit self, from: ByteCount, to: ByteCount, count: ByteCount)
   claim @memory.size == old @memory.size
   claim count == 0 or @memory[to..to + count] == (old @memory)[from..from + count]
   claim every at in 0..@memory.size { to <= at < to + count or @memory[at] == (old @memory)[at] }
+  claim never panics except [Arena.tally]
 
   if count == 0 or from == to { return }
   @memory.copy_items(from, to, count)
-  @moves += 1
-  @bytes_copied += count
+  @tally(copied: count)
+}
+
+// Nothing limits these totals, so this is left out of the claims that nothing panics.
+inline fn Arena.tally(edit self, copied: ByteCount = 0, taken: ByteCount = 0) {
+  @moves += Int(copied > 0)
+  @bytes_copied += copied
+  @claim_bytes_taken += taken
 }
 
 // This has to follow every change to a linked block's hole.
@@ -696,6 +775,8 @@ fn Arena.reindex(edit self, id: u32) {
   claim @is_indexed(id) and every other: u32 {
     if (old self).is_indexed(other) { @is_indexed(other) }
   }
+
+  claim never panics
 
   @holes.set(id, @blocks[@blocks[id].next].start - @blocks[id].claim_end)
   @mark_gap_stale(id)

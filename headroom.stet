@@ -68,8 +68,17 @@ pub type BufferHeap {
     @arena.capacity == old @arena.capacity and @options == old @options
   }
 
+  // The heap's own handles stay its own, and one that has been freed never works again.
+  claim every pub method except [bytes] {
+    @histories.size >= old @histories.size
+      and @arena.blocks.size >= old @arena.blocks.size
+      and every id, block in old @arena.blocks { @arena.blocks[id].generation >= block.generation }
+  }
+
 // No two buffers or claims overlap, and all of them are inside the heap.
 pub proof fn buffers_stay_apart(heap: BufferHeap, one: Buffer, other: Buffer) {
+  require heap.has_slot(one) and heap.has_slot(other)
+
   claim if heap.placement(one) returns a { a.offset + a.size + a.claimed <= heap.arena.capacity }
   claim if one.id != other.id
       and heap.placement(one) returns a
@@ -82,6 +91,7 @@ pub fn BufferHeap.new(capacity: ByteCount, options: Options = Options {}) -> Buf
   claim result.arena.capacity == capacity
     and result.available() == capacity
     and result.options == options
+  claim never panics
 
   BufferHeap { options, arena: Arena(capacity), meter: Meter(options.default_size) }
 }
@@ -97,6 +107,8 @@ pub fn BufferHeap.label(edit self, name: Str) -> Label {
     result.index == old @histories.size and @histories[result.index].recorded.is_empty()
   }
 
+  claim never panics
+
   if @labels.get(name) is some(known) { return known }
   label = Label { index: u32(@histories.size) }
   @labels[name] = label
@@ -104,8 +116,17 @@ pub fn BufferHeap.label(edit self, name: Str) -> Label {
   label
 }
 
+// Another heap's label or buffer may be one that this heap doesn't have, and that's a panic.
+fn BufferHeap.has_label(self, label: Label) -> Bool { label.index < @histories.size }
+
+fn BufferHeap.has_slot(self, buffer: Buffer) -> Bool {
+  buffer.id < @arena.blocks.size and @has_label(buffer.label)
+}
+
 // Returns the size that a label's buffer is expected to end at, once it has reached `size` bytes.
 pub fn BufferHeap.predict(self, label: Label, size: ByteCount = 1) -> ByteCount {
+  require @has_label(label)
+
   claim result >= size
   claim if @lacks_history(label, max(size, 1)) {
     result == doubled_size(max(size, 1), @options.default_size)
@@ -113,6 +134,7 @@ pub fn BufferHeap.predict(self, label: Label, size: ByteCount = 1) -> ByteCount 
 
   claim terminates
   claim never allocates
+  claim never panics
 
   @histories[label.index].predict(max(size, 1), @options)
 }
@@ -120,12 +142,15 @@ pub fn BufferHeap.predict(self, label: Label, size: ByteCount = 1) -> ByteCount 
 // How many more bytes the buffers can hold between them. Claimed bytes count as available.
 pub fn BufferHeap.available(self) -> ByteCount {
   claim result == @arena.free_bytes()
+  claim never panics
 
   @arena.available()
 }
 
 // Returns an empty buffer. It takes its place in the heap, and its claim, when it first grows.
 pub fn BufferHeap.open(edit self, label: Label) -> Buffer {
+  require @has_label(label)
+
   claim @is_live(result) and @arena.is_growing(result.id) and @contents(result).is_empty()
   claim result.label == label
   claim every other: Buffer {
@@ -133,12 +158,16 @@ pub fn BufferHeap.open(edit self, label: Label) -> Buffer {
   }
 
   claim @keeps_others(old self, result)
+  claim @has_slot(result)
+  claim never panics except [arena.out_of_ids]
 
   id = @arena.add()
   Buffer { id, label, generation: @arena.blocks[id].generation }
 }
 
 pub fn BufferHeap.append(edit self, buffer: Buffer, bytes: [u8]) fails Problem {
+  require @has_slot(buffer)
+
   claim succeeds == (old self).accepts(buffer, bytes.size)
   claim if fails { identical(self, old self) }
   claim if (old self).is_within_claim(buffer, bytes.size) { @has_layout_of(old self) }
@@ -153,6 +182,9 @@ pub fn BufferHeap.append(edit self, buffer: Buffer, bytes: [u8]) fails Problem {
       }
   }
 
+  claim never panics except [Arena.tally, Meter.grow, Meter.sample, usage.Reserve.set]
+  claim terminates
+
   at = @extend(buffer, bytes.size)
   @arena.fetch_ahead(buffer.id, bytes.size)
   copy_bytes(edit @arena.bytes_at(at, bytes.size), bytes)
@@ -160,6 +192,8 @@ pub fn BufferHeap.append(edit self, buffer: Buffer, bytes: [u8]) fails Problem {
 
 // Adds `count` zeros to a buffer, for the caller to overwrite through `bytes`.
 pub fn BufferHeap.grow(edit self, buffer: Buffer, count: Size) fails Problem {
+  require @has_slot(buffer)
+
   claim succeeds == (old self).accepts(buffer, count)
   claim if fails { identical(self, old self) }
   claim if (old self).is_within_claim(buffer, count) { @has_layout_of(old self) }
@@ -177,6 +211,9 @@ pub fn BufferHeap.grow(edit self, buffer: Buffer, count: Size) fails Problem {
       }
   }
 
+  claim never panics except [Arena.tally, Meter.grow, Meter.sample, usage.Reserve.set]
+  claim terminates
+
   at = @extend(buffer, count)
   @arena.fetch_ahead(buffer.id, count)
   @arena.bytes_at(at, count).fill(0)
@@ -184,17 +221,23 @@ pub fn BufferHeap.grow(edit self, buffer: Buffer, count: Size) fails Problem {
 
 // Returns the buffer's own bytes and not a copy, so they can be changed in place.
 pub fn BufferHeap.bytes(self, buffer: Buffer) -> edit [u8] fails Problem {
+  require @has_slot(buffer)
+
   @check_is_live(buffer)
   @arena.bytes(buffer.id)
 }
 
 // `bytes` can't have claims of its own, since it returns a place.
 pub proof fn bytes_are_the_contents(heap: BufferHeap, buffer: Buffer) {
+  require heap.has_slot(buffer)
+
   claim if heap.is_live(buffer) { heap.bytes(buffer) == heap.contents(buffer) }
   claim if heap.bytes(buffer) returns _ { heap.is_live(buffer) }
 }
 
 pub fn BufferHeap.placement(self, buffer: Buffer) -> Placement fails Problem {
+  require @has_slot(buffer)
+
   claim succeeds == @is_live(buffer)
   claim if succeeds {
     block = @arena.blocks[buffer.id]
@@ -202,6 +245,8 @@ pub fn BufferHeap.placement(self, buffer: Buffer) -> Placement fails Problem {
       and result.size == @contents(buffer).size
       and result.claimed == block.claim_end - block.end
   }
+
+  claim never panics
 
   @check_is_live(buffer)
   block = @arena.blocks[buffer.id]
@@ -211,12 +256,16 @@ pub fn BufferHeap.placement(self, buffer: Buffer) -> Placement fails Problem {
 // Says that a buffer won't grow any more. Its label learns its size now, and its claim is given up.
 // Call this for a buffer that you'll keep for a while. Calling it again does nothing.
 pub fn BufferHeap.finish(edit self, buffer: Buffer) fails Problem {
+  require @has_slot(buffer)
+
   claim succeeds == (old self).is_live(buffer)
   claim if fails { identical(self, old self) }
   claim if succeeds { @is_live(buffer) and not @arena.is_growing(buffer.id) }
   claim @contents(buffer) == (old self).contents(buffer) and @keeps_others(old self, buffer)
   claim leaves_others(@arena.blocks, old @arena.blocks, buffer.id)
   claim if succeeds { @has_learned(old self, buffer) }
+  claim never panics except [Meter.release, Meter.sample, usage.Reserve.set]
+  claim terminates
 
   @check_is_live(buffer)
   if @arena.blocks[buffer.id].stage is :finished { return }
@@ -228,12 +277,17 @@ pub fn BufferHeap.finish(edit self, buffer: Buffer) fails Problem {
 
 // Releases a buffer's memory. Its label learns its size, unless `finish` has seen to that.
 pub fn BufferHeap.free(edit self, buffer: Buffer) fails Problem {
+  require @has_slot(buffer)
+
   claim succeeds == (old self).is_live(buffer)
   claim if fails { identical(self, old self) }
   claim if succeeds { not @is_live(buffer) and @contents(buffer).is_empty() }
   claim @keeps_others(old self, buffer)
     and leaves_others(@arena.blocks, old @arena.blocks, buffer.id)
   claim if succeeds { @has_learned(old self, buffer) }
+  claim never panics except [Meter.release, Meter.sample, usage.Reserve.set]
+  claim terminates
+  claim if succeeds { @arena.blocks[buffer.id].generation > buffer.generation }
 
   @check_is_live(buffer)
   size = @arena.blocks[buffer.id].size()
@@ -255,6 +309,8 @@ pub fn BufferHeap.report(self) -> Report {
 // Adds `count` bytes to a buffer, and returns where they are in the memory. The caller has to
 // overwrite them, since they may hold what another buffer left behind.
 inline fn BufferHeap.extend(edit self, buffer: Buffer, count: Size) -> Int fails Problem {
+  proved require @has_slot(buffer)
+
   claim succeeds == (old self).accepts(buffer, count)
   claim if fails { identical(self, old self) }
   claim if (old self).is_within_claim(buffer, count) { @has_layout_of(old self) }
@@ -273,6 +329,8 @@ inline fn BufferHeap.extend(edit self, buffer: Buffer, count: Size) -> Int fails
         @arena.has_given_room(old @arena, buffer.id, doubled_size(size, @options.default_size))
       }
   }
+
+  claim never panics except [Arena.tally, Meter.grow, Meter.sample, usage.Reserve.set]
 
   @check_is_live(buffer)
   if @arena.blocks[buffer.id].stage is :finished { fail :finished }
@@ -294,7 +352,7 @@ inline fn BufferHeap.extend(edit self, buffer: Buffer, count: Size) -> Int fails
 
 // For growth that may outgrow the claim, or the capacity that doubling would have given the buffer.
 inline fn BufferHeap.extend_slowly(edit self, buffer: Buffer, count: ByteCount) {
-  proved require @accepts(buffer, count)
+  proved require @has_slot(buffer) and @accepts(buffer, count)
   claim if (old self).is_within_claim(buffer, count) { @has_layout_of(old self) }
   claim keeps_stages(@arena.blocks, old @arena.blocks)
     and @arena.only_adds_to(old @arena, buffer.id)
@@ -332,6 +390,11 @@ inline fn BufferHeap.sample_release(edit self, doubling_capacity: Int) {
 }
 
 fn BufferHeap.check_is_live(self, buffer: Buffer) fails Problem {
+  proved require buffer.id < @arena.blocks.size
+
+  claim succeeds == @is_live(buffer)
+  claim never panics
+
   block = @arena.blocks[buffer.id]
 
   // Only a handle from another heap can match a slot that's unused.

@@ -11,7 +11,7 @@ const lines_per_step = 2
 const long_append = 256
 
 // The part of the memory that has yet to be fetched.
-pub type ReadAhead { from: Int = 0, to: Int = 0 }
+pub type ReadAhead { from: Int = 0, to: ByteCount = 0 }
 
 pub fn ReadAhead.new() -> ReadAhead { ReadAhead {} }
 

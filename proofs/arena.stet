@@ -37,6 +37,7 @@ spec fn Arena.is_laid_out(self) -> Bool {
     and (every block in @blocks { has_safe_quick_room(block) })
     and @used == @blocks.sum(block => block.end - block.start)
     and @reserved == @blocks.sum(block => block.claim_end - block.start)
+    and @used <= @capacity
     and @memory.size <= @capacity
 }
 
@@ -146,19 +147,6 @@ spec fn Arena.limit(self, id: Int) -> Int {
   }
 }
 
-// The total size of the blocks that come before this rank.
-spec fn bytes_before(blocks: [Block], ranks: [Int], rank: Int) -> Int {
-  range_list(0, blocks.size).sum(id => size_if_before(blocks, ranks, rank, id))
-}
-
-spec fn size_if_before(blocks: [Block], ranks: [Int], rank: Int, id: Int) -> Int {
-  if 0 <= id < blocks.size == ranks.size and ranks[id] < rank {
-    blocks[id].end - blocks[id].start
-  } else {
-    0
-  }
-}
-
 // Every block but this one has the same place and the same claim.
 pub spec fn leaves_others(now: [Block], before: [Block], but: Int) -> Bool {
   now.size == before.size and every id in 0..now.size {
@@ -215,7 +203,22 @@ spec fn only_marks_gaps(now: [Block], before: [Block]) -> Bool {
   }
 }
 
-spec fn Arena.bytes_before(self, rank: Int) -> Int { bytes_before(@blocks, @order.ranks, rank) }
+// The total size of the blocks that come before this rank.
+spec fn Arena.bytes_before(self, rank: Int) -> Int {
+  total_before(@blocks, @order.ranks, rank, :bytes)
+}
+
+spec fn total_before(blocks: [Block], ranks: [Int], rank: Int, obstacle: Obstacle) -> Int {
+  range_list(0, blocks.size).sum(id => part_before(blocks, ranks, rank, obstacle, id))
+}
+
+spec fn part_before(blocks: [Block], ranks: [Int], rank: Int, obstacle: Obstacle, id: Int) -> Int {
+  if 0 <= id < blocks.size == ranks.size and ranks[id] < rank {
+    blocks[id].end_of(obstacle) - blocks[id].start
+  } else {
+    0
+  }
+}
 
 // The window has this block in it, and its totals are right.
 spec fn Arena.is_window(self, window: Window, id: Int) -> Bool {
@@ -225,6 +228,7 @@ spec fn Arena.is_window(self, window: Window, id: Int) -> Bool {
     and window.length == @rank(window.last) + 1 - @rank(window.first)
     and window.bytes == @bytes_before(@rank(window.last) + 1) - @bytes_before(@rank(window.first))
     and window.bytes + window.free == @limit(window.last) - @blocks[window.first].start
+    and window.length <= window.bytes + 1 + Int(window.first == head)
     and window.bytes >= 0
     and window.free >= 0
 }
@@ -235,12 +239,54 @@ proof fn counts_one_more(arena: Arena, id: Int) {
   claim arena.bytes_before(arena.rank(id) + 1)
     == arena.bytes_before(arena.rank(id)) + arena.size_of(id)
 
+  adds_one_part(arena, id, :bytes)
+}
+
+proof fn adds_one_part(arena: Arena, id: Int, obstacle: Obstacle) {
+  require arena.is_laid_out() and arena.is_linked(id)
+
+  spec blocks = arena.blocks
+  spec ranks = arena.order.ranks
+  claim total_before(blocks, ranks, ranks[id] + 1, obstacle)
+    == total_before(blocks, ranks, ranks[id], obstacle)
+      + blocks[id].end_of(obstacle)
+      - blocks[id].start
+
   sum_differs_at(
-    range_list(0, arena.blocks.size),
+    range_list(0, blocks.size),
     id,
-    each => size_if_before(arena.blocks, arena.order.ranks, arena.rank(id) + 1, each),
-    each => size_if_before(arena.blocks, arena.order.ranks, arena.rank(id), each),
+    each => part_before(blocks, ranks, ranks[id] + 1, obstacle, each),
+    each => part_before(blocks, ranks, ranks[id], obstacle, each),
   )
+}
+
+proof fn bytes_before_rises(arena: Arena, low: Int, high: Int) {
+  require arena.is_laid_out() and low <= high
+
+  claim arena.bytes_before(low) <= arena.bytes_before(high)
+}
+
+proof fn claims_fit_before(arena: Arena, id: Int) {
+  require arena.is_laid_out() and arena.is_linked(id)
+  decreases arena.rank(id)
+
+  claim total_before(arena.blocks, arena.order.ranks, arena.rank(id), :bytes_and_claims)
+    <= arena.blocks[id].start
+
+  if id != head {
+    claims_fit_before(arena, arena.blocks[id].previous)
+    adds_one_part(arena, arena.blocks[id].previous, :bytes_and_claims)
+  }
+}
+
+proof fn claims_fit(arena: Arena) {
+  require arena.is_laid_out()
+
+  claim arena.used <= arena.reserved <= arena.capacity
+
+  claims_fit_before(arena, tail)
+  prove arena.reserved
+    == total_before(arena.blocks, arena.order.ranks, arena.rank(tail), :bytes_and_claims)
 }
 
 proof fn shares_are_within(amount: Int, weights: [Int], total: Int) {
@@ -425,4 +471,35 @@ pub spec fn Arena.has_given_room(self, before: Arena, id: Int, room: Int) -> Boo
 
 spec fn Arena.is_taken(self, at: Int) -> Bool {
   at == @capacity or any block in @blocks { block.start == at < block.end }
+}
+
+proof fn all_bytes_are_counted(arena: Arena) {
+  require arena.is_laid_out()
+
+  claim arena.bytes_before(0) == 0 and arena.bytes_before(arena.rank(tail)) == arena.used
+}
+
+proof fn some_gap_is_open(arena: Arena, id: Int) {
+  require arena.is_laid_out() and arena.is_linked(id)
+  decreases arena.rank(id)
+
+  claim arena.blocks[id].start == arena.bytes_before(arena.rank(id))
+    or arena.has_owner_of(1, :bytes)
+
+  all_bytes_are_counted(arena)
+  if id != head {
+    some_gap_is_open(arena, arena.blocks[id].previous)
+    counts_one_more(arena, arena.blocks[id].previous)
+  }
+}
+
+proof fn weights_are_within(arena: Arena, ids: [u32], weights: [Int], even_weight: Int) {
+  require weights.size == ids.size
+  require every i, id in ids { weights[i] <= even_weight + arena.size_of(id) }
+
+  claim weights.sum() <= even_weight * ids.size + ids.sum(id => arena.size_of(id))
+
+  if ids.size > 0 {
+    weights_are_within(arena, ids[..ids.size - 1], weights[..ids.size - 1], even_weight)
+  }
 }

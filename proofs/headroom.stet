@@ -4,10 +4,11 @@ part of headroom
 
 // Writing through `bytes` changes that buffer, and no other.
 fn BufferHeap.overwrite(edit self, buffer: Buffer, bytes: [u8]) fails Problem {
-  proved require bytes.size == @contents(buffer).size
+  proved require @has_slot(buffer) and bytes.size == @contents(buffer).size
 
   claim if succeeds { @contents(buffer) == bytes }
   claim @keeps_others(old self, buffer)
+  claim never panics
 
   @bytes(buffer).copy_from(bytes)
 }
