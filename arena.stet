@@ -392,13 +392,10 @@ fn Arena.spread(edit self, id: u32, count: ByteCount) {
   targets = @targets_in(@window_around(id, count), id, count)
   @cut_claims_for(targets)
   @slide_to(targets)
-  spec slid = self
   spec place = @rank(id) - @rank(targets[0].id)
   proof neighbors_in_plan(self, targets, place)
   prove targets[place].id == id and @blocks[id].end + count <= @limit(id)
   for done, target in targets {
-    invariant @is_laid_out() and is_covered(@blocks, @memory.size)
-    invariant only_marks_gaps(@blocks, slid.blocks)
     invariant every other: u32 {
       other == id
         or @is_indexed(other)
@@ -416,10 +413,8 @@ fn Arena.cut_claims_for(edit self, targets: [Target]) {
   claim @differs_within(old self, targets) and moves_no_others(@blocks, old @blocks, -1)
   claim never panics except [Arena.tally]
 
-  for done, target in targets {
-    invariant @is_laid_out() and is_covered(@blocks, @memory.size)
+  for target in targets {
     invariant @differs_within(old self, targets) and moves_no_others(@blocks, old @blocks, -1)
-    invariant every k in 0..done { @fits(targets[k]) }
 
     @cut_claim(target.id, @blocks[target.id].end + target.gap)
   }
@@ -733,7 +728,6 @@ fn Arena.extend_memory(edit self, end: ByteCount) {
   } else {
     var whole = List.filled(@capacity, u8(0))
     for at in 0..@memory.size by page_size {
-      invariant whole.size == @capacity
       invariant every i in 0..@capacity {
         whole[i] == if i < min(at, @memory.size) { @memory[i] } else { 0 }
       }

@@ -156,7 +156,6 @@ fn FitIndex.insert(edit self, entry: Entry) {
   claim terminates
 
   class = class_of(entry.size)
-  proof one_bit(@occupied[class / 64], class % 64)
   @occupied[class / 64] |= u64(1) << (class % 64)
   @bins[class].push(entry)
   proof pigeonhole_in_range(@bins[class], each => each.id, 0, 1 << 32)
@@ -172,7 +171,6 @@ fn FitIndex.remove(edit self, id: u32, place: Place) {
   claim terminates
 
   class = Int(place.class)
-  proof one_bit(@occupied[class / 64], class % 64)
   @places[id] = none
   last = @bins[class].pop() else panic("an entry's bin can't be empty")
   if last.id != id {
@@ -204,7 +202,6 @@ fn settle(
   while at > 0 and bin[(at - 1) / 2].size < entry.size {
     invariant at < bin.size == old bin.size and is_heap_around(bin, at)
     invariant is_filed_but_for(bin, class, places, at, entry)
-    invariant keeps_others(bin, places, old bin, old places, class, entry.id)
 
     bin[at] = bin[(at - 1) / 2]
     places[bin[at].id] = Place { class: u8(class), position: u32(at) }
@@ -215,7 +212,6 @@ fn settle(
     invariant at < bin.size == old bin.size and is_heap_around(bin, at)
     invariant at == 0 or bin[(at - 1) / 2].size >= entry.size
     invariant is_filed_but_for(bin, class, places, at, entry)
-    invariant keeps_others(bin, places, old bin, old places, class, entry.id)
 
     var child = 2 * at + 1
     if child + 1 < bin.size and bin[child + 1].size > bin[child].size { child += 1 }

@@ -25,6 +25,7 @@ inline fn copy_in_pieces(edit to: [u8], from: [u8], width: Size, pieces: Size) {
 
   last = from.size - width
   for piece in 0..pieces - 1 {
+    // The pieces so far leave no gap.
     invariant every i in 0..min(piece * width, from.size) { to[i] == from[i] }
 
     at = min(piece * width, last)

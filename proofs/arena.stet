@@ -421,7 +421,6 @@ proof fn space_has_owner(arena: Arena, before: Arena, id: Int, size: Int, obstac
   prove every at in 0..=arena.capacity - size {
     if is_clear(before.blocks, id, at, size, obstacle) { arena.has_owner_of(size, obstacle) }
   } by {
-    prove is_clear(arena.blocks, -1, at, size, obstacle)
     walk_to_owner(arena, head, at, size, obstacle)
   }
 }
@@ -486,7 +485,6 @@ proof fn some_gap_is_open(arena: Arena, id: Int) {
   claim arena.blocks[id].start == arena.bytes_before(arena.rank(id))
     or arena.has_owner_of(1, :bytes)
 
-  all_bytes_are_counted(arena)
   if id != head {
     some_gap_is_open(arena, arena.blocks[id].previous)
     counts_one_more(arena, arena.blocks[id].previous)

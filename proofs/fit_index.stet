@@ -129,17 +129,6 @@ proof fn bits_from(bits: u64, first: Int) {
   }
 }
 
-proof fn one_bit(bits: u64, at: Int) {
-  require 0 <= at < 64
-  claim every k in 0..64 {
-    has_bit(bits | (u64(1) << at), k) == (has_bit(bits, k) or k == at)
-  }
-
-  claim every k in 0..64 {
-    has_bit(bits & ~(u64(1) << at), k) == (has_bit(bits, k) and k != at)
-  }
-}
-
 proof fn last_bin_has_largest(index: FitIndex, last: Int) {
   require 0 <= last < class_count and index.bins[last].size > 0
   require every class in last + 1..class_count { index.bins[class].size == 0 }
