@@ -1,0 +1,125 @@
+// The terms in which the heap's claims are written. They look only at each block's own fields and
+// bytes, and are never compiled.
+
+part of arena
+
+// Stands in for an id where no block is to be left out.
+const nobody = -1
+
+// What `available` should be, without relying on the running total.
+pub spec fn Arena.free_bytes(self) -> Int {
+  @capacity - @blocks.sum(block => block.end - block.start)
+}
+
+pub spec fn Arena.is_growing(self, id: Int) -> Bool {
+  0 <= id < @blocks.size and @blocks[id].stage is :growing
+}
+
+pub spec fn Arena.size_of(self, id: Int) -> Int {
+  if 0 <= id < @blocks.size { @blocks[id].end - @blocks[id].start } else { 0 }
+}
+
+pub spec fn Arena.contents(self, id: Int) -> [u8] {
+  if @blocks.get(id) is some(block) and block.start < block.end <= @memory.size {
+    @memory[block.start..block.end]
+  } else {
+    []
+  }
+}
+
+// Every block but this one holds just what it did.
+pub spec fn Arena.keeps_contents(self, before: Arena, but: Int) -> Bool {
+  every id in 0..before.blocks.size { id == but or @contents(id) == before.contents(id) }
+}
+
+// This block still starts with what it held, and the others hold just what they did.
+pub spec fn Arena.only_adds_to(self, before: Arena, id: Int) -> Bool {
+  @keeps_contents(before, id) and before.contents(id).is_prefix_of(@contents(id))
+}
+
+// The same handles work.
+pub spec fn keeps_stages(now: [Block], before: [Block]) -> Bool {
+  now.size == before.size and every id in 0..now.size {
+    now[id].stage == before[id].stage and now[id].generation == before[id].generation
+  }
+}
+
+// Every block but this one has the same place and the same claim.
+pub spec fn leaves_others(now: [Block], before: [Block], but: Int) -> Bool {
+  now.size == before.size and every id in 0..now.size {
+    id == but
+      or (now[id].start == before[id].start
+        and now[id].end == before[id].end
+        and now[id].claim_end == before[id].claim_end)
+  }
+}
+
+// Every block but this one has the same place, and a claim that's no longer.
+pub spec fn moves_no_others(now: [Block], before: [Block], but: Int) -> Bool {
+  now.size == before.size and every id in 0..now.size {
+    id == but
+      or (now[id].start == before[id].start
+        and now[id].end == before[id].end
+        and now[id].claim_end <= before[id].claim_end)
+  }
+}
+
+// Every block but this one has the same size, and a claim that's no longer.
+pub spec fn keeps_other_sizes(now: [Block], before: [Block], but: Int) -> Bool {
+  now.size == before.size and every id in 0..now.size {
+    id == but
+      or (now[id].end - now[id].start == before[id].end - before[id].start
+        and now[id].claim_end - now[id].end <= before[id].claim_end - before[id].end)
+  }
+}
+
+// What a request has to stay clear of.
+pub spec type Obstacle = bytes | bytes_and_claims
+
+spec fn Block.end_of(self, obstacle: Obstacle) -> Int {
+  if obstacle is :bytes { @end } else { @claim_end }
+}
+
+// Whether some stretch of the memory would hold this block at this size. Its own place counts as
+// free. This looks at no link and no index.
+pub spec fn Arena.has_space(self, id: Int, size: Int, obstacle: Obstacle) -> Bool {
+  any at in 0..=@capacity - size { is_clear(@blocks, id, at, size, obstacle) }
+}
+
+spec fn is_clear(blocks: [Block], id: Int, at: Int, size: Int, obstacle: Obstacle) -> Bool {
+  every other, block in blocks {
+    other == id
+      or block.start == block.end
+      or block.end_of(obstacle) <= at
+      or at + size <= block.start
+  }
+}
+
+// A block that has grown took nobody's claim if a hole would have held it, and moved nobody else if
+// a claim would have.
+pub spec fn Arena.disturbs_least(self, before: Arena, id: Int) -> Bool {
+  (if before.has_space(id, @size_of(id), :bytes_and_claims) {
+    leaves_others(@blocks, before.blocks, id) and @claim_bytes_taken == before.claim_bytes_taken
+  })
+    and (if before.has_space(id, @size_of(id), :bytes) {
+      moves_no_others(@blocks, before.blocks, id)
+    })
+    and keeps_other_sizes(@blocks, before.blocks, id)
+}
+
+// A block that has outgrown its claim now holds and claims `room` bytes in all, unless the next
+// block or the end of the memory is in the way. If it was put somewhere new, that's only so when no
+// hole had the room.
+pub spec fn Arena.has_given_room(self, before: Arena, id: Int, room: Int) -> Bool {
+  @blocks.get(id) is some(now)
+    and before.blocks.get(id) is some(was)
+    and now.claim_end <= now.start + room
+    and (now.claim_end == now.start + room
+      or (@is_taken(now.claim_end)
+        and ((was.start < was.end and now.start == was.start)
+          or not before.has_space(id, room, :bytes_and_claims))))
+}
+
+spec fn Arena.is_taken(self, at: Int) -> Bool {
+  at == @capacity or any block in @blocks { block.start == at < block.end }
+}
