@@ -139,6 +139,7 @@ pub fn Arena.remove(edit self, id: u32) {
       and (other == id or @blocks[other].stage == block.stage)
   }
 
+  claim @used == old @used - (old self).size_of(id)
   claim never panics
 
   if @blocks[id].size() > 0 { @unlink(id) }

@@ -1,5 +1,5 @@
-// The terms in which the heap's claims are written. They look only at each block's own fields and
-// bytes, and are never compiled.
+// The terms in which the heap's claims are written. They look at no link and no index, and are
+// never compiled.
 
 part of arena
 
@@ -81,7 +81,7 @@ spec fn Block.end_of(self, obstacle: Obstacle) -> Int {
 }
 
 // Whether some stretch of the memory would hold this block at this size. Its own place counts as
-// free. This looks at no link and no index.
+// free.
 pub spec fn Arena.has_space(self, id: Int, size: Int, obstacle: Obstacle) -> Bool {
   any at in 0..=@capacity - size { is_clear(@blocks, id, at, size, obstacle) }
 }

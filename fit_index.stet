@@ -23,7 +23,7 @@ pub type FitIndex {
   places: List<Place?>,
 }
   claim @bins.size == class_count
-  claim every class in 0..class_count { is_filed(@bins[class], class, @places, -1) }
+  claim every class in 0..class_count { is_filed(@bins[class], class, @places) }
   claim every class in 0..class_count { is_heap(@bins[class]) }
   claim every word in 0..word_count {
     every bit in 0..64 {
@@ -192,7 +192,7 @@ fn settle(
   proved require position < bin.size <= 1 << 32 and is_heap_around(bin, position)
   proved require is_filed_but_for(bin, class, places, position, entry)
 
-  claim is_filed(bin, class, places, -1) and is_heap(bin) and bin.size == old bin.size
+  claim is_filed(bin, class, places) and is_heap(bin) and bin.size == old bin.size
   claim keeps_others(bin, places, old bin, old places, class, entry.id)
   claim places[entry.id] is some(place) and place.class == class and bin[place.position] == entry
   claim never panics

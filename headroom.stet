@@ -64,6 +64,7 @@ pub type BufferHeap {
   claim every pub method except [bytes, label, finish, free] {
     identical(@histories, old @histories)
   }
+
   claim every pub method except [bytes] {
     @arena.capacity == old @arena.capacity and @options == old @options
   }
@@ -99,6 +100,7 @@ pub fn BufferHeap.new(capacity: ByteCount, options: Options = Options {}) -> Buf
 // Returns the label with this name, which is created on first use and kept for the heap's life.
 pub fn BufferHeap.label(edit self, name: Str) -> Label {
   claim @labels.get(name) == result and result.index < @histories.size
+  claim every other, known in old @labels { @labels.get(other) == known }
   claim identical(@arena, old @arena)
     and identical(@histories[..old @histories.size], old @histories)
   claim if (old @labels).get(name) is some(known) {
@@ -116,7 +118,8 @@ pub fn BufferHeap.label(edit self, name: Str) -> Label {
   label
 }
 
-// Another heap's label or buffer may be one that this heap doesn't have, and that's a panic.
+// These are true of every handle that this heap has made, even once it's freed. They may be false
+// of another heap's, and then a call panics before it changes anything.
 fn BufferHeap.has_label(self, label: Label) -> Bool { label.index < @histories.size }
 
 fn BufferHeap.has_slot(self, buffer: Buffer) -> Bool {
@@ -151,14 +154,16 @@ pub fn BufferHeap.available(self) -> ByteCount {
 pub fn BufferHeap.open(edit self, label: Label) -> Buffer {
   require @has_label(label)
 
+  claim @has_slot(result) and result.label == label
   claim @is_live(result) and @arena.is_growing(result.id) and @contents(result).is_empty()
-  claim result.label == label
+
+  // It isn't one that somebody has already, and it disturbs nobody.
   claim every other: Buffer {
     if (old self).is_live(other) { other.id != result.id }
   }
 
   claim @keeps_others(old self, result)
-  claim @has_slot(result)
+  claim leaves_others(@arena.blocks[..old @arena.blocks.size], old @arena.blocks, result.id)
   claim never panics except [arena.out_of_ids]
 
   id = @arena.add()
@@ -168,20 +173,24 @@ pub fn BufferHeap.open(edit self, label: Label) -> Buffer {
 pub fn BufferHeap.append(edit self, buffer: Buffer, bytes: [u8]) fails Problem {
   require @has_slot(buffer)
 
+  // Claims never cause a refusal.
   claim succeeds == (old self).accepts(buffer, bytes.size)
   claim if fails { identical(self, old self) }
-  claim if (old self).is_within_claim(buffer, bytes.size) { @has_layout_of(old self) }
-  claim if succeeds { @contents(buffer) == (old self).contents(buffer) + bytes }
-  claim keeps_stages(@arena.blocks, old @arena.blocks) and @keeps_others(old self, buffer)
-  claim if succeeds { @arena.disturbs_least(old @arena, buffer.id) }
-  claim if succeeds and not (old self).is_within_claim(buffer, bytes.size) {
-    size = (old self).size_after(buffer, bytes.size)
-    @arena.has_given_room(old @arena, buffer.id, (old self).predict(buffer.label, size))
-      and if (old self).lacks_history(buffer.label, size) {
-        @arena.has_given_room(old @arena, buffer.id, doubled_size(size, @options.default_size))
-      }
-  }
 
+  // Growth within a claim moves nothing.
+  claim if (old self).is_within_claim(buffer, bytes.size) { @has_layout_of(old self) }
+
+  // Every buffer keeps its bytes, whatever moves.
+  claim if succeeds { @contents(buffer) == (old self).contents(buffer) + bytes }
+  claim @keeps_others(old self, buffer) and keeps_stages(@arena.blocks, old @arena.blocks)
+
+  // A claim is taken only when no unclaimed hole fits.
+  claim if succeeds { @arena.disturbs_least(old @arena, buffer.id) }
+
+  // A buffer that outgrows its claim gets its prediction, or the default.
+  claim if succeeds { @has_given_prediction(old self, buffer, bytes.size) }
+
+  // Only the report's running totals could overflow.
   claim never panics except [Arena.tally, Meter.grow, Meter.sample, usage.Reserve.set]
   claim terminates
 
@@ -194,6 +203,7 @@ pub fn BufferHeap.append(edit self, buffer: Buffer, bytes: [u8]) fails Problem {
 pub fn BufferHeap.grow(edit self, buffer: Buffer, count: Size) fails Problem {
   require @has_slot(buffer)
 
+  // These are the same as the claims on `append`.
   claim succeeds == (old self).accepts(buffer, count)
   claim if fails { identical(self, old self) }
   claim if (old self).is_within_claim(buffer, count) { @has_layout_of(old self) }
@@ -201,16 +211,9 @@ pub fn BufferHeap.grow(edit self, buffer: Buffer, count: Size) fails Problem {
     @contents(buffer) == (old self).contents(buffer) + repeated_byte(0, count)
   }
 
-  claim keeps_stages(@arena.blocks, old @arena.blocks) and @keeps_others(old self, buffer)
+  claim @keeps_others(old self, buffer) and keeps_stages(@arena.blocks, old @arena.blocks)
   claim if succeeds { @arena.disturbs_least(old @arena, buffer.id) }
-  claim if succeeds and not (old self).is_within_claim(buffer, count) {
-    size = (old self).size_after(buffer, count)
-    @arena.has_given_room(old @arena, buffer.id, (old self).predict(buffer.label, size))
-      and if (old self).lacks_history(buffer.label, size) {
-        @arena.has_given_room(old @arena, buffer.id, doubled_size(size, @options.default_size))
-      }
-  }
-
+  claim if succeeds { @has_given_prediction(old self, buffer, count) }
   claim never panics except [Arena.tally, Meter.grow, Meter.sample, usage.Reserve.set]
   claim terminates
 
@@ -260,10 +263,16 @@ pub fn BufferHeap.finish(edit self, buffer: Buffer) fails Problem {
 
   claim succeeds == (old self).is_live(buffer)
   claim if fails { identical(self, old self) }
-  claim if succeeds { @is_live(buffer) and not @arena.is_growing(buffer.id) }
+  claim if succeeds {
+    @is_live(buffer) and not @arena.is_growing(buffer.id) and @has_learned(old self, buffer)
+  }
+
+  claim if (old @arena).is_growing(buffer.id) and (old self).placement(buffer) returns was {
+    @placement(buffer) == Placement { ..was, claimed: 0 }
+  }
+
   claim @contents(buffer) == (old self).contents(buffer) and @keeps_others(old self, buffer)
   claim leaves_others(@arena.blocks, old @arena.blocks, buffer.id)
-  claim if succeeds { @has_learned(old self, buffer) }
   claim never panics except [Meter.release, Meter.sample, usage.Reserve.set]
   claim terminates
 
@@ -281,13 +290,19 @@ pub fn BufferHeap.free(edit self, buffer: Buffer) fails Problem {
 
   claim succeeds == (old self).is_live(buffer)
   claim if fails { identical(self, old self) }
+  claim if succeeds {
+    @arena.blocks[buffer.id].generation > buffer.generation and @has_learned(old self, buffer)
+  }
+
   claim if succeeds { not @is_live(buffer) and @contents(buffer).is_empty() }
+  claim if succeeds {
+    @arena.free_bytes() == (old @arena).free_bytes() + (old self).contents(buffer).size
+  }
+
   claim @keeps_others(old self, buffer)
-    and leaves_others(@arena.blocks, old @arena.blocks, buffer.id)
-  claim if succeeds { @has_learned(old self, buffer) }
+  claim leaves_others(@arena.blocks, old @arena.blocks, buffer.id)
   claim never panics except [Meter.release, Meter.sample, usage.Reserve.set]
   claim terminates
-  claim if succeeds { @arena.blocks[buffer.id].generation > buffer.generation }
 
   @check_is_live(buffer)
   size = @arena.blocks[buffer.id].size()
@@ -313,23 +328,8 @@ inline fn BufferHeap.extend(edit self, buffer: Buffer, count: Size) -> Int fails
 
   claim succeeds == (old self).accepts(buffer, count)
   claim if fails { identical(self, old self) }
-  claim if (old self).is_within_claim(buffer, count) { @has_layout_of(old self) }
-  claim keeps_stages(@arena.blocks, old @arena.blocks)
-    and @arena.only_adds_to(old @arena, buffer.id)
-  claim if succeeds {
-    @arena.size_of(buffer.id) == (old @arena).size_of(buffer.id) + count
-      and result == @arena.blocks[buffer.id].end - count
-  }
-
-  claim if succeeds { @arena.disturbs_least(old @arena, buffer.id) }
-  claim if succeeds and not (old self).is_within_claim(buffer, count) {
-    size = (old self).size_after(buffer, count)
-    @arena.has_given_room(old @arena, buffer.id, (old self).predict(buffer.label, size))
-      and if (old self).lacks_history(buffer.label, size) {
-        @arena.has_given_room(old @arena, buffer.id, doubled_size(size, @options.default_size))
-      }
-  }
-
+  claim if succeeds { @has_extended(old self, buffer, count) }
+  claim if succeeds { result == @arena.blocks[buffer.id].end - count }
   claim never panics except [Arena.tally, Meter.grow, Meter.sample, usage.Reserve.set]
 
   @check_is_live(buffer)
@@ -353,18 +353,8 @@ inline fn BufferHeap.extend(edit self, buffer: Buffer, count: Size) -> Int fails
 // For growth that may outgrow the claim, or the capacity that doubling would have given the buffer.
 inline fn BufferHeap.extend_slowly(edit self, buffer: Buffer, count: ByteCount) {
   proved require @has_slot(buffer) and @accepts(buffer, count)
-  claim if (old self).is_within_claim(buffer, count) { @has_layout_of(old self) }
-  claim keeps_stages(@arena.blocks, old @arena.blocks)
-    and @arena.only_adds_to(old @arena, buffer.id)
-  claim @arena.size_of(buffer.id) == (old @arena).size_of(buffer.id) + count
-  claim @arena.disturbs_least(old @arena, buffer.id)
-  claim if not (old self).is_within_claim(buffer, count) {
-    size = (old self).size_after(buffer, count)
-    @arena.has_given_room(old @arena, buffer.id, (old self).predict(buffer.label, size))
-      and if (old self).lacks_history(buffer.label, size) {
-        @arena.has_given_room(old @arena, buffer.id, doubled_size(size, @options.default_size))
-      }
-  }
+
+  claim @has_extended(old self, buffer, count)
 
   from = @arena.blocks[buffer.id].size()
   to = from + count
@@ -443,8 +433,22 @@ spec fn BufferHeap.keeps_others(self, before: BufferHeap, buffer: Buffer) -> Boo
   }
 }
 
-spec fn BufferHeap.size_after(self, buffer: Buffer, count: Int) -> Int {
-  @arena.size_of(buffer.id) + count
+// If this growth went past the buffer's claim, it was given the room that its label predicted. With
+// too little history, that's the room that doubling would give.
+spec fn BufferHeap.has_given_prediction(
+  self,
+  before: BufferHeap,
+  buffer: Buffer,
+  count: Int,
+) -> Bool {
+  if before.is_within_claim(buffer, count) { return true }
+  size = before.arena.size_of(buffer.id) + count
+  before.has_slot(buffer)
+    and 0 < size <= max_bytes
+    and @arena.has_given_room(before.arena, buffer.id, before.predict(buffer.label, size))
+    and if before.lacks_history(buffer.label, size) {
+      @arena.has_given_room(before.arena, buffer.id, doubled_size(size, @options.default_size))
+    }
 }
 
 // Too few of this label's buffers have ended at about this size or more.

@@ -10,16 +10,14 @@ spec fn is_of_class(entry: Entry, class: Int) -> Bool {
   entry.size > 0 and class_of(entry.size) == class
 }
 
-// A bin's entries are of its class, and they and their places refer to each other. The position
-// `open` is left out.
-spec fn is_filed(bin: [Entry], class: Int, places: [Place?], open: Int) -> Bool {
+// A bin's entries are of its class, and they and their places refer to each other.
+spec fn is_filed(bin: [Entry], class: Int, places: [Place?]) -> Bool {
   (every at, entry in bin {
-    at == open
-      or (is_of_class(entry, class)
-        and entry.id < places.size
-        and places[entry.id] is some(place)
-        and place.class == class
-        and place.position == at)
+    is_of_class(entry, class)
+      and entry.id < places.size
+      and places[entry.id] is some(place)
+      and place.class == class
+      and place.position == at
   })
     and every id, maybe in places {
       if maybe is some(place) and place.class == class {

@@ -1,4 +1,4 @@
-// Rules about calls that can't have claims of their own.
+// What headroom.stet's proofs need, and a rule that's about more than one call.
 
 part of headroom
 
@@ -11,4 +11,14 @@ fn BufferHeap.overwrite(edit self, buffer: Buffer, bytes: [u8]) fails Problem {
   claim never panics
 
   @bytes(buffer).copy_from(bytes)
+}
+
+// All that `append` and `grow` claim, except for what's in the new bytes.
+spec fn BufferHeap.has_extended(self, before: BufferHeap, buffer: Buffer, count: Int) -> Bool {
+  @arena.size_of(buffer.id) == before.arena.size_of(buffer.id) + count
+    and (if before.is_within_claim(buffer, count) { @has_layout_of(before) })
+    and keeps_stages(@arena.blocks, before.arena.blocks)
+    and @arena.only_adds_to(before.arena, buffer.id)
+    and @arena.disturbs_least(before.arena, buffer.id)
+    and @has_given_prediction(before, buffer, count)
 }
