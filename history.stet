@@ -1,6 +1,6 @@
 // Remembers how large one label's buffers became, and predicts how large the next will be.
 
-import ./size_class { ByteCount, Class, class_count, class_of, largest_in }
+import ./size_class { ByteCount, Class, class_count, class_ends_in_itself, class_of, largest_in }
 
 // When a history holds this many buffers, its counts are halved, so that old habits fade.
 const max_remembered = 255
@@ -31,7 +31,9 @@ pub type History {
   // The class of every final size that has been recorded.
   pub readonly recorded: ProofOnly<List<Class>> = proof_only([]),
 }
-  claim every class in 0..slot_count { @reached[class] <= @reached[0] }
+  claim every later in 0..slot_count {
+    every class in 0..later { @reached[later] <= @reached[class] }
+  }
   claim every class in class_count..slot_count { @reached[class] == 0 }
 
   // No buffer is made up, and none is forgotten until the counts are first halved.
@@ -45,6 +47,14 @@ spec fn count_from(classes: [Class], first: Int) -> Int { classes.count(class =>
 // Whether too few of the buffers that were ever recorded grew about as large as `size`.
 pub spec fn History.is_too_short(self, size: ByteCount, options: Options) -> Bool {
   size > 0 and count_from(@recorded, class_of(size)) < options.min_history
+}
+
+// Whether enough of the buffers that grew about as large as `size` ended in this class or before
+// it.
+spec fn History.holds_percentile(self, class: Int, size: ByteCount, options: Options) -> Bool {
+  size > 0
+    and 100 * count_from(@recorded, class + 1)
+      <= (100 - options.percentile) * count_from(@recorded, class_of(size))
 }
 
 pub fn History.new() -> History {
@@ -95,6 +105,15 @@ pub fn History.predict(self, size: ByteCount, options: Options) -> ByteCount {
   }
 
   claim if @is_too_short(size, options) { result == doubled_size(size, options.default_size) }
+
+  // Otherwise it's the end of the first class that holds the percentile. After the counts are
+  // halved, that's only tested.
+  claim if @recorded.size <= max_remembered and not @is_too_short(size, options) {
+    result == largest_in(class_of(result))
+      and @holds_percentile(class_of(result), size, options)
+      and not @holds_percentile(class_of(result) - 1, size, options)
+  }
+
   claim never panics
   claim terminates
   claim never allocates
@@ -106,6 +125,8 @@ pub fn History.predict(self, size: ByteCount, options: Options) -> ByteCount {
   // Find the last class that too many of the peers reached to be left out. The peers' own class is
   // always one of those, and the `max` only says so for the prover.
   may_outgrow = u8(peers * (100 - options.percentile) / 100)
+  proof counts_a_prefix(@reached, may_outgrow)
+  proof class_ends_in_itself(max(first, @reached.count(count => count > may_outgrow) - 1))
   largest_in(max(first, @reached.count(count => count > may_outgrow) - 1))
 }
 
@@ -117,4 +138,16 @@ pub fn doubled_size(size: ByteCount, default_size: DefaultSize) -> ByteCount {
   claim never panics
 
   if size == 0 { 0 } else { max(default_size, 1 << (size - 1).bit_width()) }
+}
+
+proof fn counts_a_prefix(counts: [u8], limit: Int) {
+  require every later in 0..counts.size {
+    every at in 0..later { counts[later] <= counts[at] }
+  }
+
+  claim every at in 0..counts.size {
+    (counts[at] > limit) == (at < counts.count(count => count > limit))
+  }
+
+  if counts.size > 0 { counts_a_prefix(counts[..counts.size - 1], limit) }
 }

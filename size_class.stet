@@ -28,3 +28,7 @@ pub proof fn classes_are_in_order(small: Int, large: Int) {
 
   claim class_of(small) <= class_of(large)
 }
+
+pub proof fn class_ends_in_itself(class: Class) {
+  claim largest_in(class) > 0 and class_of(largest_in(class)) == class
+}
