@@ -93,6 +93,7 @@ pub fn BufferHeap.new(capacity: ByteCount, options: Options = Options {}) -> Buf
     and result.available() == capacity
     and result.options == options
   claim never panics
+  claim terminates
 
   BufferHeap { options, arena: Arena(capacity), meter: Meter(options.default_size) }
 }
@@ -110,6 +111,7 @@ pub fn BufferHeap.label(edit self, name: Str) -> Label {
   }
 
   claim never panics
+  claim terminates
 
   if @labels.get(name) is some(known) { return known }
   label = Label { index: u32(@histories.size) }
@@ -146,6 +148,7 @@ pub fn BufferHeap.predict(self, label: Label, size: ByteCount = 1) -> ByteCount 
 pub fn BufferHeap.available(self) -> ByteCount {
   claim result == @arena.free_bytes()
   claim never panics
+  claim terminates
 
   @arena.available()
 }
@@ -165,6 +168,7 @@ pub fn BufferHeap.open(edit self, label: Label) -> Buffer {
   claim @keeps_others(old self, result)
   claim leaves_others(@arena.blocks[..old @arena.blocks.size], old @arena.blocks, result.id)
   claim never panics except [arena.out_of_ids]
+  claim terminates
 
   id = @arena.add()
   Buffer { id, label, generation: @arena.blocks[id].generation }
@@ -250,6 +254,7 @@ pub fn BufferHeap.placement(self, buffer: Buffer) -> Placement fails Problem {
   }
 
   claim never panics
+  claim terminates
 
   @check_is_live(buffer)
   block = @arena.blocks[buffer.id]

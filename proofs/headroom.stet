@@ -9,6 +9,7 @@ fn BufferHeap.overwrite(edit self, buffer: Buffer, bytes: [u8]) fails Problem {
   claim if succeeds { @contents(buffer) == bytes }
   claim @keeps_others(old self, buffer)
   claim never panics
+  claim terminates
 
   @bytes(buffer).copy_from(bytes)
 }
