@@ -21,6 +21,7 @@
 5. A label with too little history gets the default.
 6. A prediction takes constant time, however much history there is.
 7. The report counts every byte that was copied or left idle, for this heap and for doubling alike.
+8. No two buffers or claims overlap.
 
 ## Other rules that a user would notice
 - A prediction is rounded up to one of four sizes for each power of two, which adds less than a quarter.
@@ -31,6 +32,7 @@
   size that it had reached.
 - If no hole holds a buffer's whole prediction, it takes the largest hole that holds its bytes, with a
   shorter claim. It doesn't take anybody's claim just to have a longer one of its own.
+- A buffer that can grow into the hole behind it stays there, even if that cuts its new claim short.
 - A buffer that has to take a claim uses the widest gap between two buffers. It also claims up to half
   of what's left there, or its next append would copy it again.
 - A slide shares the spare room among the unfinished buffers that it reaches. That can shorten their
@@ -39,6 +41,8 @@
   idle. The peak and the average are over the moments just after each growth, finish and free.
 - Under doubling, a finished buffer gives back its spare capacity without a copy, as it does here.
 - The report shows 2^63 - 1 for a number of idle or taken bytes that's larger than that.
+- A label or a buffer from another heap, or from a copy of this one, may panic, fail with `:freed` or
+  stand for one of this heap's own. It never makes two of this heap's buffers share their bytes.
 - A heap holds up to 2^48 bytes, and panics if it's asked for more than 2^32 - 2 buffers at once.
   Each slot for a buffer is retired after 2^32 - 1 uses, so that a freed handle never works again.
 - A heap asks the system for memory as it's used. So a capacity that the machine can't supply shows
