@@ -49,11 +49,7 @@ fn Arena.cut_claims_for(edit self, targets: [Target]) {
   claim @differs_within(old self, targets) and moves_no_others(@blocks, old @blocks, nobody)
   claim never panics except [Arena.tally]
 
-  for target in targets {
-    invariant @differs_within(old self, targets) and moves_no_others(@blocks, old @blocks, nobody)
-
-    @cut_claim(target.id, @blocks[target.id].end + target.gap)
-  }
+  for target in targets { @cut_claim(target.id, @blocks[target.id].end + target.gap) }
 }
 
 fn Arena.slide_to(edit self, targets: [Target]) {

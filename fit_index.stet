@@ -200,6 +200,7 @@ fn settle(
 
   var at = position
   while at > 0 and bin[(at - 1) / 2].size < entry.size {
+    // Only the position that the entry is passing through is out of order.
     invariant at < bin.size == old bin.size and is_heap_around(bin, at)
     invariant is_filed_but_for(bin, class, places, at, entry)
 
