@@ -133,6 +133,7 @@ pub fn BufferHeap.predict(self, label: Label, size: ByteCount = 1) -> ByteCount 
   require @has_label(label)
 
   claim result >= size
+  claim result == @histories[label.index].predict(max(size, 1), @options)
   claim if @lacks_history(label, max(size, 1)) {
     result == doubled_size(max(size, 1), @options.default_size)
   }
