@@ -11,6 +11,8 @@ pub spec fn Arena.free_bytes(self) -> Int {
   @capacity - @blocks.sum(block => block.end - block.start)
 }
 
+pub spec fn Arena.has_all_memory(self) -> Bool { @memory.size == @capacity }
+
 pub spec fn Arena.is_growing(self, id: Int) -> Bool {
   0 <= id < @blocks.size and @blocks[id].stage is :growing
 }

@@ -58,6 +58,10 @@ pub type BufferHeap {
 }
   claim @arena.is_valid()
 
+  // A heap has all its memory from the start. So no later call asks the machine for more, or copies
+  // the buffers to a larger piece.
+  claim @arena.has_all_memory()
+
   // Each name has a history of its own, which only `finish` and `free` add to.
   claim @labels.size == @histories.size
   claim every at, entry in @labels.entry_list() { entry.value.index == at }
