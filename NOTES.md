@@ -11,6 +11,10 @@
 - **May tuning change where buffers go?** We take offsets and the report to be answers that have to
   stay the same. So the heap reaches as far into its memory as it always has, and that's nearly all
   the memory that it uses.
+- **May a heap's capacity be more than the machine can supply?** We take it that it may not, so `new`
+  asks for all of it. The alternative is to ask for memory as the heap grows, which lets a vast
+  capacity stand for "no limit", and is a few percent faster. But such a heap never runs short, so it
+  never takes a claim back, and claims alone can stop the program.
 
 ## Rules that must always hold
 1. A buffer that grows within its claim stays where it is.
@@ -45,5 +49,3 @@
   stand for one of this heap's own. It never makes two of this heap's buffers share their bytes.
 - A heap holds up to 2^48 bytes, and panics if it's asked for more than 2^32 - 2 buffers at once.
   Each slot for a buffer is retired after 2^32 - 1 uses, so that a freed handle never works again.
-- A heap asks the system for memory as it's used. So a capacity that the machine can't supply shows
-  up as the heap grows, and not in `new`.

@@ -18,14 +18,6 @@ import ./size_class { ByteCount }
 const head: u32 = 0
 const tail: u32 = 1
 
-// Memory is zeroed as blocks first reach it, as long as that comes to no more than this many times
-// the most that has been seen in use, or is little anyway.
-const max_zeroed_ratio = 3
-const always_zeroed = 4 << 20
-
-const page_size = 4096
-const blank_page = [u8(0); page_size]
-
 // An id that has been freed this often is retired, so an old handle never matches a new block.
 const last_generation = u32.max_value()
 
@@ -40,8 +32,8 @@ pub data Block {
   next: u32 = tail,
   // Counts how often this id has been freed, which tells an old handle from a new one.
   generation: u32 = 0,
-  // Growth by less than this needs nothing but `grow_quickly`. `has_safe_quick_room` and
-  // `is_covered` say what that takes.
+  // Growth by less than this needs nothing but `grow_quickly`. `has_safe_quick_room` says what that
+  // takes.
   quick_room: u16 = 0,
   stage: Stage = :unused,
   is_gap_stale: Bool = false,
@@ -52,10 +44,8 @@ pub fn Block.claimed(self) -> ByteCount { @claim_end - @end }
 
 pub type Arena {
   pub readonly capacity: ByteCount,
-  // This covers every block and its quick room, but may stop short of the capacity.
-  memory: List<u8> = [],
-  // How far the list may grow before `extend_memory` gives up on growing it.
-  may_zero: Int = always_zeroed,
+  // The system supplies each page when it's first written, so a claim costs only address space.
+  memory: List<u8>,
   read_ahead: ReadAhead = ReadAhead(),
   pub readonly blocks: List<Block>,
   order: ProofOnly<Order> = proof_only(Order { ranks: [0, 1] }),
@@ -79,6 +69,7 @@ pub fn Arena.new(capacity: ByteCount) -> Arena {
 
   var arena = Arena {
     capacity,
+    memory: List.filled(capacity, u8(0)),
     blocks: [Block {}, Block { start: capacity, end: capacity, claim_end: capacity }],
     holes: FitIndex.new(),
     gaps: FitIndex.new(),
@@ -191,7 +182,6 @@ pub inline fn Arena.allow_quick_growth(edit self, id: u32, count: ByteCount) {
   claim never panics
 
   room = min(min(count, @blocks[id].claimed()), u16.max_value() - 1)
-  @reach(@blocks[id].end + room)
   @blocks[id].quick_room = u16(room + 1)
 }
 
@@ -206,7 +196,6 @@ pub inline fn Arena.grow_within_claim(edit self, id: u32, count: Size) {
   @blocks[id].end += count
   @blocks[id].quick_room = 0
   @used += count
-  @reach(@blocks[id].end)
   @mark_gap_stale(id)
 }
 
@@ -229,7 +218,6 @@ pub fn Arena.grow_past_claim(edit self, id: u32, size: ByteCount, expected: Byte
   has_room = @blocks[id].size() > 0 and count <= @gap(id)
   if not has_room and not @move_to_fit(id, size, expected) { @spread(id, count) }
   @resize(id, size, expected)
-  @reach(@blocks[id].end)
 }
 
 // Moves a block to where it can hold `size` bytes: a hole if one fits, and otherwise a claim. If
@@ -280,7 +268,6 @@ fn Arena.move_to_fit(edit self, id: u32, size: ByteCount, expected: ByteCount) -
     }
   }
 
-  @reach(@blocks[id].end)
   @copy_bytes(before.start, @blocks[id].start, before.size())
   true
 }
@@ -445,40 +432,6 @@ fn Arena.unlink(edit self, id: u32) {
   @holes.set(id, 0)
   @mark_gap_stale(id)
   @reindex(block.previous)
-}
-
-inline fn Arena.reach(edit self, end: ByteCount) {
-  if end > @memory.size { @extend_memory(end) }
-}
-
-// A list that grows gets huge pages from the runtime, which saves a busy heap 8% of its time.
-// But that writes zeros over claims. So a heap that's mostly claims changes to a list that's
-// made at full size, whose pages cost nothing until they're written.
-fn Arena.extend_memory(edit self, end: ByteCount) {
-  proved require @memory.size < end <= @capacity
-
-  claim end <= @memory.size <= @capacity
-  claim (old @memory).is_prefix_of(@memory)
-  claim never panics
-
-  @may_zero = max(@may_zero, max_zeroed_ratio * @used)
-  if end <= @may_zero {
-    // Left to itself, the list could double to well past the capacity.
-    @memory.reserve_exact(min(1 << (end - 1).bit_width(), @capacity) - @memory.size)
-    @memory.grow_to(end, 0)
-  } else {
-    var whole = List.filled(@capacity, u8(0))
-    for at in 0..@memory.size by page_size {
-      invariant every i in 0..@capacity {
-        whole[i] == if i < min(at, @memory.size) { @memory[i] } else { 0 }
-      }
-
-      page = @memory[at..].first_items(page_size)
-      if page != blank_page[..page.size] { whole[at..at + page.size].copy_from(page) }
-    }
-
-    @memory = whole
-  }
 }
 
 fn Arena.copy_bytes(edit self, from: ByteCount, to: ByteCount, count: ByteCount) {

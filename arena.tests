@@ -183,47 +183,6 @@ test "two blocks that fill the memory a byte at a time seldom move" {
   expect arena.available() == 0 and arena.moves < 50
 }
 
-test "memory is zeroed only as far as the blocks reach" {
-  var arena = Arena.new(1 << 30)
-  arena.place(2, 5)
-  arena.place(1, 3)
-  expect arena.memory.size == 6
-}
-
-test "blocks keep their bytes when a vast claim makes the memory full size" {
-  var arena = Arena.new(3 * always_zeroed)
-  a = arena.place(2, 2)
-  b = arena.place(3, 3)
-  arena.grow_to(a, 4, 2 * always_zeroed)
-  expect arena.memory.size == 9
-
-  arena.place(6, 6)
-  expect arena.memory.size == arena.capacity
-  expect arena.bytes(a) == "aaaa".bytes and arena.bytes(b) == "bbb".bytes
-}
-
-// The numbers in these two are README.md's. A list of full size is one whose pages aren't touched.
-test "a small heap zeroes its claims up to 4 MB, and no further" {
-  var arena = Arena.new(64 << 20)
-  arena.place(1, (4 << 20) - 1)
-  arena.place(1, 1)
-  expect arena.memory.size == 4 << 20
-
-  arena.place(1, 1)
-  expect arena.memory.size == arena.capacity
-}
-
-test "a large heap zeroes its claims up to three times its bytes, and no further" {
-  var arena = Arena.new(64 << 20)
-  arena.place(2 << 20, (6 << 20) - 1)
-  arena.place(1, 7)
-  expect arena.memory.size == 6 << 20
-
-  // This ends one byte past three times what the three blocks hold.
-  arena.place(1, 1)
-  expect arena.memory.size == arena.capacity
-}
-
 test "an id is retired before its generation could repeat" {
   var arena = Arena.new(8)
   a = arena.add()

@@ -43,9 +43,9 @@ fn Arena.spread(edit self, id: u32, count: ByteCount) {
 
 // Cuts each claim to the gap that its block is to have.
 fn Arena.cut_claims_for(edit self, targets: [Target]) {
-  proved require @is_laid_out() and is_covered(@blocks, @memory.size) and @is_plan(targets)
+  proved require @is_laid_out() and @is_plan(targets)
 
-  claim @is_laid_out() and is_covered(@blocks, @memory.size) and @is_ready_for(targets)
+  claim @is_laid_out() and @is_ready_for(targets)
   claim @differs_within(old self, targets) and moves_no_others(@blocks, old @blocks, nobody)
   claim never panics except [Arena.tally]
 
@@ -53,14 +53,12 @@ fn Arena.cut_claims_for(edit self, targets: [Target]) {
 }
 
 fn Arena.slide_to(edit self, targets: [Target]) {
-  proved require @is_laid_out() and is_covered(@blocks, @memory.size) and @is_ready_for(targets)
+  proved require @is_laid_out() and @is_ready_for(targets)
 
-  claim @is_laid_out() and is_covered(@blocks, @memory.size) and @differs_within(old self, targets)
+  claim @is_laid_out() and @differs_within(old self, targets)
   claim @is_plan(targets) and every target in targets { @blocks[target.id].start == target.start }
   claim @keeps_contents(old self, nobody)
   claim never panics except [Arena.tally]
-
-  if targets.last() is some(last) { @reach(last.start + @blocks[last.id].size()) }
 
   // In this order, no block lands on one that has yet to move.
   for done, target in targets {
@@ -240,11 +238,10 @@ fn shares_of(amount: ByteCount, weights: [Int]) -> List<Int> {
 // Moves a block and its claim, between the same neighbors.
 fn Arena.slide(edit self, id: u32, start: ByteCount) {
   proved require @is_laid_out() and @owns_gap(id) and id != head
-  proved require is_covered(@blocks, @memory.size) and start + @size_of(id) <= @memory.size
   proved require @blocks[@blocks[id].previous].claim_end <= start
   proved require start + @blocks[id].claim_end - @blocks[id].start <= @limit(id)
 
-  claim @is_laid_out() and @memory.size == old @memory.size
+  claim @is_laid_out()
   claim @blocks == (old @blocks).with_item_at(id, (old @blocks)[id].moved_to(start))
   claim @keeps_contents(old self, nobody)
   claim never panics except [Arena.tally]

@@ -67,11 +67,7 @@ spec fn Arena.differs_within(self, before: Arena, targets: [Target]) -> Bool {
 }
 
 spec fn Arena.is_sliding(self, before: Arena, targets: [Target]) -> Bool {
-  @is_laid_out()
-    and is_covered(@blocks, @memory.size)
-    and @is_ready_for(targets)
-    and @differs_within(before, targets)
-    and every target in targets { target.start + @size_of(target.id) <= @memory.size }
+  @is_laid_out() and @is_ready_for(targets) and @differs_within(before, targets)
 }
 
 spec fn Block.moved_to(self, start: Int) -> Block {

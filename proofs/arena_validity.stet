@@ -7,10 +7,10 @@ pub spec fn Arena.is_valid(self) -> Bool { @is_valid_but_for(nobody) }
 
 // While a block is being placed, it may be linked though it's empty, and may not be indexed.
 spec fn Arena.is_valid_but_for(self, placing: Int) -> Bool {
-  @is_laid_out() and is_covered(@blocks, @memory.size) and @is_settled_but_for(placing)
+  @is_laid_out() and @is_settled_but_for(placing)
 }
 
-// This holds even while the indexes and the memory have yet to catch up with the blocks.
+// This holds even while the indexes have yet to catch up with the blocks.
 spec fn Arena.is_laid_out(self) -> Bool {
   is_chain(@blocks, @order.ranks)
     and is_in_order(@blocks, @order.ranks, @capacity)
@@ -20,7 +20,7 @@ spec fn Arena.is_laid_out(self) -> Bool {
     and @used == @blocks.sum(block => block.end - block.start)
     and @reserved == @blocks.sum(block => block.claim_end - block.start)
     and @used <= @capacity
-    and @memory.size <= @capacity
+    and @has_all_memory()
 }
 
 // The links agree with the ranks.
@@ -88,13 +88,6 @@ spec fn lists_stale_gaps(blocks: [Block], stale_gaps: [u32]) -> Bool {
 spec fn has_safe_quick_room(block: Block) -> Bool {
   block.quick_room == 0
     or (block.is_gap_stale and block.end + block.quick_room - 1 <= block.claim_end)
-}
-
-// The memory has every block's bytes, and all that quick growth could add to them.
-spec fn is_covered(blocks: [Block], memory_size: Int) -> Bool {
-  every block in blocks {
-    block.start == block.end or block.end + max(block.quick_room - 1, 0) <= memory_size
-  }
 }
 
 // Just the blocks that have bytes are linked, and both indexes are right.

@@ -3,7 +3,7 @@
 # this has to watch from outside.
 
 mkdir -p tmp
-stet build test/programs/mostly_claims.stet --dev -o tmp/mostly_claims || exit 1
+stet build tests/mostly_claims.stet --dev -o tmp/mostly_claims || exit 1
 
 ending_with() {
   case $(tmp/mostly_claims "$1" 2>&1) in

@@ -134,7 +134,6 @@ test "a busy service gets the same answers, whether it's roomy, crowded or full"
   pair.compare_all()
 }
 
-// The memory is kept another way once the heap is mostly claims, which happens midway here.
 test "a heap that's mostly claims gets the same answers" (seed: u64) {
   var rng = random.new(seed)
   var pair = Pair(rng.between(5, 12) << 20, Options { default_size: 1 << 19 })

@@ -1,4 +1,5 @@
 // Makes a heap of the given capacity, and puts ten bytes in it with a claim of 1 MB behind each.
+// test/vast_capacity.sh runs it.
 
 import headroom { BufferHeap }
 
