@@ -184,6 +184,7 @@ pub fn BufferHeap.append(edit self, buffer: Buffer, bytes: [u8]) fails Problem {
 
   // Claims never cause a refusal.
   claim succeeds == (old self).accepts(buffer, bytes.size)
+  claim if fails Problem(problem) { (old self).is_reason(problem, buffer, bytes.size) }
   claim if fails { identical(self, old self) }
 
   // Growth within a claim moves nothing.
@@ -214,6 +215,7 @@ pub fn BufferHeap.grow(edit self, buffer: Buffer, count: Size) fails Problem {
 
   // These are the same as the claims on `append`.
   claim succeeds == (old self).accepts(buffer, count)
+  claim if fails Problem(problem) { (old self).is_reason(problem, buffer, count) }
   claim if fails { identical(self, old self) }
   claim if (old self).is_within_claim(buffer, count) { @has_layout_of(old self) }
   claim if succeeds {
@@ -250,7 +252,7 @@ pub proof fn bytes_are_the_contents(heap: BufferHeap, buffer: Buffer) {
 pub fn BufferHeap.placement(self, buffer: Buffer) -> Placement fails Problem {
   require @has_slot(buffer)
 
-  claim succeeds == @is_live(buffer)
+  claim if @is_live(buffer) { succeeds } else { fails :freed }
   claim if succeeds {
     block = @arena.blocks[buffer.id]
     result.offset == block.start
@@ -271,7 +273,7 @@ pub fn BufferHeap.placement(self, buffer: Buffer) -> Placement fails Problem {
 pub fn BufferHeap.finish(edit self, buffer: Buffer) fails Problem {
   require @has_slot(buffer)
 
-  claim succeeds == (old self).is_live(buffer)
+  claim if (old self).is_live(buffer) { succeeds } else { fails :freed }
   claim if fails { identical(self, old self) }
   claim if succeeds {
     @is_live(buffer) and not @arena.is_growing(buffer.id) and @has_learned(old self, buffer)
@@ -298,7 +300,7 @@ pub fn BufferHeap.finish(edit self, buffer: Buffer) fails Problem {
 pub fn BufferHeap.free(edit self, buffer: Buffer) fails Problem {
   require @has_slot(buffer)
 
-  claim succeeds == (old self).is_live(buffer)
+  claim if (old self).is_live(buffer) { succeeds } else { fails :freed }
   claim if fails { identical(self, old self) }
   claim if succeeds {
     @arena.blocks[buffer.id].generation > buffer.generation and @has_learned(old self, buffer)
@@ -337,6 +339,7 @@ inline fn BufferHeap.extend(edit self, buffer: Buffer, count: Size) -> Int fails
   proved require @has_slot(buffer)
 
   claim succeeds == (old self).accepts(buffer, count)
+  claim if fails Problem(problem) { (old self).is_reason(problem, buffer, count) }
   claim if fails { identical(self, old self) }
   claim if succeeds { @has_extended(old self, buffer, count) }
   claim if succeeds { result == @arena.blocks[buffer.id].end - count }
@@ -392,7 +395,7 @@ inline fn BufferHeap.sample_release(edit self, doubling_capacity: Int) {
 fn BufferHeap.check_is_live(self, buffer: Buffer) fails Problem {
   proved require buffer.id < @arena.blocks.size
 
-  claim succeeds == @is_live(buffer)
+  claim if @is_live(buffer) { succeeds } else { fails :freed }
   claim never panics
 
   block = @arena.blocks[buffer.id]
@@ -409,6 +412,16 @@ spec fn BufferHeap.accepts(self, buffer: Buffer, count: Int) -> Bool {
     and block.generation == buffer.generation
     and block.stage is :growing
     and count <= @arena.free_bytes()
+}
+
+// A caller who is told of a shortage can trust its numbers, and that freeing enough will cure it.
+spec fn BufferHeap.is_reason(self, problem: Problem, buffer: Buffer, count: Int) -> Bool {
+  match problem {
+    :freed => not @is_live(buffer)
+    :finished => @is_live(buffer) and not @arena.is_growing(buffer.id)
+    :out_of_space(short) =>
+      @accepts(buffer, 0) and short.needed == count and short.available == @arena.free_bytes()
+  }
 }
 
 spec fn BufferHeap.is_within_claim(self, buffer: Buffer, count: Int) -> Bool {
