@@ -36,6 +36,14 @@ pub type History {
   }
   claim every class in class_count..slot_count { @reached[class] == 0 }
 
+  claim every class in 0..slot_count { @reached[class] == remembered_from(@recorded, class) }
+
+  // Fading never leaves a busy label without history, or makes up a size that no buffer ended at.
+  claim @reached[0] >= min(@recorded.size, 127)
+  claim every class in 0..class_count {
+    if @reached[class] > @reached[class + 1] { @recorded.has(class) }
+  }
+
   // No buffer is made up, and none is forgotten until the counts are first halved.
   claim every class in 0..slot_count { @reached[class] <= count_from(@recorded, class) }
   claim if @recorded.size <= max_remembered {
@@ -44,17 +52,29 @@ pub type History {
 
 spec fn count_from(classes: [Class], first: Int) -> Int { classes.count(class => class >= first) }
 
+// The same count, but halved whenever a buffer arrives and 255 are remembered already.
+spec fn remembered_from(classes: [Class], first: Int) -> Int {
+  latest = classes.last() else return 0
+  earlier = classes[..classes.size - 1]
+  fading = if remembered_from(earlier, 0) == 255 { 2 } else { 1 }
+  remembered_from(earlier, first) / fading + Int(latest >= first)
+}
+
 // Whether too few of the buffers that were ever recorded grew about as large as `size`.
 pub spec fn History.is_too_short(self, size: ByteCount, options: Options) -> Bool {
   size > 0 and count_from(@recorded, class_of(size)) < options.min_history
 }
 
-// Whether enough of the buffers that grew about as large as `size` ended in this class or before
-// it.
+spec fn History.remembers_enough(self, size: ByteCount, options: Options) -> Bool {
+  size > 0 and remembered_from(@recorded, class_of(size)) >= options.min_history
+}
+
+// Whether enough of the remembered buffers that grew about as large as `size` ended in this class
+// or before it.
 spec fn History.holds_percentile(self, class: Int, size: ByteCount, options: Options) -> Bool {
   size > 0
-    and 100 * count_from(@recorded, class + 1)
-      <= (100 - options.percentile) * count_from(@recorded, class_of(size))
+    and 100 * remembered_from(@recorded, class + 1)
+      <= (100 - options.percentile) * remembered_from(@recorded, class_of(size))
 }
 
 pub fn History.new() -> History {
@@ -100,18 +120,17 @@ pub fn History.predict(self, size: ByteCount, options: Options) -> ByteCount {
   require size > 0
 
   claim result >= size
-  claim if @reached[class_of(size)] < options.min_history {
-    result == doubled_size(size, options.default_size)
-  }
-
   claim if @is_too_short(size, options) { result == doubled_size(size, options.default_size) }
 
-  // Otherwise it's the end of the first class that holds the percentile. After the counts are
-  // halved, that's only tested.
-  claim if @recorded.size <= max_remembered and not @is_too_short(size, options) {
+  // With enough history, it's the end of the first class that holds the percentile. Some buffer
+  // really did end in that class.
+  claim if @remembers_enough(size, options) {
     result == largest_in(class_of(result))
       and @holds_percentile(class_of(result), size, options)
       and not @holds_percentile(class_of(result) - 1, size, options)
+      and @recorded.has(class_of(result))
+  } else {
+    result == doubled_size(size, options.default_size)
   }
 
   claim never panics
@@ -123,11 +142,12 @@ pub fn History.predict(self, size: ByteCount, options: Options) -> ByteCount {
   if peers < options.min_history { return doubled_size(size, options.default_size) }
 
   // Find the last class that too many of the peers reached to be left out. The peers' own class is
-  // always one of those, and the `max` only says so for the prover.
+  // always one of those.
   may_outgrow = u8(peers * (100 - options.percentile) / 100)
   proof counts_a_prefix(@reached, may_outgrow)
-  proof class_ends_in_itself(max(first, @reached.count(count => count > may_outgrow) - 1))
-  largest_in(max(first, @reached.count(count => count > may_outgrow) - 1))
+  class = @reached.count(count => count > may_outgrow) - 1
+  proof class_ends_in_itself(class)
+  largest_in(class)
 }
 
 // The capacity at which ordinary doubling holds `size` bytes. An empty buffer has none.
