@@ -32,6 +32,7 @@
 - A buffer that outgrows its claim gets a new prediction, from just the buffers that grew about as
   large. If there are too few of those, it gets the default.
 - A label's counts are halved whenever they reach 255 buffers, so it follows a change within some 500.
+  With a `percentile` near 1 or 100, that can take up to 1,024.
 - A buffer that ends empty teaches its label nothing. One that's freed after a refusal counts at the
   size that it had reached.
 - If no hole holds a buffer's whole prediction, it takes the largest hole that holds its bytes, with a
@@ -43,6 +44,7 @@
   claims, and never lengthens them.
 - In the report, an idle byte is one that's claimed, or under doubling, spare capacity. Holes aren't
   idle. The peak and the average are over the moments just after each growth, finish and free.
+  Adding no bytes counts as a growth.
 - Under doubling, a finished buffer gives back its spare capacity without a copy, as it does here.
 - The report shows 2^63 - 1 for a number of idle or taken bytes that's larger than that.
 - A label or a buffer from another heap, or from a copy of this one, may panic, fail with `:freed` or

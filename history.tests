@@ -42,6 +42,14 @@ test "a label that changes its habits is learned again" {
   expect history.predict(1, Options {}) == 1 << 20
 }
 
+test "every percentile follows a change within 1,024 buffers" {
+  (before, after) = each((4096, 256), (256, 4096))
+
+  // The change can come at any point between two halvings.
+  history = history_of(List.filled(each(256..384), before) + List.filled(1024, after))
+  for percentile in 1..=100 { expect history.predict(1, Options { percentile }) == after }
+}
+
 test "fading leaves enough history for the strictest options" {
   var history = history_of(List.filled(127, 320))
   for _ in 0..1000 {
