@@ -210,6 +210,7 @@ pub fn Arena.grow_past_claim(edit self, id: u32, size: ByteCount, expected: Byte
   claim @size_of(id) == size
   claim @only_adds_to(old self, id)
   claim @disturbs_least(old self, id)
+  claim @stays_if_it_can(old self, id)
   claim @has_given_room(old self, id, expected)
   claim never panics except [Arena.tally]
   claim terminates

@@ -109,6 +109,17 @@ pub spec fn Arena.disturbs_least(self, before: Arena, id: Int) -> Bool {
     and keeps_other_sizes(@blocks, before.blocks, id)
 }
 
+// A block that has grown is still where it was, if nobody's bytes were in its way.
+pub spec fn Arena.stays_if_it_can(self, before: Arena, id: Int) -> Bool {
+  @blocks.get(id) is some(now)
+    and before.blocks.get(id) is some(was)
+    and if was.start < was.end
+        and was.start + @size_of(id) <= @capacity
+        and is_clear(before.blocks, id, was.start, @size_of(id), :bytes) {
+          now.start == was.start
+        }
+}
+
 // A block that has outgrown its claim now holds and claims `room` bytes in all, unless the next
 // block or the end of the memory is in the way. If it was put somewhere new, that's only so when no
 // hole had the room.

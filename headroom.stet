@@ -190,6 +190,9 @@ pub fn BufferHeap.append(edit self, buffer: Buffer, bytes: [u8]) fails Problem {
   // Growth within a claim moves nothing.
   claim if (old self).is_within_claim(buffer, bytes.size) { @has_layout_of(old self) }
 
+  // Nor is a buffer copied when there's room behind it.
+  claim if succeeds { @arena.stays_if_it_can(old @arena, buffer.id) }
+
   // Every buffer keeps its bytes, whatever moves.
   claim if succeeds { @contents(buffer) == (old self).contents(buffer) + bytes }
   claim @keeps_others(old self, buffer) and keeps_stages(@arena.blocks, old @arena.blocks)
@@ -218,6 +221,7 @@ pub fn BufferHeap.grow(edit self, buffer: Buffer, count: Size) fails Problem {
   claim if fails Problem(problem) { (old self).is_reason(problem, buffer, count) }
   claim if fails { identical(self, old self) }
   claim if (old self).is_within_claim(buffer, count) { @has_layout_of(old self) }
+  claim if succeeds { @arena.stays_if_it_can(old @arena, buffer.id) }
   claim if succeeds {
     @contents(buffer) == (old self).contents(buffer) + repeated_byte(0, count)
   }

@@ -21,5 +21,6 @@ spec fn BufferHeap.has_extended(self, before: BufferHeap, buffer: Buffer, count:
     and keeps_stages(@arena.blocks, before.arena.blocks)
     and @arena.only_adds_to(before.arena, buffer.id)
     and @arena.disturbs_least(before.arena, buffer.id)
+    and @arena.stays_if_it_can(before.arena, buffer.id)
     and @has_given_prediction(before, buffer, count)
 }
