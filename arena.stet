@@ -230,7 +230,7 @@ fn Arena.move_to_fit(edit self, id: u32, size: ByteCount, expected: ByteCount) -
 
   claim @is_valid_but_for(id) and @owns_gap(id) and keeps_stages(@blocks, old @blocks)
   claim @size_of(id) == (old self).size_of(id) and @used == old @used
-  claim moves_no_others(@blocks, old @blocks, id)
+  claim moves_no_others(@blocks, old @blocks, id) and cuts_one_claim(@blocks, old @blocks, id)
   claim if result { @blocks[id].start + size <= @limit(id) }
   claim @keeps_contents(old self, nobody)
   claim if (old self).has_space(id, size, :bytes) { result }
@@ -325,6 +325,7 @@ fn Arena.take_claim(edit self, owner: u32, size: ByteCount, expected: ByteCount)
   proved require @blocks[owner].end + size <= @limit(owner)
 
   claim @is_valid_but_for(owner) and @blocks[owner].claim_end <= result <= @limit(owner) - size
+  claim leaves_others(@blocks, old @blocks, owner)
   claim moves_no_others(@blocks, old @blocks, nobody) and keeps_stages(@blocks, old @blocks)
   claim never panics except [Arena.tally]
 

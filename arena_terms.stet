@@ -66,6 +66,18 @@ pub spec fn moves_no_others(now: [Block], before: [Block], but: Int) -> Bool {
   }
 }
 
+// Apart from this block's, no more than one claim has changed.
+spec fn cuts_one_claim(now: [Block], before: [Block], but: Int) -> Bool {
+  now.size == before.size and every later in 0..now.size {
+    every id in 0..later {
+      id == but
+        or later == but
+        or now[id].claim_end == before[id].claim_end
+        or now[later].claim_end == before[later].claim_end
+    }
+  }
+}
+
 // Every block but this one has the same size, and a claim that's no longer.
 pub spec fn keeps_other_sizes(now: [Block], before: [Block], but: Int) -> Bool {
   now.size == before.size and every id in 0..now.size {
@@ -97,14 +109,14 @@ spec fn is_clear(blocks: [Block], id: Int, at: Int, size: Int, obstacle: Obstacl
   }
 }
 
-// A block that has grown took nobody's claim if a hole would have held it, and moved nobody else if
-// a claim would have.
+// A block that has grown took nobody's claim if a hole would have held it. If a claim would have,
+// it took from just one, and moved nobody else.
 pub spec fn Arena.disturbs_least(self, before: Arena, id: Int) -> Bool {
   (if before.has_space(id, @size_of(id), :bytes_and_claims) {
     leaves_others(@blocks, before.blocks, id) and @claim_bytes_taken == before.claim_bytes_taken
   })
     and (if before.has_space(id, @size_of(id), :bytes) {
-      moves_no_others(@blocks, before.blocks, id)
+      moves_no_others(@blocks, before.blocks, id) and cuts_one_claim(@blocks, before.blocks, id)
     })
     and keeps_other_sizes(@blocks, before.blocks, id)
 }
