@@ -4,7 +4,14 @@
 - **How far does "claims never cause a refusal" go?** Claims space buffers apart, so even after
   every claim is taken, they can leave the free bytes in pieces that are too small. We count that as
   caused by claims. So as a last resort the heap slides buffers together, and it refuses only when
-  too few bytes are free in total. The price is that one request can move other buffers.
+  too few bytes are free in total. The price is that one request can move other buffers, and that a
+  crowded heap copies far more than doubling: 17 bytes for each one appended at 90% full, and 1,000
+  when it's filled to the last byte. The alternative is to refuse a request that no one gap holds.
+- **Should a heap refuse another heap's handles?** Today it can't tell them from its own. Two heaps'
+  first buffers have equal handles, so a caller who mixes them up reads, changes or frees the wrong
+  buffer, with no error. The alternative is an id in each heap and each handle. `new` would need it
+  from its caller, or from `Random`, which every importer would have to grant. A copy of a heap would
+  still share it.
 - **What is "ordinary doubling"?** We take it to be a buffer that starts at the default size, doubles
   whenever it's full, and is copied each time, in memory that never runs short.
 - **What is "the default"?** We take it to be that same doubling, with its spare room held as a claim.
@@ -21,11 +28,13 @@
 2. My claim is taken only when no unclaimed hole fits the request.
 3. A request is refused only if the heap has too few free bytes, and claimed bytes count as free. A
    refusal changes nothing.
-4. I read back exactly what I wrote, however often my buffer has moved, and never anybody else's bytes.
+4. I read back exactly what I wrote, however often my buffer has moved, and never anybody else's bytes,
+   as long as each handle is used with its own heap.
 5. A label with too little history gets the default.
 6. A prediction takes constant time, however much history there is.
 7. The report counts every byte that was copied or left idle, for this heap and for doubling alike.
 8. No two buffers or claims overlap.
+9. A heap takes the memory for its bytes once, in `new`.
 
 ## Other rules that a user would notice
 - A prediction is rounded up to one of four sizes for each power of two, which adds less than a quarter.
