@@ -28,6 +28,8 @@ pub data Block {
   start: ByteCount = 0,
   end: ByteCount = 0,
   claim_end: ByteCount = 0,
+  // The largest size that it has been shortened from. Growth doesn't have to keep this up to date.
+  earlier_peak: ByteCount = 0,
   previous: u32 = head,
   next: u32 = tail,
   // Counts how often this id has been freed, which tells an old handle from a new one.
@@ -41,6 +43,7 @@ pub data Block {
 
 pub fn Block.size(self) -> ByteCount { @end - @start }
 pub fn Block.claimed(self) -> ByteCount { @claim_end - @end }
+pub fn Block.largest_size(self) -> ByteCount { max(@earlier_peak, @size()) }
 
 pub type Arena {
   pub readonly capacity: ByteCount,
@@ -134,6 +137,7 @@ pub fn Arena.remove(edit self, id: u32) {
   claim never panics
 
   if @blocks[id].size() > 0 { @unlink(id) }
+  @blocks[id].earlier_peak = 0
   @blocks[id].generation += 1
   @blocks[id].stage = :unused
   if @blocks[id].generation < last_generation { @vacant.push(id) }
@@ -157,6 +161,23 @@ pub fn Arena.finish(edit self, id: u32) {
   size = @blocks[id].size()
   if @blocks[id].claimed() > 0 { @resize(id, size, size) }
   @blocks[id].stage = :finished
+}
+
+// Keeps a block's first `size` bytes. The rest join its claim, or its hole if it's finished.
+pub fn Arena.truncate(edit self, id: u32, size: ByteCount) {
+  proved require @is_valid() and id < @blocks.size and size <= @size_of(id)
+
+  before = copy @blocks[id]
+  if size == before.size() { return }
+  if size == 0 {
+    @unlink(id)
+  } else if before.stage is :finished {
+    @resize(id, size, size)
+  } else {
+    @resize(id, size, before.claim_end - before.start)
+  }
+
+  @blocks[id].earlier_peak = before.largest_size()
 }
 
 pub inline fn Arena.grow_quickly(edit self, id: u32, count: Size) {

@@ -36,8 +36,9 @@ Buffer is Equal
 // empty.
 pub data Placement { offset: Size, size: Size, claimed: Size }
 
-pub type Problem = out_of_space(Shortage) | finished | freed
+pub type Problem = out_of_space(Shortage) | finished | freed | too_short(Overreach)
 pub data Shortage { needed: Size, available: Size }
+pub data Overreach { requested: Size, size: Size }
 
 Problem is Shown {
   fn text(self) -> Text {
@@ -45,6 +46,7 @@ Problem is Shown {
       :out_of_space(short) => "the heap needs {short.needed} bytes, but has {short.available} left"
       :finished => "the buffer is finished, so it can't grow"
       :freed => "the buffer has been freed"
+      :too_short(over) => "the call asks for {over.requested} bytes, but the buffer has {over.size}"
     }
   }
 }
@@ -237,6 +239,17 @@ pub fn BufferHeap.grow(edit self, buffer: Buffer, count: Size) fails Problem {
   @arena.bytes_at(at, count).fill(0)
 }
 
+// Keeps a buffer's first `size` bytes. The rest join its claim, unless it's finished. A buffer
+// that's left empty gives up its place and its claim.
+pub fn BufferHeap.truncate(edit self, buffer: Buffer, size: Size) fails Problem {
+  require @has_slot(buffer)
+
+  @check_holds(buffer, size)
+  dropped = @arena.blocks[buffer.id].size() - size
+  @arena.truncate(buffer.id, size)
+  @sample_shortening(buffer, dropped)
+}
+
 // Returns the buffer's own bytes and not a copy, so they can be changed in place.
 pub fn BufferHeap.bytes(self, buffer: Buffer) -> edit [u8] fails Problem {
   require @has_slot(buffer)
@@ -272,8 +285,8 @@ pub fn BufferHeap.placement(self, buffer: Buffer) -> Placement fails Problem {
   Placement { offset: block.start, size: block.size(), claimed: block.claimed() }
 }
 
-// Says that a buffer won't grow any more. Its label learns its size now, and its claim is given up.
-// Call this for a buffer that you'll keep for a while. Calling it again does nothing.
+// Says that a buffer won't grow any more. Its label learns its largest size now, and its claim is
+// given up. Call this for a buffer that you'll keep for a while. Calling it again does nothing.
 pub fn BufferHeap.finish(edit self, buffer: Buffer) fails Problem {
   require @has_slot(buffer)
 
@@ -295,12 +308,13 @@ pub fn BufferHeap.finish(edit self, buffer: Buffer) fails Problem {
   @check_is_live(buffer)
   if @arena.blocks[buffer.id].stage is :finished { return }
   size = @arena.blocks[buffer.id].size()
-  @learn(buffer.label, size)
+  largest = @arena.blocks[buffer.id].largest_size()
+  @learn(buffer.label, largest)
   @arena.finish(buffer.id)
-  @sample_release(doubled_size(size, @options.default_size) - size)
+  @sample_release(doubled_size(largest, @options.default_size) - size)
 }
 
-// Releases a buffer's memory. Its label learns its size, unless `finish` has seen to that.
+// Releases a buffer's memory. Its label learns its largest size, unless `finish` has seen to that.
 pub fn BufferHeap.free(edit self, buffer: Buffer) fails Problem {
   require @has_slot(buffer)
 
@@ -322,10 +336,11 @@ pub fn BufferHeap.free(edit self, buffer: Buffer) fails Problem {
 
   @check_is_live(buffer)
   size = @arena.blocks[buffer.id].size()
+  largest = @arena.blocks[buffer.id].largest_size()
   is_finished = @arena.blocks[buffer.id].stage is :finished
-  if not is_finished { @learn(buffer.label, size) }
+  if not is_finished { @learn(buffer.label, largest) }
   @arena.remove(buffer.id)
-  @sample_release(if is_finished { size } else { doubled_size(size, @options.default_size) })
+  @sample_release(if is_finished { size } else { doubled_size(largest, @options.default_size) })
 }
 
 // Compares the heap's work so far with what ordinary doubling would have done for the same calls.
@@ -375,6 +390,7 @@ inline fn BufferHeap.extend_slowly(edit self, buffer: Buffer, count: ByteCount) 
 
   from = @arena.blocks[buffer.id].size()
   to = from + count
+  largest = @arena.blocks[buffer.id].largest_size()
   if count <= @arena.blocks[buffer.id].claimed() {
     @arena.grow_within_claim(buffer.id, count)
   } else {
@@ -382,12 +398,17 @@ inline fn BufferHeap.extend_slowly(edit self, buffer: Buffer, count: ByteCount) 
     @meter.set_reserved(@arena.reserved, @arena.used)
   }
 
-  @meter.grow(from, to, @arena.used)
-  @arena.allow_quick_growth(buffer.id, doubled_size(to, @options.default_size) - to)
+  @meter.grow(from, to, largest, @arena.used)
+  @arena.allow_quick_growth(buffer.id, doubled_size(max(largest, to), @options.default_size) - to)
 }
 
-fn BufferHeap.learn(edit self, label: Label, final_size: ByteCount) {
-  if final_size > 0 { @histories[label.index].record(final_size) }
+fn BufferHeap.learn(edit self, label: Label, largest_size: ByteCount) {
+  if largest_size > 0 { @histories[label.index].record(largest_size) }
+}
+
+// Under doubling, only a finished buffer gives back capacity along with its bytes.
+fn BufferHeap.sample_shortening(edit self, buffer: Buffer, dropped: Int) {
+  @sample_release(if @arena.blocks[buffer.id].stage is :finished { dropped } else { 0 })
 }
 
 inline fn BufferHeap.sample_release(edit self, doubling_capacity: Int) {
@@ -408,6 +429,14 @@ fn BufferHeap.check_is_live(self, buffer: Buffer) fails Problem {
   if block.generation != buffer.generation or block.stage is :unused { fail :freed }
 }
 
+fn BufferHeap.check_holds(self, buffer: Buffer, requested: Size) fails Problem {
+  proved require buffer.id < @arena.blocks.size
+
+  @check_is_live(buffer)
+  size = @arena.blocks[buffer.id].size()
+  if requested > size { fail :too_short(Overreach { requested, size }) }
+}
+
 // The claims above are written in terms of these definitions, which are never compiled.
 
 // Nothing here looks at anybody's claim.
@@ -425,6 +454,7 @@ spec fn BufferHeap.is_reason(self, problem: Problem, buffer: Buffer, count: Int)
     :finished => @is_live(buffer) and not @arena.is_growing(buffer.id)
     :out_of_space(short) =>
       @accepts(buffer, 0) and short.needed == count and short.available == @arena.free_bytes()
+    :too_short(_) => false
   }
 }
 
@@ -485,10 +515,10 @@ spec fn BufferHeap.lacks_history(self, label: Label, size: Int) -> Bool {
     and history.is_too_short(size, @options)
 }
 
-// The buffer's label has recorded its size, unless it's empty or was finished before. No other
-// label has changed.
+// The buffer's label has recorded its largest size, unless it never held a byte or was finished
+// before. No other label has changed.
 spec fn BufferHeap.has_learned(self, before: BufferHeap, buffer: Buffer) -> Bool {
-  size = before.arena.size_of(buffer.id)
+  size = before.arena.largest_size_of(buffer.id)
   @histories.size == before.histories.size and every index, history in before.histories {
     if index == buffer.label.index
         and before.arena.is_growing(buffer.id)

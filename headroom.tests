@@ -86,6 +86,7 @@ test "a freed buffer can't reach the one that takes its place" {
 
   expect heap.append(stale, "x") fails :freed
   expect heap.grow(stale, 1) fails :freed
+  expect heap.truncate(stale, 0) fails :freed
   expect heap.bytes(stale) fails :freed
   expect heap.placement(stale) fails :freed
   expect heap.finish(stale) fails :freed
@@ -142,6 +143,8 @@ test "a problem explains itself" {
   expect "{shortage}" == "the heap needs 9 bytes, but has 2 left"
   expect "{Problem.finished}" == "the buffer is finished, so it can't grow"
   expect "{Problem.freed}" == "the buffer has been freed"
+  overreach = Problem.too_short(Overreach { requested: 11, size: 10 })
+  expect "{overreach}" == "the call asks for 11 bytes, but the buffer has 10"
 }
 
 test "a new heap has nothing to report" {

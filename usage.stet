@@ -5,7 +5,7 @@ import ./history { DefaultSize, doubled_size }
 import ./size_class { ByteCount }
 
 // An idle byte is one that's set aside for a buffer, and that the buffer hasn't grown into. The
-// peak and the mean are over the moments just after each buffer grew, was finished or was freed.
+// peak and the mean are over the moments just after each growth, shortening, finish and free.
 pub data Usage { bytes_copied: Int, moves: Int, idle_now: Int, idle_peak: Int, idle_mean: Int }
 
 pub data Report { heap: Usage, doubling: Usage, claim_bytes_taken: Int }
@@ -45,8 +45,8 @@ inline fn Reserve.set(edit self, bytes: i128, used: Int, samples: Int) {
 }
 
 // Samples the idle bytes of the heap and of doubling. It follows the same buffers as if each had
-// the capacity `doubled_size`, and was copied whenever that changed. A capacity follows from a
-// size, so this needs no record for each buffer.
+// the capacity `doubled_size`, and was copied whenever that changed. A capacity follows from the
+// largest size that a buffer has had, so this needs no record for each one.
 pub type Meter {
   default_size: DefaultSize,
   samples: Int = 0,
@@ -65,9 +65,10 @@ pub inline fn Meter.set_reserved(edit self, reserved: Int, used: Int) {
   @heap.set(reserved, used, @samples)
 }
 
-// There's no need to call this for growth within doubling's capacity.
-pub inline fn Meter.grow(edit self, from: ByteCount, to: ByteCount, used: Int) {
-  capacity = doubled_size(from, @default_size)
+// There's no need to call this for growth within doubling's capacity. `largest` is the largest size
+// that the buffer had before it grew.
+pub inline fn Meter.grow(edit self, from: ByteCount, to: ByteCount, largest: ByteCount, used: Int) {
+  capacity = doubled_size(largest, @default_size)
   if to > capacity {
     @doubling.set(@doubling.now + doubled_size(to, @default_size) - capacity, used, @samples)
     @doubling_bytes_copied += from
@@ -75,7 +76,8 @@ pub inline fn Meter.grow(edit self, from: ByteCount, to: ByteCount, used: Int) {
   }
 }
 
-// A buffer that's finished or freed gives back capacity at no cost, as it does its claim.
+// A buffer that's finished or freed gives back capacity at no cost, as it does its claim. Call this
+// after any shortening too, since one that gives back no capacity may set a peak.
 pub inline fn Meter.release(edit self, capacity: Int, used: Int) {
   @doubling.set(@doubling.now - capacity, used, @samples)
 }

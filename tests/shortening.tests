@@ -1,0 +1,99 @@
+// Examples of buffers that give bytes back.
+
+import headroom { Buffer, BufferHeap, Options, Overreach, Shortage, Usage }
+
+fn holding(edit heap: BufferHeap, bytes: [u8]) -> Buffer {
+  buffer = heap.open(heap.label("site"))
+  heap.append(buffer, bytes)
+  buffer
+}
+
+// The bytes 1 to `count`.
+fn counting(count: Size) -> List<u8> { List.filled_by(count, i => u8(i + 1)) }
+
+// A buffer's offset, size and claim.
+fn place(heap: BufferHeap, buffer: Buffer) -> (Int, Int, Int) {
+  placement = heap.placement(buffer)
+  (placement.offset, placement.size, placement.claimed)
+}
+
+test "a short read gives back the room that it didn't fill" {
+  var heap = BufferHeap(1000)
+  buffer = heap.open(heap.label("site"))
+  heap.grow(buffer, 40)
+  expect place(heap, buffer) == (0, 40, 24)
+
+  heap.bytes(buffer).copy_from("hello" + "x".repeat(35))
+  heap.truncate(buffer, 5)
+  expect place(heap, buffer) == (0, 5, 59) and heap.available() == 995
+
+  heap.grow(buffer, 3)
+  expect heap.bytes(buffer) == "hello\0\0\0".bytes and place(heap, buffer) == (0, 8, 56)
+  usage = Usage { bytes_copied: 0, moves: 0, idle_now: 56, idle_peak: 59, idle_mean: 46 }
+  expect heap.report().heap == usage and heap.report().doubling == usage
+}
+
+test "a truncated buffer grows back, and doubling copies it only past its old capacity" {
+  var heap = BufferHeap(1000)
+  buffer = holding(edit heap, counting(200))
+  expect place(heap, buffer) == (0, 200, 56)
+
+  heap.truncate(buffer, 10)
+  expect place(heap, buffer) == (0, 10, 246)
+
+  heap.append(buffer, counting(100))
+  expect place(heap, buffer) == (0, 110, 146)
+  expect heap.report().heap is Usage { bytes_copied: 0, idle_now: 146, .. }
+  expect heap.report().doubling is Usage { bytes_copied: 0, idle_now: 146, .. }
+
+  heap.append(buffer, counting(147))
+  expect place(heap, buffer) == (0, 257, 255) and heap.report().heap.bytes_copied == 0
+  expect heap.report().doubling is Usage { bytes_copied: 110, moves: 1, .. }
+}
+
+test "another buffer can take a tail that was cut off" {
+  var heap = BufferHeap(100)
+  a = holding(edit heap, counting(100))
+  heap.truncate(a, 70)
+  expect place(heap, a) == (0, 70, 30)
+
+  b = heap.open(heap.label("site"))
+  expect heap.append(b, counting(31)) fails :out_of_space(Shortage { needed: 31, available: 30 })
+  heap.append(b, counting(30))
+  expect place(heap, b) == (70, 30, 0) and place(heap, a) == (0, 70, 0)
+  expect heap.report().claim_bytes_taken == 30
+}
+
+test "a label learns a buffer's largest size, whether that came first, last or between" {
+  var heap = BufferHeap(1000, Options { min_history: 1 })
+  buffer = heap.open(heap.label("site"))
+  for size in each([200, 20, 10], [10, 200, 20], [20, 10, 200]) {
+    heap.truncate(buffer, 0)
+    heap.grow(buffer, size)
+  }
+
+  if each(true, false) { heap.finish(buffer) } else { heap.free(buffer) }
+  expect heap.predict(heap.label("site")) == 224 and heap.report().doubling.idle_now == 0
+}
+
+test "a buffer doesn't inherit the largest size of the one that had its slot" {
+  var heap = BufferHeap(1000, Options { min_history: 1 })
+  first = holding(edit heap, counting(200))
+  heap.truncate(first, 1)
+  heap.free(first)
+
+  label = heap.label("other")
+  second = heap.open(label)
+  heap.truncate(second, 0)
+  heap.free(second)
+  expect heap.predict(label) == 64 and heap.report().doubling.idle_now == 0
+}
+
+test "a buffer can't be truncated to more than its size" {
+  var heap = BufferHeap(1000)
+  buffer = holding(edit heap, counting(10))
+  report = heap.report()
+  expect heap.truncate(buffer, 11) fails :too_short(Overreach { requested: 11, size: 10 })
+  expect heap.truncate(buffer, 1 << 56) fails :too_short(Overreach { size: 10, .. })
+  expect heap.report() == report and place(heap, buffer) == (0, 10, 54)
+}
