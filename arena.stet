@@ -180,6 +180,24 @@ pub fn Arena.truncate(edit self, id: u32, size: ByteCount) {
   @blocks[id].earlier_peak = before.largest_size()
 }
 
+// Drops a block's first `count` bytes, which join the hole in front of it.
+pub fn Arena.consume(edit self, id: u32, count: ByteCount) {
+  proved require @is_valid() and id < @blocks.size and count <= @size_of(id)
+
+  before = copy @blocks[id]
+  if count == 0 { return }
+  if count == before.size() {
+    @unlink(id)
+  } else {
+    @blocks[id].start += count
+    @used -= count
+    @reserved -= count
+    @reindex(before.previous)
+  }
+
+  @blocks[id].earlier_peak = before.largest_size()
+}
+
 pub inline fn Arena.grow_quickly(edit self, id: u32, count: Size) {
   require id < @blocks.size and count < @blocks[id].quick_room
   proved require @is_valid() and @is_growing(id) and count <= @free_bytes()

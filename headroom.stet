@@ -250,6 +250,19 @@ pub fn BufferHeap.truncate(edit self, buffer: Buffer, size: Size) fails Problem 
   @sample_shortening(buffer, dropped)
 }
 
+// Drops a buffer's first `count` bytes, which become a hole. The rest stay where they are, and so
+// does its claim. A buffer that's left empty gives up its place and its claim.
+pub fn BufferHeap.consume(edit self, buffer: Buffer, count: Size) fails Problem {
+  require @has_slot(buffer)
+
+  @check_holds(buffer, count)
+  @arena.consume(buffer.id, count)
+
+  // Doubling would shift the rest to the front.
+  if count > 0 { @meter.count_doubling_copy(@arena.blocks[buffer.id].size()) }
+  @sample_shortening(buffer, count)
+}
+
 // Returns the buffer's own bytes and not a copy, so they can be changed in place.
 pub fn BufferHeap.bytes(self, buffer: Buffer) -> edit [u8] fails Problem {
   require @has_slot(buffer)

@@ -87,6 +87,7 @@ test "a freed buffer can't reach the one that takes its place" {
   expect heap.append(stale, "x") fails :freed
   expect heap.grow(stale, 1) fails :freed
   expect heap.truncate(stale, 0) fails :freed
+  expect heap.consume(stale, 1) fails :freed
   expect heap.bytes(stale) fails :freed
   expect heap.placement(stale) fails :freed
   expect heap.finish(stale) fails :freed

@@ -71,8 +71,7 @@ pub inline fn Meter.grow(edit self, from: ByteCount, to: ByteCount, largest: Byt
   capacity = doubled_size(largest, @default_size)
   if to > capacity {
     @doubling.set(@doubling.now + doubled_size(to, @default_size) - capacity, used, @samples)
-    @doubling_bytes_copied += from
-    @doubling_moves += Int(from > 0)
+    @count_doubling_copy(from)
   }
 }
 
@@ -85,6 +84,12 @@ pub inline fn Meter.release(edit self, capacity: Int, used: Int) {
 pub inline fn Meter.sample(edit self, used: Int) {
   @samples += 1
   @used_total += used
+}
+
+// Copying no bytes isn't a move.
+pub inline fn Meter.count_doubling_copy(edit self, count: ByteCount) {
+  @doubling_bytes_copied += count
+  @doubling_moves += Int(count > 0)
 }
 
 pub fn Meter.heap_usage(self, bytes_copied: Int, moves: Int, used: Int) -> Usage {

@@ -97,3 +97,105 @@ test "a buffer can't be truncated to more than its size" {
   expect heap.truncate(buffer, 1 << 56) fails :too_short(Overreach { size: 10, .. })
   expect heap.report() == report and place(heap, buffer) == (0, 10, 54)
 }
+
+test "a parser consumes from the front, and only doubling copies what's left" {
+  var heap = BufferHeap(1000)
+  buffer = holding(edit heap, "abcdefghij")
+  heap.consume(buffer, 4)
+  expect heap.bytes(buffer) == "efghij".bytes
+  expect place(heap, buffer) == (4, 6, 54) and heap.available() == 994
+  expect heap.report().heap is Usage { bytes_copied: 0, idle_now: 54, .. }
+  expect heap.report().doubling is Usage { bytes_copied: 6, moves: 1, idle_now: 58, .. }
+
+  heap.consume(buffer, 6)
+  expect place(heap, buffer) == (0, 0, 0) and heap.available() == 1000
+  expect heap.report().claim_bytes_taken == 0 and heap.report().heap.idle_now == 0
+  expect heap.report().doubling is Usage { bytes_copied: 6, moves: 1, idle_now: 64, .. }
+
+  heap.append(buffer, "k")
+  expect heap.bytes(buffer) == "k".bytes and heap.placement(buffer).claimed == 63
+  expect heap.report().heap.idle_now == 63 and heap.report().doubling.idle_now == 63
+}
+
+test "a label learns the room that its buffers needed, however they were shortened" {
+  var heap = BufferHeap(10_000)
+  label = heap.label("site")
+  for turn in 0..4 {
+    buffer = heap.open(label)
+    heap.grow(buffer, 600)
+    match turn {
+      0 => heap.truncate(buffer, 10)
+      1 => heap.truncate(buffer, 0)
+      2 => heap.consume(buffer, 590)
+      else => heap.consume(buffer, 600)
+    }
+
+    expect heap.predict(label) == 64
+    heap.free(buffer)
+  }
+
+  expect heap.predict(label) == 640
+}
+
+test "another buffer can use the room at both ends, and sees none of the old bytes" {
+  var heap = BufferHeap(100)
+  a = holding(edit heap, counting(100))
+  heap.consume(a, 30)
+  heap.truncate(a, 40)
+  kept = copy counting(70)[30..]
+  expect heap.bytes(a) == kept and place(heap, a) == (30, 40, 30)
+
+  b = heap.open(heap.label("site"))
+  heap.grow(b, 30)
+  expect heap.bytes(b) == [u8(0); 30] and place(heap, b) == (0, 30, 0)
+  expect heap.bytes(a) == kept and place(heap, a) == (30, 40, 30)
+  expect heap.report().claim_bytes_taken == 0
+
+  heap.grow(b, 30)
+  expect heap.bytes(b) == [u8(0); 60] and heap.bytes(a) == kept and heap.available() == 0
+}
+
+test "a finished buffer can be shortened, but gains no claim and teaches no more" {
+  (min_history, prediction) = each((1, 10), (2, 64))
+  var heap = BufferHeap(1000, Options { min_history })
+  buffer = holding(edit heap, "abcdefghij")
+  heap.finish(buffer)
+  heap.truncate(buffer, 6)
+  heap.consume(buffer, 2)
+  expect heap.bytes(buffer) == "cdef".bytes
+  expect place(heap, buffer) == (2, 4, 0) and heap.available() == 996
+  expect heap.report().heap.idle_now == 0
+  expect heap.report().doubling is Usage { bytes_copied: 4, moves: 1, idle_now: 0, .. }
+  expect heap.append(buffer, "k") fails :finished
+
+  heap.free(buffer)
+  expect heap.predict(heap.label("site")) == prediction
+}
+
+test "shortening by too much changes nothing, and by nothing is a moment in the report" {
+  var heap = BufferHeap(1000)
+  buffer = holding(edit heap, counting(10))
+  report = heap.report()
+  expect heap.truncate(buffer, 11) fails :too_short(Overreach { requested: 11, size: 10 })
+  expect heap.consume(buffer, 11) fails :too_short(Overreach { requested: 11, size: 10 })
+  expect heap.consume(buffer, 1 << 56) fails :too_short(Overreach { size: 10, .. })
+  expect heap.report() == report
+
+  heap.truncate(buffer, 10)
+  heap.consume(buffer, 0)
+  expect place(heap, buffer) == (0, 10, 54)
+  expect heap.report().heap.moves == 0 and heap.report().doubling.moves == 0
+
+  heap.free(buffer)
+  expect heap.report().heap.idle_mean == 40 and heap.report().doubling.idle_mean == 40
+  expect heap.truncate(buffer, 0) fails :freed
+  expect heap.consume(buffer, 11) fails :freed
+}
+
+test "an emptied buffer gets the prediction for its new size, and not for its largest" {
+  var heap = BufferHeap(1000)
+  buffer = holding(edit heap, counting(200))
+  heap.consume(buffer, 200)
+  heap.append(buffer, "k")
+  expect place(heap, buffer) == (0, 1, 63) and heap.report().doubling.idle_now == 255
+}
