@@ -1,11 +1,19 @@
 // Checks the rules in NOTES.md after every call, from the outside. The model is a plain list of
 // buffers, and it finds holes by painting the memory a byte at a time.
 
-import headroom { Buffer, BufferHeap, Label, Options, Placement, Report, Usage }
+import headroom { Buffer, BufferHeap, Label, Options, Overreach, Placement, Report, Usage }
 import random
 
 type Small = Int where 0 <= it <= 40
-type Step = open(u8) | append(u8, Small) | grow(u8, Small) | finish(u8) | free(u8)
+
+type Step =
+  | open(u8)
+  | append(u8, Small)
+  | grow(u8, Small)
+  | finish(u8)
+  | free(u8)
+  | truncate(u8, Small)
+  | consume(u8, Small)
 
 // `capacity` is the one that the buffer would have under doubling.
 type Modeled { buffer: Buffer, label: Label, bytes: List<u8>, capacity: Int, is_finished: Bool }
@@ -46,6 +54,8 @@ fn World.perform(edit self, step: Step) {
       :grow(pick, count) => @grow(pick % @buffers.size, count, is_zeros: true)
       :finish(pick) => @finish(pick % @buffers.size)
       :free(pick) => @free(pick % @buffers.size)
+      :truncate(pick, size) => @truncate(pick % @buffers.size, size)
+      :consume(pick, count) => @consume(pick % @buffers.size, count)
     }
   }
 
@@ -152,6 +162,53 @@ fn World.tally_growth(edit self, before: [Placement], after: [Placement], at: In
   @tally_idle()
 }
 
+fn World.truncate(edit self, at: Int, size: Int) {
+  buffer = @buffers[at].buffer
+  var expected = @placements()
+  was = expected[at]
+  if size > was.size {
+    expect @heap.truncate(buffer, size) fails :too_short(over)
+      and over == Overreach { requested: size, size: was.size }
+    return
+  }
+
+  @heap.truncate(buffer, size)
+  @buffers[at].bytes.truncate(size)
+  expected[at].size = size
+  if not @buffers[at].is_finished { expected[at].claimed += was.size - size }
+  @check_shortening(expected, at)
+}
+
+fn World.consume(edit self, at: Int, count: Int) {
+  buffer = @buffers[at].buffer
+  var expected = @placements()
+  was = expected[at]
+  if count > was.size {
+    expect @heap.consume(buffer, count) fails :too_short(over)
+      and over == Overreach { requested: count, size: was.size }
+    return
+  }
+
+  @heap.consume(buffer, count)
+  @buffers[at].bytes.remove_range(0, count)
+  expected[at].offset += count
+  expected[at].size -= count
+  if 0 < count < was.size {
+    @doubling_tally.copied += was.size - count
+    @doubling_tally.moves += 1
+  }
+
+  @check_shortening(expected, at)
+}
+
+fn World.check_shortening(edit self, take expected: List<Placement>, at: Int) {
+  edit shortened = @buffers[at]
+  if shortened.bytes.is_empty() { expected[at] = Placement { offset: 0, size: 0, claimed: 0 } }
+  if shortened.is_finished { shortened.capacity = shortened.bytes.size }
+  expect @placements() == expected
+  @tally_idle()
+}
+
 fn World.finish(edit self, at: Int) {
   var expected = @placements()
   expected[at].claimed = 0
@@ -214,9 +271,16 @@ test "the rules hold for any calls" (capacity: u8, steps: List<Step>) {
   for step in steps { world.perform(step) }
 }
 
+// Its number is anything from 0 to just past the buffer's size.
+fn World.any_shortening(self, edit rng: random.Rng) -> Step {
+  at = rng.below(@buffers.size)
+  number = rng.below(min(@buffers[at].bytes.size + 2, 41))
+  if rng.chance(0.5) { :truncate(u8(at), number) } else { :consume(u8(at), number) }
+}
+
 // Generated lists are too short to train a label and then run out of space, so this makes long
 // ones.
-fn busy_run(seed: u64, capacity: Int, step_count: Int) -> World {
+fn busy_run(seed: u64, capacity: Int, step_count: Int, shortens: Bool = false) -> World {
   var rng = random.new(seed), world = World(capacity)
   for _ in 0..step_count {
     pick = u8(rng.below(256))
@@ -228,6 +292,10 @@ fn busy_run(seed: u64, capacity: Int, step_count: Int) -> World {
       7 | 8 => :grow(pick, count)
       else => :append(pick, count)
     })
+
+    if shortens and not world.buffers.is_empty() and rng.chance(0.25) {
+      world.perform(world.any_shortening(edit rng))
+    }
   }
 
   world
@@ -237,6 +305,11 @@ test "the rules hold through a long run in a crowded heap" (seed: u64, capacity:
   _ = busy_run(seed, 100 + Int(capacity), 400)
 }
 
+test "the rules hold through a long run that shortens its buffers" (seed: u64, capacity: u8) {
+  _ = busy_run(seed, 40 + Int(capacity), 400, shortens: true)
+}
+
 test "a long run ends requests in every way" {
-  expect busy_run(each(1, 2, 3), 200, 1500).outcomes == Set.of(Outcome.all)
+  expect busy_run(each(1, 2, 3), 200, 1500, shortens: each(false, true)).outcomes
+    == Set.of(Outcome.all)
 }
