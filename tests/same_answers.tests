@@ -38,6 +38,27 @@ fn Pair.grow(edit self, twin: Twin, count: Size) {
   expect problem == plain_problem
 }
 
+fn Pair.truncate(edit self, twin: Twin, size: Size) {
+  var problem = "", plain_problem = ""
+  @heap.truncate(twin.buffer, size) catch e { problem = "{e}" }
+  @plain.truncate(twin.plain, size) catch e { plain_problem = "{e}" }
+  expect problem == plain_problem
+}
+
+fn Pair.consume(edit self, twin: Twin, count: Size) {
+  var problem = "", plain_problem = ""
+  @heap.consume(twin.buffer, count) catch e { problem = "{e}" }
+  @plain.consume(twin.plain, count) catch e { plain_problem = "{e}" }
+  expect problem == plain_problem
+}
+
+// Favors the numbers at either end of the buffer, and the one just past it.
+fn Pair.shorten_somehow(edit self, twin: Twin, edit rng: random.Rng) {
+  size = @plain.placement(twin.plain).size catch :freed { 0 }
+  number = [0, 1, size, size + 1].get(rng.below(12)) else rng.between(0, size)
+  if rng.chance(0.5) { @truncate(twin, number) } else { @consume(twin, number) }
+}
+
 fn Pair.finish(edit self, twin: Twin) {
   var problem = "", plain_problem = ""
   @heap.finish(twin.buffer) catch e { problem = "{e}" }
@@ -70,7 +91,7 @@ fn Pair.compare_all(self) {
   expect "{@heap.report()}" == "{@plain.report()}"
 }
 
-test "any calls get the same answers" (seed: u64) {
+fn compare_random_calls(seed: u64, shortens: Bool) {
   var rng = random.new(seed)
   scale = 1 << rng.between(2, 11)
   options = Options {
@@ -93,6 +114,7 @@ test "any calls get the same answers" (seed: u64) {
       }
       2 => pair.finish(twin)
       3 | 4 => pair.grow(twin, count)
+      5..=9 if shortens => pair.shorten_somehow(twin, edit rng)
       else => pair.append(twin, source[from..from + count])
     }
 
@@ -102,6 +124,12 @@ test "any calls get the same answers" (seed: u64) {
 
   pair.compare_all()
 }
+
+test "any calls that shorten nothing get the same answers" (seed: u64) {
+  compare_random_calls(seed, shortens: false)
+}
+
+test "any calls get the same answers" (seed: u64) { compare_random_calls(seed, shortens: true) }
 
 // Returns a label's number, the largest piece and the final size, as in bench/service.stet.
 fn any_request(edit rng: random.Rng) -> (Int, Int, Int) {

@@ -93,6 +93,28 @@ pub fn Arena.finish(edit self, id: u32) {
   @blocks[id].is_finished = true
 }
 
+// Drops bytes from the front of a block and from its back.
+pub fn Arena.shorten(edit self, id: u32, front: ByteCount, back: ByteCount) {
+  if front + back == 0 { return }
+  if front + back == @blocks[id].size() {
+    @unlink(id)
+    return
+  }
+
+  edit block = @blocks[id]
+  block.start += front
+  block.end -= back
+  @used -= front + back
+  @reserved -= front
+  if block.is_finished {
+    block.claim_end -= back
+    @reserved -= back
+  }
+
+  if front > 0 { @reindex(@blocks[id].previous) }
+  if back > 0 { @reindex(id) }
+}
+
 pub inline fn Arena.grow_within_claim(edit self, id: u32, count: Size) {
   require id < @blocks.size and count <= @blocks[id].claim_end - @blocks[id].end
 

@@ -30,8 +30,9 @@ Buffer is Equal
 // empty.
 pub data Placement { offset: Size, size: Size, claimed: Size }
 
-pub type Problem = out_of_space(Shortage) | finished | freed
+pub type Problem = out_of_space(Shortage) | finished | freed | too_short(Overreach)
 pub data Shortage { needed: Size, available: Size }
+pub data Overreach { requested: Size, size: Size }
 
 Problem is Shown {
   fn text(self) -> Text {
@@ -39,6 +40,7 @@ Problem is Shown {
       :out_of_space(short) => "the heap needs {short.needed} bytes, but has {short.available} left"
       :finished => "the buffer is finished, so it can't grow"
       :freed => "the buffer has been freed"
+      :too_short(over) => "the call asks for {over.requested} bytes, but the buffer has {over.size}"
     }
   }
 }
@@ -48,6 +50,8 @@ pub type BufferHeap {
   arena: Arena,
   labels: Map<Text, Label> = Map(),
   histories: List<History> = [],
+  // The largest size that each unfinished buffer has grown to, by its id.
+  largest_sizes: Map<u32, ByteCount> = Map(),
   doubling: Doubling,
   heap_idle: IdleMeter = IdleMeter(),
   doubling_idle: IdleMeter = IdleMeter(),
@@ -91,6 +95,19 @@ pub fn BufferHeap.grow(edit self, buffer: Buffer, count: Size) fails Problem {
   @arena.bytes(buffer.id)[from..].fill(0)
 }
 
+pub fn BufferHeap.truncate(edit self, buffer: Buffer, requested: Size) fails Problem {
+  size = @placement(buffer).size
+  if requested > size { fail :too_short(Overreach { requested, size }) }
+  @shorten(buffer, 0, size - requested)
+}
+
+pub fn BufferHeap.consume(edit self, buffer: Buffer, requested: Size) fails Problem {
+  size = @placement(buffer).size
+  if requested > size { fail :too_short(Overreach { requested, size }) }
+  if requested > 0 { @doubling.move(size - requested) }
+  @shorten(buffer, requested, 0)
+}
+
 // Returns the buffer's own bytes and not a copy, so they can be changed in place.
 pub fn BufferHeap.bytes(self, buffer: Buffer) -> edit [u8] fails Problem {
   @check_is_live(buffer)
@@ -103,20 +120,20 @@ pub fn BufferHeap.placement(self, buffer: Buffer) -> Placement fails Problem {
   Placement { offset: block.start, size: block.size(), claimed: block.claimed() }
 }
 
-// Says that a buffer won't grow any more. Its label learns its size now, and its claim is given up.
+// Says that a buffer won't grow any more. Its label learns from it now, and its claim is given up.
 // Call this for a buffer that you'll keep for a while. Calling it again does nothing.
 pub fn BufferHeap.finish(edit self, buffer: Buffer) fails Problem {
   @check_is_live(buffer)
   if @arena.blocks[buffer.id].is_finished { return }
-  @record_final_size(buffer)
+  @stop_growing(buffer)
   @arena.finish(buffer.id)
   @sample_idle()
 }
 
-// Releases a buffer's memory. Its label learns its size, unless `finish` has seen to that.
+// Releases a buffer's memory. Its label learns from it, unless `finish` has seen to that.
 pub fn BufferHeap.free(edit self, buffer: Buffer) fails Problem {
   @check_is_live(buffer)
-  if not @arena.blocks[buffer.id].is_finished { @record_final_size(buffer) }
+  if not @arena.blocks[buffer.id].is_finished { @stop_growing(buffer) }
   @arena.remove(buffer.id)
   @sample_idle()
 }
@@ -147,15 +164,23 @@ inline fn BufferHeap.extend(edit self, buffer: Buffer, count: Size) -> ByteCount
     @arena.grow_past_claim(buffer.id, size + count, @predict(buffer.label, size + count))
   }
 
-  @doubling.grow(size, size + count)
+  edit largest = @largest_sizes.get_or_insert(buffer.id, 0)
+  largest = max(largest, size + count)
+  @doubling.grow(buffer.id, size, size + count)
   @sample_idle()
   size
 }
 
-fn BufferHeap.record_final_size(edit self, buffer: Buffer) {
-  size = @arena.blocks[buffer.id].size()
-  if size > 0 { @histories[buffer.label.index].record(size) }
-  @doubling.finish(size)
+fn BufferHeap.shorten(edit self, buffer: Buffer, front: ByteCount, back: ByteCount) {
+  @arena.shorten(buffer.id, front, back)
+  if not @arena.blocks[buffer.id].is_finished { @doubling.shorten(front + back) }
+  @sample_idle()
+}
+
+fn BufferHeap.stop_growing(edit self, buffer: Buffer) {
+  largest = @largest_sizes.swap_remove(buffer.id) else 0
+  if largest > 0 { @histories[buffer.label.index].record(largest) }
+  @doubling.finish(buffer.id, @arena.blocks[buffer.id].size())
 }
 
 inline fn BufferHeap.sample_idle(edit self) {

@@ -45,10 +45,11 @@ pub fn IdleMeter.usage(self, bytes_copied: Int, moves: Int, idle_now: Int) -> Us
   Usage { bytes_copied, moves, idle_now, idle_peak: @peak, idle_mean }
 }
 
-// Follows the same buffers as if each had the capacity `doubled_size`, and was copied whenever that
-// changed. A capacity follows from a size, so this needs no record for each buffer.
+// Follows the same buffers as if each doubled its capacity when it was full, and was copied then.
 pub type Doubling {
   default_size: DefaultSize,
+  // The capacity of each unfinished buffer that has held a byte, by its id.
+  capacities: Map<u32, Int> = Map(),
   pub readonly bytes_copied: Int = 0,
   pub readonly moves: Int = 0,
   pub readonly idle: Int = 0,
@@ -56,17 +57,25 @@ pub type Doubling {
 
 pub fn Doubling.new(default_size: DefaultSize) -> Doubling { Doubling { default_size } }
 
-pub inline fn Doubling.grow(edit self, from: ByteCount, to: ByteCount) {
-  capacity = doubled_size(from, @default_size)
+pub inline fn Doubling.grow(edit self, id: u32, from: ByteCount, to: ByteCount) {
+  capacity = @capacities.get(id) else 0
   @idle -= to - from
   if to > capacity {
+    @capacities[id] = doubled_size(to, @default_size)
     @idle += doubled_size(to, @default_size) - capacity
-    @bytes_copied += from
-    @moves += Int(from > 0)
+    @move(from)
   }
 }
 
+// An unfinished buffer keeps the capacity that held the bytes it has dropped.
+pub fn Doubling.shorten(edit self, dropped: ByteCount) { @idle += dropped }
+
+pub fn Doubling.move(edit self, count: ByteCount) {
+  @bytes_copied += count
+  @moves += Int(count > 0)
+}
+
 // A buffer that has stopped growing gives back its spare capacity at no cost, as it does its claim.
-pub fn Doubling.finish(edit self, size: ByteCount) {
-  @idle -= doubled_size(size, @default_size) - size
+pub fn Doubling.finish(edit self, id: u32, size: ByteCount) {
+  @idle -= (@capacities.swap_remove(id) else 0) - size
 }
