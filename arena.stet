@@ -28,8 +28,6 @@ pub data Block {
   start: ByteCount = 0,
   end: ByteCount = 0,
   claim_end: ByteCount = 0,
-  // The largest size that it has been shortened from. Growth doesn't have to keep this up to date.
-  earlier_peak: ByteCount = 0,
   previous: u32 = head,
   next: u32 = tail,
   // Counts how often this id has been freed, which tells an old handle from a new one.
@@ -43,7 +41,6 @@ pub data Block {
 
 pub fn Block.size(self) -> ByteCount { @end - @start }
 pub fn Block.claimed(self) -> ByteCount { @claim_end - @end }
-pub fn Block.largest_size(self) -> ByteCount { max(@earlier_peak, @size()) }
 
 pub type Arena {
   pub readonly capacity: ByteCount,
@@ -137,7 +134,6 @@ pub fn Arena.remove(edit self, id: u32) {
   claim never panics
 
   if @blocks[id].size() > 0 { @unlink(id) }
-  @blocks[id].earlier_peak = 0
   @blocks[id].generation += 1
   @blocks[id].stage = :unused
   if @blocks[id].generation < last_generation { @vacant.push(id) }
@@ -176,26 +172,21 @@ pub fn Arena.truncate(edit self, id: u32, size: ByteCount) {
   } else {
     @resize(id, size, before.claim_end - before.start)
   }
-
-  @blocks[id].earlier_peak = before.largest_size()
 }
 
 // Drops a block's first `count` bytes, which join the hole in front of it.
 pub fn Arena.consume(edit self, id: u32, count: ByteCount) {
   proved require @is_valid() and id < @blocks.size and count <= @size_of(id)
 
-  before = copy @blocks[id]
   if count == 0 { return }
-  if count == before.size() {
+  if count == @blocks[id].size() {
     @unlink(id)
   } else {
     @blocks[id].start += count
     @used -= count
     @reserved -= count
-    @reindex(before.previous)
+    @reindex(@blocks[id].previous)
   }
-
-  @blocks[id].earlier_peak = before.largest_size()
 }
 
 pub inline fn Arena.grow_quickly(edit self, id: u32, count: Size) {

@@ -21,10 +21,6 @@ pub spec fn Arena.size_of(self, id: Int) -> Int {
   if 0 <= id < @blocks.size { @blocks[id].end - @blocks[id].start } else { 0 }
 }
 
-pub spec fn Arena.largest_size_of(self, id: Int) -> Int {
-  if 0 <= id < @blocks.size { max(@blocks[id].earlier_peak, @size_of(id)) } else { 0 }
-}
-
 pub spec fn Arena.contents(self, id: Int) -> [u8] {
   if @blocks.get(id) is some(block) and block.start < block.end <= @memory.size {
     @memory[block.start..block.end]

@@ -8,6 +8,7 @@ part proofs/headroom
 
 import ./arena { Arena, keeps_stages, leaves_others }
 import ./history { History, doubled_size }
+import ./peaks { Peaks }
 import ./short_copy { copy_bytes }
 import ./size_class { class_of, max_bytes }
 import ./usage { Meter, reported }
@@ -56,6 +57,7 @@ pub type BufferHeap {
   arena: Arena,
   labels: Map<Text, Label> = Map(),
   histories: List<History> = [],
+  peaks: Peaks = Peaks(),
   meter: Meter,
 }
   claim @arena.is_valid()
@@ -178,6 +180,7 @@ pub fn BufferHeap.open(edit self, label: Label) -> Buffer {
   claim terminates
 
   id = @arena.add()
+  @peaks.forget(id)
   Buffer { id, label, generation: @arena.blocks[id].generation }
 }
 
@@ -245,9 +248,10 @@ pub fn BufferHeap.truncate(edit self, buffer: Buffer, size: Size) fails Problem 
   require @has_slot(buffer)
 
   @check_holds(buffer, size)
-  dropped = @arena.blocks[buffer.id].size() - size
+  from = @arena.blocks[buffer.id].size()
+  @peaks.record(buffer.id, from)
   @arena.truncate(buffer.id, size)
-  @sample_shortening(buffer, dropped)
+  @sample_shortening(buffer, from - size)
 }
 
 // Drops a buffer's first `count` bytes, which become a hole. The rest stay where they are, and so
@@ -256,6 +260,7 @@ pub fn BufferHeap.consume(edit self, buffer: Buffer, count: Size) fails Problem 
   require @has_slot(buffer)
 
   @check_holds(buffer, count)
+  @peaks.record(buffer.id, @arena.blocks[buffer.id].size())
   @arena.consume(buffer.id, count)
 
   // Doubling would shift the rest to the front.
@@ -321,7 +326,7 @@ pub fn BufferHeap.finish(edit self, buffer: Buffer) fails Problem {
   @check_is_live(buffer)
   if @arena.blocks[buffer.id].stage is :finished { return }
   size = @arena.blocks[buffer.id].size()
-  largest = @arena.blocks[buffer.id].largest_size()
+  largest = @largest_size(buffer)
   @learn(buffer.label, largest)
   @arena.finish(buffer.id)
   @sample_release(doubled_size(largest, @options.default_size) - size)
@@ -349,7 +354,7 @@ pub fn BufferHeap.free(edit self, buffer: Buffer) fails Problem {
 
   @check_is_live(buffer)
   size = @arena.blocks[buffer.id].size()
-  largest = @arena.blocks[buffer.id].largest_size()
+  largest = @largest_size(buffer)
   is_finished = @arena.blocks[buffer.id].stage is :finished
   if not is_finished { @learn(buffer.label, largest) }
   @arena.remove(buffer.id)
@@ -403,7 +408,7 @@ inline fn BufferHeap.extend_slowly(edit self, buffer: Buffer, count: ByteCount) 
 
   from = @arena.blocks[buffer.id].size()
   to = from + count
-  largest = @arena.blocks[buffer.id].largest_size()
+  largest = @largest_size(buffer)
   if count <= @arena.blocks[buffer.id].claimed() {
     @arena.grow_within_claim(buffer.id, count)
   } else {
@@ -413,6 +418,10 @@ inline fn BufferHeap.extend_slowly(edit self, buffer: Buffer, count: ByteCount) 
 
   @meter.grow(from, to, largest, @arena.used)
   @arena.allow_quick_growth(buffer.id, doubled_size(max(largest, to), @options.default_size) - to)
+}
+
+inline fn BufferHeap.largest_size(self, buffer: Buffer) -> ByteCount {
+  max(@peaks.get(buffer.id), @arena.blocks[buffer.id].size())
 }
 
 fn BufferHeap.learn(edit self, label: Label, largest_size: ByteCount) {
@@ -528,10 +537,12 @@ spec fn BufferHeap.lacks_history(self, label: Label, size: Int) -> Bool {
     and history.is_too_short(size, @options)
 }
 
+spec fn BufferHeap.largest_size_of(self, id: u32) -> Int { max(@peaks.get(id), @arena.size_of(id)) }
+
 // The buffer's label has recorded its largest size, unless it never held a byte or was finished
 // before. No other label has changed.
 spec fn BufferHeap.has_learned(self, before: BufferHeap, buffer: Buffer) -> Bool {
-  size = before.arena.largest_size_of(buffer.id)
+  size = before.largest_size_of(buffer.id)
   @histories.size == before.histories.size and every index, history in before.histories {
     if index == buffer.label.index
         and before.arena.is_growing(buffer.id)
