@@ -1,0 +1,49 @@
+// Runs the socket loop that README.md shows.
+
+import headroom { Buffer, BufferHeap }
+import random
+
+// `receive` reads into the room that it's given, and returns the count, which is 0 at the end.
+fn read_lines(
+  edit heap: BufferHeap,
+  inbox: Buffer,
+  receive: fn(edit [u8]) -> Size,
+  handle: fn([u8]),
+) {
+  loop {
+    kept = heap.bytes(inbox).size
+    heap.grow(inbox, 4096)
+    count = receive(edit heap.bytes(inbox)[kept..])
+    heap.truncate(inbox, kept + count)  // Give back what the read didn't fill.
+    if count == 0 { return }
+
+    last_newline = heap.bytes(inbox)[kept..].find_last('\n') else continue
+    for line in heap.bytes(inbox)[..kept + last_newline].split('\n') { handle(line) }
+    heap.consume(inbox, kept + last_newline + 1)  // Part of a line may be left for the next read.
+  }
+}
+
+// The stream is many times the size of the heap, so the buffer reaches the heap's end and moves
+// back.
+test "every line arrives whole, however the reads divide them" (seed: u64) {
+  var rng = random.new(seed), heap = BufferHeap(10_000)
+  sent = List.filled_by(300, number => "{number} ".repeat(rng.below(100)))
+  stream = sent.join("\n") + "\nunfinished"
+  inbox = heap.open(heap.label("inbox"))
+
+  var received = List<Text>(), at = 0
+  read_lines(
+    edit heap,
+    inbox,
+    room => {
+      count = min(rng.between(1, if rng.chance(0.5) { room.size } else { 20 }), stream.size - at)
+      room[..count].copy_from(stream.bytes[at..at + count])
+      at += count
+      count
+    },
+    line => received.push(line.utf8_lossy()),
+  )
+
+  expect received == sent and heap.bytes(inbox) == "unfinished".bytes
+  expect heap.report().heap.bytes_copied * 10 < stream.size
+}
