@@ -31,6 +31,29 @@ fn fill_with_a_million_buffers() {
   if total != 4 * appends { panic("bytes were lost") }
 }
 
+// The heap is full, so the last buffer has only the bytes that the others gave back.
+fn shorten_a_million_buffers() {
+  count = 1_000_000
+  var heap = BufferHeap(8 * count, Options { default_size: 8 })
+  label = heap.label("small")
+  buffers = List.filled_by(count, _ => heap.open(label))
+  for number, buffer in buffers {
+    heap.append(buffer, concat(["<<", u32(number).le_bytes(), ">>"]))
+  }
+
+  for buffer in buffers {
+    heap.consume(buffer, 2)
+    heap.truncate(buffer, 4)
+  }
+
+  rest = heap.open(label)
+  heap.grow(rest, 4 * count)
+  if heap.bytes(rest).any(byte => byte != 0) { panic("bytes that were given back can be read") }
+  for number, buffer in buffers {
+    if heap.bytes(buffer) != u32(number).le_bytes() { panic("buffer {number} is damaged") }
+  }
+}
+
 // Claims aren't written to, so this needs only a few pages of real memory.
 fn place_beyond_four_gigabytes() {
   var heap = BufferHeap((1 << 32) + 100, Options { default_size: 1 << 32 })
@@ -42,11 +65,17 @@ fn place_beyond_four_gigabytes() {
     panic("the second buffer is in the first one's claim")
   }
 
+  heap.append(far, "far...")
+  heap.consume(far, 3)
+  heap.truncate(far, 3)
+  if heap.placement(far).offset != (1 << 32) + 3 { panic("the second buffer moved as it shrank") }
+
   heap.grow(far, 200)
   if heap.bytes(far)[..3] != "far".bytes { panic("the second buffer was damaged as it moved") }
 }
 
 fn main() {
   fill_with_a_million_buffers()
+  shorten_a_million_buffers()
   place_beyond_four_gigabytes()
 }
