@@ -56,7 +56,7 @@ None.
   gives it back without a copy.
 - Under doubling, consuming one byte or more shifts the rest to the front, which is one move of the
   bytes that are left. Truncating copies nothing, and copying no bytes isn't a move.
-- The report shows 2^63 - 1 for a number of idle or taken bytes that's larger than that.
+- The report shows 2^63 - 1 for a larger number of bytes that are idle, taken, or copied by doubling.
 - Using a label or a buffer from another heap, or from a copy of this one, is the caller's mistake.
   It may panic, fail with `:freed` or stand for one of this heap's own. It never makes two of this
   heap's buffers share their bytes.

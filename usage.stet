@@ -26,7 +26,8 @@ Report is Shown {
   }
 }
 
-// Bytes that are only set aside cost nothing, so a total of them can outgrow an Int.
+// Bytes that are only set aside cost nothing, and nor do the copies that doubling would have made.
+// So a total of either can outgrow an Int.
 pub fn reported(total: i128) -> Int { Int(min(total, Int.max_value())) }
 
 fn row(title: Str, heap: Int, doubling: Int) -> List<Text> {
@@ -53,7 +54,7 @@ pub type Meter {
   used_total: i128 = 0,
   heap: Reserve = Reserve {},
   doubling: Reserve = Reserve {},
-  doubling_bytes_copied: Int = 0,
+  doubling_bytes_copied: i128 = 0,
   doubling_moves: Int = 0,
 }
 
@@ -97,7 +98,7 @@ pub fn Meter.heap_usage(self, bytes_copied: Int, moves: Int, used: Int) -> Usage
 }
 
 pub fn Meter.doubling_usage(self, used: Int) -> Usage {
-  @usage(@doubling, @doubling_bytes_copied, @doubling_moves, used)
+  @usage(@doubling, reported(@doubling_bytes_copied), @doubling_moves, used)
 }
 
 fn Meter.usage(self, reserve: Reserve, bytes_copied: Int, moves: Int, used: Int) -> Usage {
