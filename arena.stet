@@ -163,6 +163,14 @@ pub fn Arena.finish(edit self, id: u32) {
 pub fn Arena.truncate(edit self, id: u32, size: ByteCount) {
   proved require @is_valid() and id < @blocks.size and size <= @size_of(id)
 
+  spec was = (old @blocks)[id]
+  claim @is_valid() and @size_of(id) == size and @used == old @used - (was.end - was.start - size)
+  claim leaves_others(@blocks, old @blocks, id) and keeps_stages(@blocks, old @blocks)
+  claim if size > 0 { @blocks[id].start == was.start }
+  claim if size > 0 and was.stage is :growing { @blocks[id].claim_end == was.claim_end }
+  claim if was.stage is :finished { @blocks[id].claimed() <= was.claimed() }
+  claim never panics
+
   before = copy @blocks[id]
   if size == before.size() { return }
   if size == 0 {
@@ -177,6 +185,15 @@ pub fn Arena.truncate(edit self, id: u32, size: ByteCount) {
 // Drops a block's first `count` bytes, which join the hole in front of it.
 pub fn Arena.consume(edit self, id: u32, count: ByteCount) {
   proved require @is_valid() and id < @blocks.size and count <= @size_of(id)
+
+  spec was = (old @blocks)[id]
+  claim @is_valid() and @size_of(id) == was.end - was.start - count and @used == old @used - count
+  claim leaves_others(@blocks, old @blocks, id) and keeps_stages(@blocks, old @blocks)
+  claim if @size_of(id) > 0 {
+    @blocks[id].end == was.end and @blocks[id].claim_end == was.claim_end
+  }
+
+  claim never panics
 
   if count == 0 { return }
   if count == @blocks[id].size() {

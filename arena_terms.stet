@@ -39,6 +39,17 @@ pub spec fn Arena.only_adds_to(self, before: Arena, id: Int) -> Bool {
   @keeps_contents(before, id) and before.contents(id).is_prefix_of(@contents(id))
 }
 
+pub spec fn Arena.has_no_place(self, id: Int) -> Bool {
+  @blocks.get(id) is some(block) and block.start == 0 and block.end == 0 and block.claim_end == 0
+}
+
+pub spec fn Arena.copies_and_takes_nothing(self, before: Arena) -> Bool {
+  @memory == before.memory
+    and @moves == before.moves
+    and @bytes_copied == before.bytes_copied
+    and @claim_bytes_taken == before.claim_bytes_taken
+}
+
 // The same handles work.
 pub spec fn keeps_stages(now: [Block], before: [Block]) -> Bool {
   now.size == before.size and every id in 0..now.size {

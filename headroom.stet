@@ -84,6 +84,16 @@ pub type BufferHeap {
       and every id, block in old @arena.blocks { @arena.blocks[id].generation >= block.generation }
   }
 
+  // A buffer's largest size starts at nothing, and is the most that it has held after any call.
+  claim every pub method except [bytes] {
+    every buffer: Buffer {
+      earlier = if (old self).is_live(buffer) { (old self).largest_size_of(buffer.id) } else { 0 }
+      if @is_live(buffer) {
+        @largest_size_of(buffer.id) == max(earlier, @arena.size_of(buffer.id))
+      }
+    }
+  }
+
 // No two buffers or claims overlap, and all of them are inside the heap.
 pub proof fn buffers_stay_apart(heap: BufferHeap, one: Buffer, other: Buffer) {
   require heap.has_slot(one) and heap.has_slot(other)
@@ -209,7 +219,13 @@ pub fn BufferHeap.append(edit self, buffer: Buffer, bytes: [u8]) fails Problem {
   claim if succeeds { @has_given_prediction(old self, buffer, bytes.size) }
 
   // Only the report's running totals could overflow.
-  claim never panics except [Arena.tally, Meter.grow, Meter.sample, usage.Reserve.set]
+  claim never panics except [
+    Arena.tally,
+    Meter.count_doubling_copy,
+    Meter.grow,
+    Meter.sample,
+    usage.Reserve.set,
+  ]
   claim terminates
 
   at = @extend(buffer, bytes.size)
@@ -234,7 +250,13 @@ pub fn BufferHeap.grow(edit self, buffer: Buffer, count: Size) fails Problem {
   claim @keeps_others(old self, buffer) and keeps_stages(@arena.blocks, old @arena.blocks)
   claim if succeeds { @arena.disturbs_least(old @arena, buffer.id) }
   claim if succeeds { @has_given_prediction(old self, buffer, count) }
-  claim never panics except [Arena.tally, Meter.grow, Meter.sample, usage.Reserve.set]
+  claim never panics except [
+    Arena.tally,
+    Meter.count_doubling_copy,
+    Meter.grow,
+    Meter.sample,
+    usage.Reserve.set,
+  ]
   claim terminates
 
   at = @extend(buffer, count)
@@ -247,6 +269,28 @@ pub fn BufferHeap.grow(edit self, buffer: Buffer, count: Size) fails Problem {
 pub fn BufferHeap.truncate(edit self, buffer: Buffer, size: Size) fails Problem {
   require @has_slot(buffer)
 
+  claim succeeds == (old self).holds(buffer, size)
+  claim if fails Problem(problem) { (old self).is_reason_not_to_shorten(problem, buffer, size) }
+  claim if fails { identical(self, old self) }
+
+  // The bytes that are kept stay where they are, and the claim ends where it did.
+  claim if succeeds { @contents(buffer) == (old self).contents(buffer)[..size] }
+  claim if succeeds
+      and size > 0
+      and (old self).placement(buffer) returns was
+      and @placement(buffer) returns now {
+    now.offset == was.offset
+      and if @arena.is_growing(buffer.id) {
+        now.size + now.claimed == was.size + was.claimed
+      } else {
+        now.claimed <= was.claimed
+      }
+  }
+
+  claim if succeeds { @only_gives_back(old self, buffer) }
+  claim never panics except [Meter.release, Meter.sample, usage.Reserve.set]
+  claim terminates
+
   @check_holds(buffer, size)
   from = @arena.blocks[buffer.id].size()
   @peaks.record(buffer.id, from)
@@ -258,6 +302,26 @@ pub fn BufferHeap.truncate(edit self, buffer: Buffer, size: Size) fails Problem 
 // does its claim. A buffer that's left empty gives up its place and its claim.
 pub fn BufferHeap.consume(edit self, buffer: Buffer, count: Size) fails Problem {
   require @has_slot(buffer)
+
+  claim succeeds == (old self).holds(buffer, count)
+  claim if fails Problem(problem) { (old self).is_reason_not_to_shorten(problem, buffer, count) }
+  claim if fails { identical(self, old self) }
+
+  claim if succeeds { @contents(buffer) == (old self).contents(buffer)[count..] }
+  claim if (old self).placement(buffer) returns was and count < was.size {
+    @placement(buffer) returns now
+      and now.offset == was.offset + count
+      and now.claimed == was.claimed
+  }
+
+  claim if succeeds { @only_gives_back(old self, buffer) }
+  claim never panics except [
+    Meter.count_doubling_copy,
+    Meter.release,
+    Meter.sample,
+    usage.Reserve.set,
+  ]
+  claim terminates
 
   @check_holds(buffer, count)
   @peaks.record(buffer.id, @arena.blocks[buffer.id].size())
@@ -380,7 +444,13 @@ inline fn BufferHeap.extend(edit self, buffer: Buffer, count: Size) -> Int fails
   claim if fails { identical(self, old self) }
   claim if succeeds { @has_extended(old self, buffer, count) }
   claim if succeeds { result == @arena.blocks[buffer.id].end - count }
-  claim never panics except [Arena.tally, Meter.grow, Meter.sample, usage.Reserve.set]
+  claim never panics except [
+    Arena.tally,
+    Meter.count_doubling_copy,
+    Meter.grow,
+    Meter.sample,
+    usage.Reserve.set,
+  ]
 
   @check_is_live(buffer)
   if @arena.blocks[buffer.id].stage is :finished { fail :finished }
@@ -478,6 +548,34 @@ spec fn BufferHeap.is_reason(self, problem: Problem, buffer: Buffer, count: Int)
       @accepts(buffer, 0) and short.needed == count and short.available == @arena.free_bytes()
     :too_short(_) => false
   }
+}
+
+spec fn BufferHeap.holds(self, buffer: Buffer, count: Int) -> Bool {
+  @is_live(buffer) and count <= @contents(buffer).size
+}
+
+spec fn BufferHeap.is_reason_not_to_shorten(
+  self,
+  problem: Problem,
+  buffer: Buffer,
+  requested: Int,
+) -> Bool {
+  if not @is_live(buffer) { return problem is :freed }
+  problem is :too_short(over)
+    and over.requested == requested
+    and over.size == @contents(buffer).size
+}
+
+// What the buffer dropped is available, and it has no place if it's empty. No byte was written, and
+// nobody else was disturbed.
+spec fn BufferHeap.only_gives_back(self, before: BufferHeap, buffer: Buffer) -> Bool {
+  dropped = before.contents(buffer).size - @contents(buffer).size
+  @arena.free_bytes() == before.arena.free_bytes() + dropped
+    and (if @contents(buffer).is_empty() { @arena.has_no_place(buffer.id) })
+    and @arena.copies_and_takes_nothing(before.arena)
+    and @keeps_others(before, buffer)
+    and leaves_others(@arena.blocks, before.arena.blocks, buffer.id)
+    and keeps_stages(@arena.blocks, before.arena.blocks)
 }
 
 spec fn BufferHeap.is_within_claim(self, buffer: Buffer, count: Int) -> Bool {
