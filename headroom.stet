@@ -146,7 +146,7 @@ fn BufferHeap.has_slot(self, buffer: Buffer) -> Bool {
   buffer.id < @arena.blocks.size and @has_label(buffer.label)
 }
 
-// Returns the size that a label's buffer is expected to end at, once it has reached `size` bytes.
+// Returns the size that a label's buffer is expected to peak at, once it has reached `size` bytes.
 pub fn BufferHeap.predict(self, label: Label, size: ByteCount = 1) -> ByteCount {
   require @has_label(label)
 

@@ -1,4 +1,5 @@
-// Remembers how large one label's buffers became, and predicts how large the next will be.
+// Remembers how large one label's buffers became, and predicts how large the next will be. Here
+// the size that a buffer ends at is the largest that it ever had, even if it was shortened later.
 
 import ./size_class { ByteCount, Class, class_count, class_ends_in_itself, class_of, largest_in }
 
