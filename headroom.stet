@@ -486,8 +486,8 @@ inline fn BufferHeap.extend_slowly(edit self, buffer: Buffer, count: ByteCount) 
     @meter.set_reserved(@arena.reserved, @arena.used)
   }
 
-  @meter.grow(from, to, largest, @arena.used)
-  @arena.allow_quick_growth(buffer.id, doubled_size(max(largest, to), @options.default_size) - to)
+  spare = @meter.grow(from, to, largest, @arena.used)
+  @arena.allow_quick_growth(buffer.id, spare)
 }
 
 inline fn BufferHeap.largest_size(self, buffer: Buffer) -> ByteCount {

@@ -66,14 +66,22 @@ pub inline fn Meter.set_reserved(edit self, reserved: Int, used: Int) {
   @heap.set(reserved, used, @samples)
 }
 
-// There's no need to call this for growth within doubling's capacity. `largest` is the largest size
-// that the buffer had before it grew.
-pub inline fn Meter.grow(edit self, from: ByteCount, to: ByteCount, largest: ByteCount, used: Int) {
+// Returns the buffer's spare capacity under doubling, within which it can grow without calling
+// this. `largest` is the largest size that it had before it grew.
+pub inline fn Meter.grow(
+  edit self,
+  from: ByteCount,
+  to: ByteCount,
+  largest: ByteCount,
+  used: Int,
+) -> ByteCount {
   capacity = doubled_size(largest, @default_size)
-  if to > capacity {
-    @doubling.set(@doubling.now + doubled_size(to, @default_size) - capacity, used, @samples)
-    @count_doubling_copy(from)
-  }
+  if to <= capacity { return capacity - to }
+
+  new_capacity = doubled_size(to, @default_size)
+  @doubling.set(@doubling.now + new_capacity - capacity, used, @samples)
+  @count_doubling_copy(from)
+  new_capacity - to
 }
 
 // A buffer that's finished or freed gives back capacity at no cost, as it does its claim. Call this
