@@ -1,17 +1,24 @@
 # Notes
 
 ## Open questions about the spec
-None.
+1. **May a new hint move a buffer that's growing within its claim?** The ticket on hints says that it
+   moves at its next growth, if the hint doesn't fit where it stands. SPEC.md and rule 1 say that
+   growth within a claim never moves it, and the ticket doesn't name that rule, so the rule wins. The
+   buffer keeps its place and its claim, and moves when it outgrows that claim. Say that A is
+   (0, 60, 4), with B behind it, and gets a hint of 1,000. Appending 2 leaves it at (0, 62, 2), and 3
+   more move it.
+2. **Is "while it's still cheap to copy" a limit?** I took it as the reason for moving early, since it
+   gives no size. So a hinted buffer moves to a hole that holds its hint, however large it is already.
 
 ## Rules that must always hold
-1. A buffer that grows within its claim stays where it is.
+1. A buffer that grows within its claim stays where it is, even if it has a hint.
 2. My claim is taken only when no unclaimed hole fits the request.
 3. A request is refused only if the heap has too few free bytes, and claimed bytes count as free. The
    heap slides buffers together rather than refuse, however much that copies. A refusal changes
    nothing.
 4. I read back exactly what I wrote, however often my buffer has moved, and never anybody else's bytes,
    as long as each handle is used with its own heap.
-5. A label with too little history gets the default.
+5. A label with too little history gets the default, unless a buffer's hint takes its place.
 6. A prediction takes constant time, however much history there is.
 7. The report counts every byte that was copied or left idle, for this heap and for doubling alike.
 8. No two buffers or claims overlap.
@@ -22,6 +29,10 @@ None.
     bytes, place or claim. Rules 1 to 3 still hold after it.
 12. Bytes that I gave back are never read again, through my buffer or anybody else's.
 13. The time that shortening takes doesn't grow with the number of bytes kept or dropped.
+14. A hint, however wrong, never changes what a label learns, or the report's doubling column.
+15. A hint belongs to one buffer, and no later buffer inherits it.
+16. A program that gives no hints gets the same placements, predictions and reports as it would if
+    there were no such call, as fast.
 
 ## Other rules that a user would notice
 - "Ordinary doubling" is a buffer that starts at the default size, doubles whenever it's full, and is
@@ -44,6 +55,20 @@ None.
 - If no hole holds a buffer's whole prediction, it takes the largest hole that holds its bytes, with a
   shorter claim. It doesn't take anybody's claim just to have a longer one of its own.
 - A buffer that can grow into the hole behind it stays there, even if that cuts its new claim short.
+  Only a hint that some other hole holds in full makes it move.
+- Giving a hint changes no placement and no number in the report. The buffer gets room for exactly the
+  hint at its next growth of a byte or more, and whenever it outgrows its claim after that.
+- It gets that room where it stands, or else in a hole that holds it all, which can include its own
+  place. With no such hole, it grows as any buffer does, with the hint as its prediction.
+- If a new hint doesn't fit where the buffer stands, growth within the claim leaves that claim as it
+  is. The hint is next tried when the buffer outgrows it.
+- A hint is compared with the buffer's present size, so consumed bytes don't count toward it. It ends
+  once the buffer reaches it, and growth that goes beyond it ignores it. Shortening and refused growth
+  leave it in force, and don't bring back one that has ended.
+- A new hint replaces the old one, and one that's no more than the buffer's size just removes it. The
+  claim that the old one gave stays.
+- A hint may be larger than the heap, but one that's negative or above 2^48 is the caller's mistake.
+  Hinting a freed or a finished buffer fails, whatever the number.
 - A buffer that has to take a claim uses the widest gap between two buffers. It also claims up to half
   of what's left there, or its next append would copy it again.
 - A slide shares the spare room among the unfinished buffers that it reaches. That can shorten their
