@@ -232,6 +232,8 @@ pub inline fn Arena.allow_quick_growth(edit self, id: u32, count: ByteCount) {
   @blocks[id].quick_room = u16(room + 1)
 }
 
+pub fn Arena.stop_quick_growth(edit self, id: u32) { @blocks[id].quick_room = 0 }
+
 pub inline fn Arena.grow_within_claim(edit self, id: u32, count: Size) {
   require id < @blocks.size and count <= @blocks[id].claim_end - @blocks[id].end
   proved require @is_valid() and @is_growing(id) and count <= @free_bytes()

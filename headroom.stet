@@ -7,6 +7,7 @@ pub module
 part proofs/headroom
 
 import ./arena { Arena, keeps_stages, leaves_others }
+import ./hints { Hints }
 import ./history { History, doubled_size }
 import ./peaks { Peaks }
 import ./short_copy { copy_bytes }
@@ -58,6 +59,7 @@ pub type BufferHeap {
   labels: Map<Text, Label> = Map(),
   histories: List<History> = [],
   peaks: Peaks = Peaks(),
+  hints: Hints = Hints(),
   meter: Meter,
 }
   claim @arena.is_valid()
@@ -191,7 +193,24 @@ pub fn BufferHeap.open(edit self, label: Label) -> Buffer {
 
   id = @arena.add()
   @peaks.forget(id)
+  @hints.forget(id)
   Buffer { id, label, generation: @arena.blocks[id].generation }
+}
+
+// Says that a buffer is expected to reach `size` bytes in all. When it next grows, it's given room
+// for just that, in place of a prediction. This replaces any earlier hint, and a size that the
+// buffer has reached already just removes that.
+pub fn BufferHeap.hint(edit self, buffer: Buffer, size: ByteCount) fails Problem {
+  require @has_slot(buffer)
+
+  @check_is_live(buffer)
+  if @arena.blocks[buffer.id].stage is :finished { fail :finished }
+  if size > @arena.blocks[buffer.id].size() {
+    @hints.set(buffer.id, size)
+    @arena.stop_quick_growth(buffer.id)
+  } else {
+    @hints.forget(buffer.id)
+  }
 }
 
 pub fn BufferHeap.append(edit self, buffer: Buffer, bytes: [u8]) fails Problem {
@@ -470,7 +489,8 @@ inline fn BufferHeap.extend(edit self, buffer: Buffer, count: Size) -> Int fails
   at
 }
 
-// For growth that may outgrow the claim, or the capacity that doubling would have given the buffer.
+// For growth that may outgrow the claim, or the capacity that doubling would have given the buffer,
+// or that a hint may bear on.
 inline fn BufferHeap.extend_slowly(edit self, buffer: Buffer, count: ByteCount) {
   proved require @has_slot(buffer) and @accepts(buffer, count)
 
@@ -479,14 +499,21 @@ inline fn BufferHeap.extend_slowly(edit self, buffer: Buffer, count: ByteCount) 
   from = @arena.blocks[buffer.id].size()
   to = from + count
   largest = @largest_size(buffer)
+  hint = @hints.get(buffer.id)
   if count <= @arena.blocks[buffer.id].claimed() {
     @arena.grow_within_claim(buffer.id, count)
   } else {
-    @arena.grow_past_claim(buffer.id, to, @predict(buffer.label, to))
+    expected = if to <= hint.size { hint.size } else { @predict(buffer.label, to) }
+    @arena.grow_past_claim(buffer.id, to, expected)
     @meter.set_reserved(@arena.reserved, @arena.used)
   }
 
-  spare = @meter.grow(from, to, largest, @arena.used)
+  var spare = @meter.grow(from, to, largest, @arena.used)
+  if hint.size > 0 {
+    @hints.record_growth(buffer.id, to)
+    spare = min(spare, @hints.get(buffer.id).leeway(to))
+  }
+
   @arena.allow_quick_growth(buffer.id, spare)
 }
 

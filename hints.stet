@@ -1,0 +1,33 @@
+// Remembers the size that each buffer's caller expects it to reach. Like the peaks, these are kept
+// beside the arena's blocks, so that a program which gives no hints doesn't pay for wider blocks.
+
+import ./size_class { ByteCount, max_bytes }
+
+// A size of 0 stands for no hint.
+pub data Hint { size: ByteCount = 0 }
+
+// The list only reaches as far as the last id that has had a hint.
+pub type Hints { entries: List<Hint> = [] }
+
+pub fn Hints.new() -> Hints { Hints {} }
+
+pub inline fn Hints.get(self, id: u32) -> Hint { @entries.get(id) else Hint {} }
+
+pub fn Hints.set(edit self, id: u32, size: ByteCount) {
+  if id >= @entries.size { @entries.grow_to(Int(id) + 1, Hint {}) }
+  @entries[id] = Hint { size }
+}
+
+pub inline fn Hints.forget(edit self, id: u32) {
+  if id < @entries.size { @entries[id] = Hint {} }
+}
+
+// Records that a buffer has grown to `size` bytes, which may end its hint.
+pub inline fn Hints.record_growth(edit self, id: u32, size: ByteCount) {
+  if size >= @get(id).size { @forget(id) }
+}
+
+// How many bytes a buffer of this size can add before its hint has to be looked at again.
+pub inline fn Hint.leeway(self, size: ByteCount) -> ByteCount {
+  if @size == 0 { max_bytes } else { @size - size - 1 }
+}

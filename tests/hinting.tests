@@ -1,0 +1,146 @@
+// Examples of buffers whose size is known in advance.
+
+import headroom { Buffer, BufferHeap, Shortage, Usage }
+
+fn opened(edit heap: BufferHeap) -> Buffer { heap.open(heap.label("site")) }
+
+fn holding(edit heap: BufferHeap, count: Size) -> Buffer {
+  buffer = opened(edit heap)
+  heap.append(buffer, counting(count))
+  buffer
+}
+
+// The bytes from 1 up, which start again after 251.
+fn counting(count: Size) -> List<u8> { List.filled_by(count, i => u8(i % 251 + 1)) }
+
+// A buffer's offset, size and claim.
+fn place(heap: BufferHeap, buffer: Buffer) -> (Int, Int, Int) {
+  placement = heap.placement(buffer)
+  (placement.offset, placement.size, placement.claimed)
+}
+
+// Appends `count` bytes, and returns the new placement.
+fn appended(edit heap: BufferHeap, buffer: Buffer, count: Size) -> (Int, Int, Int) {
+  heap.append(buffer, counting(count))
+  place(heap, buffer)
+}
+
+test "a body of known length is never copied" {
+  var heap = BufferHeap(10_000)
+  a = opened(edit heap)
+  heap.hint(a, 1000)
+  expect place(heap, a) == (0, 0, 0) and heap.report() == BufferHeap(10_000).report()
+
+  expect appended(edit heap, a, 100) == (0, 100, 900)
+  b = holding(edit heap, 10)
+  expect place(heap, b) == (1000, 10, 54)
+  expect appended(edit heap, a, 900) == (0, 1000, 0)
+  expect heap.report().heap is Usage { bytes_copied: 0, idle_now: 54, .. }
+  expect heap.report().doubling is Usage { bytes_copied: 100, moves: 1, idle_now: 78, .. }
+}
+
+test "a length that comes in a header costs one copy of the header" {
+  var heap = BufferHeap(10_000)
+  a = holding(edit heap, 60)
+  b = holding(edit heap, 10)
+  report = heap.report()
+  heap.hint(a, 1000)
+  expect place(heap, a) == (0, 60, 4) and place(heap, b) == (64, 10, 54)
+  expect heap.report() == report
+
+  expect appended(edit heap, a, 10) == (128, 70, 930)
+  expect appended(edit heap, a, 930) == (128, 1000, 0)
+  expect heap.bytes(a) == counting(60) + counting(10) + counting(930)
+  expect heap.report().heap is Usage { bytes_copied: 60, moves: 1, .. }
+}
+
+test "a hint ends once it's reached, even by small steps, and shortening doesn't bring it back" {
+  var heap = BufferHeap(10_000)
+  a = opened(edit heap)
+  heap.hint(a, 100)
+  step = each(100, 1)
+  for _ in 0..100 / step { heap.grow(a, step) }
+  expect place(heap, a) == (0, 100, 0)
+
+  if each(true, false) {
+    expect appended(edit heap, a, 1) == (0, 101, 27)
+  } else {
+    heap.truncate(a, 0)
+    expect appended(edit heap, a, 1) == (0, 1, 63)
+  }
+}
+
+test "growth beyond a hint ignores it, and ends it" {
+  var heap = BufferHeap(10_000)
+  a = opened(edit heap)
+  heap.hint(a, 100)
+  expect appended(edit heap, a, 150) == (0, 150, 106)
+
+  heap.consume(a, 150)
+  expect appended(edit heap, a, 1) == (0, 1, 63)
+}
+
+test "a hint that's no more than the size removes the old one" {
+  var heap = BufferHeap(10_000)
+  a = opened(edit heap)
+  heap.hint(a, 500)
+  heap.hint(a, 0)
+  expect appended(edit heap, a, 10) == (0, 10, 54)
+
+  heap.hint(a, 500)
+  heap.hint(a, each(9, 10))
+  heap.truncate(a, 0)
+  expect appended(edit heap, a, 5) == (0, 5, 59)
+}
+
+test "a label learns real sizes and not hints, and the next buffer inherits no hint" {
+  var heap = BufferHeap(10_000)
+  for _ in 0..4 {
+    buffer = opened(edit heap)
+    heap.hint(buffer, 5000)
+    heap.grow(buffer, 600)
+    expect heap.predict(heap.label("site")) == 64
+    heap.free(buffer)
+  }
+
+  expect heap.predict(heap.label("site")) == 640
+  fifth = holding(edit heap, 1)
+  expect place(heap, fifth) == (0, 1, 639)
+}
+
+test "a hint that no hole holds gets the largest, and outlasts a refusal" {
+  var heap = BufferHeap(1000)
+  a = holding(edit heap, 10)
+  b = opened(edit heap)
+  heap.hint(b, each(5000, 1 << 48))
+  expect heap.append(b, counting(991)) fails :out_of_space(Shortage { needed: 991, available: 990 })
+  expect appended(edit heap, b, 10) == (64, 10, 926) and place(heap, a) == (0, 10, 54)
+}
+
+test "a hint outlasts shortening, and fails once the buffer is finished or freed" {
+  var heap = BufferHeap(10_000)
+  a = opened(edit heap)
+  heap.hint(a, 1000)
+  heap.append(a, counting(10))
+  heap.consume(a, 10)
+  expect place(heap, a) == (0, 0, 0)
+  expect appended(edit heap, a, 10) == (0, 10, 990)
+
+  size = each(0, 500)
+  heap.finish(a)
+  expect heap.hint(a, size) fails :finished
+  expect place(heap, a) == (0, 10, 0)
+
+  heap.free(a)
+  expect heap.hint(a, size) fails :freed
+}
+
+test "a freed handle can't change the hint of the buffer that has its slot" {
+  var heap = BufferHeap(10_000)
+  freed = opened(edit heap)
+  heap.free(freed)
+  a = opened(edit heap)
+  heap.hint(a, 200)
+  expect heap.hint(freed, each(0, 500)) fails :freed
+  expect appended(edit heap, a, 10) == (0, 10, 190)
+}
