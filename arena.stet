@@ -248,6 +248,12 @@ pub inline fn Arena.grow_within_claim(edit self, id: u32, count: Size) {
   @mark_gap_stale(id)
 }
 
+// Lengthens or shortens a block's claim, so that it holds and claims `room` bytes in all. This does
+// nothing if the next block is in the way.
+pub fn Arena.set_room_if_it_fits(edit self, id: u32, room: ByteCount) {
+  if @fits_in_place(id, room) { @resize(id, @blocks[id].size(), room) }
+}
+
 // Grows a block to `size` bytes, and claims as much as it can of the rest of `expected`. The new
 // bytes hold whatever was there before.
 pub fn Arena.grow_past_claim(edit self, id: u32, size: ByteCount, expected: ByteCount) {
@@ -265,7 +271,7 @@ pub fn Arena.grow_past_claim(edit self, id: u32, size: ByteCount, expected: Byte
   claim terminates
 
   count = size - @blocks[id].size()
-  has_room = @blocks[id].size() > 0 and count <= @gap(id)
+  has_room = @fits_in_place(id, size)
   if not has_room and not @move_to_fit(id, size, expected) { @spread(id, count) }
   @resize(id, size, expected)
 }
@@ -526,6 +532,10 @@ inline fn Arena.mark_gap_stale(edit self, id: u32) {
     @blocks[id].is_gap_stale = true
     @stale_gaps.push(id)
   }
+}
+
+fn Arena.fits_in_place(self, id: u32, size: ByteCount) -> Bool {
+  @blocks[id].size() > 0 and size - @blocks[id].size() <= @gap(id)
 }
 
 fn Arena.gap(self, id: u32) -> ByteCount { @blocks[@blocks[id].next].start - @blocks[id].end }

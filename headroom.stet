@@ -502,6 +502,12 @@ inline fn BufferHeap.extend_slowly(edit self, buffer: Buffer, count: ByteCount) 
   hint = @hints.get(buffer.id)
   if count <= @arena.blocks[buffer.id].claimed() {
     @arena.grow_within_claim(buffer.id, count)
+
+    // Growth within a claim never moves a buffer, so a hint that doesn't fit here has to wait.
+    if hint.is_new and count > 0 and to <= hint.size {
+      @arena.set_room_if_it_fits(buffer.id, hint.size)
+      @meter.set_reserved(@arena.reserved, @arena.used)
+    }
   } else {
     expected = if to <= hint.size { hint.size } else { @predict(buffer.label, to) }
     @arena.grow_past_claim(buffer.id, to, expected)
@@ -510,7 +516,7 @@ inline fn BufferHeap.extend_slowly(edit self, buffer: Buffer, count: ByteCount) 
 
   var spare = @meter.grow(from, to, largest, @arena.used)
   if hint.size > 0 {
-    @hints.record_growth(buffer.id, to)
+    if count > 0 { @hints.record_growth(buffer.id, to) }
     spare = min(spare, @hints.get(buffer.id).leeway(to))
   }
 

@@ -3,8 +3,8 @@
 
 import ./size_class { ByteCount, max_bytes }
 
-// A size of 0 stands for no hint.
-pub data Hint { size: ByteCount = 0 }
+// A size of 0 stands for no hint. A hint is new until its buffer has grown by a byte or more.
+pub data Hint { size: ByteCount = 0, is_new: Bool = false }
 
 // The list only reaches as far as the last id that has had a hint.
 pub type Hints { entries: List<Hint> = [] }
@@ -15,19 +15,19 @@ pub inline fn Hints.get(self, id: u32) -> Hint { @entries.get(id) else Hint {} }
 
 pub fn Hints.set(edit self, id: u32, size: ByteCount) {
   if id >= @entries.size { @entries.grow_to(Int(id) + 1, Hint {}) }
-  @entries[id] = Hint { size }
+  @entries[id] = Hint { size, is_new: true }
 }
 
 pub inline fn Hints.forget(edit self, id: u32) {
   if id < @entries.size { @entries[id] = Hint {} }
 }
 
-// Records that a buffer has grown to `size` bytes, which may end its hint.
+// Records that a buffer has added a byte or more, and now has `size`. That may end its hint.
 pub inline fn Hints.record_growth(edit self, id: u32, size: ByteCount) {
-  if size >= @get(id).size { @forget(id) }
+  if size < @get(id).size { @entries[id].is_new = false } else { @forget(id) }
 }
 
 // How many bytes a buffer of this size can add before its hint has to be looked at again.
 pub inline fn Hint.leeway(self, size: ByteCount) -> ByteCount {
-  if @size == 0 { max_bytes } else { @size - size - 1 }
+  if @size == 0 { max_bytes } else if @is_new { 0 } else { @size - size - 1 }
 }

@@ -144,3 +144,57 @@ test "a freed handle can't change the hint of the buffer that has its slot" {
   expect heap.hint(freed, each(0, 500)) fails :freed
   expect appended(edit heap, a, 10) == (0, 10, 190)
 }
+
+test "a new hint shortens or lengthens the claim at the next growth, and nothing is taken" {
+  var heap = BufferHeap(10_000)
+  a = holding(edit heap, 300)
+  heap.hint(a, 400)
+  expect place(heap, a) == (0, 300, 212)
+  expect appended(edit heap, a, 10) == (0, 310, 90) and heap.report().heap.idle_now == 90
+
+  heap.hint(a, 2000)
+  expect appended(edit heap, a, 100) == (0, 410, 1590)
+  expect heap.report().heap is Usage { bytes_copied: 0, idle_now: 1590, idle_peak: 1590, .. }
+  expect heap.report().claim_bytes_taken == 0
+}
+
+test "a hint waits through growth of no bytes, and through shortening" {
+  var heap = BufferHeap(10_000)
+  a = holding(edit heap, 10)
+  heap.hint(a, 500)
+  expect appended(edit heap, a, 0) == (0, 10, 54)
+
+  heap.consume(a, 2)
+  expect place(heap, a) == (2, 8, 54)
+  expect appended(edit heap, a, 1) == (2, 9, 491)
+
+  // It isn't given again until the claim is outgrown.
+  heap.consume(a, 8)
+  expect appended(edit heap, a, 491) == (10, 492, 0)
+  expect appended(edit heap, a, 1) == (10, 493, 7)
+}
+
+test "growth within a claim that reaches a new hint gets no more, and beyond it ignores it" {
+  var heap = BufferHeap(10_000)
+  a = holding(edit heap, 10)
+  heap.hint(a, 20)
+  (count, claimed) = each((9, 1), (10, 0), (11, 43))
+  expect appended(edit heap, a, count) == (0, 10 + count, claimed)
+}
+
+test "a new hint doesn't move a buffer that grows within its claim" {
+  var heap = BufferHeap(10_000)
+  a = holding(edit heap, 60)
+  b = holding(edit heap, 10)
+  heap.hint(a, 1000)
+  expect appended(edit heap, a, 2) == (0, 62, 2) and heap.report().heap.moves == 0
+  expect appended(edit heap, a, 3) == (128, 65, 935) and place(heap, b) == (64, 10, 54)
+}
+
+test "growth within a claim leaves it as it is, if the heap is a byte too small for the hint" {
+  var heap = BufferHeap(1000)
+  a = holding(edit heap, 10)
+  (size, claimed) = each((1000, 980), (1001, 44))
+  heap.hint(a, size)
+  expect appended(edit heap, a, 10) == (0, 20, claimed)
+}
