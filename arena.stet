@@ -255,8 +255,16 @@ pub fn Arena.set_room_if_it_fits(edit self, id: u32, room: ByteCount) {
 }
 
 // Grows a block to `size` bytes, and claims as much as it can of the rest of `expected`. The new
-// bytes hold whatever was there before.
-pub fn Arena.grow_past_claim(edit self, id: u32, size: ByteCount, expected: ByteCount) {
+// bytes hold whatever was there before. A block only moves if it has to, unless `expected` is a
+// hint. Then it would have to move later, with more to copy, so it goes to any hole that holds it
+// all.
+pub fn Arena.grow_past_claim(
+  edit self,
+  id: u32,
+  size: ByteCount,
+  expected: ByteCount,
+  is_hint: Bool = false,
+) {
   require id < @blocks.size and @blocks[id].claim_end - @blocks[id].start < size <= expected
   require size - @blocks[id].size() <= @available()
   proved require @is_valid() and @is_growing(id)
@@ -271,8 +279,8 @@ pub fn Arena.grow_past_claim(edit self, id: u32, size: ByteCount, expected: Byte
   claim terminates
 
   count = size - @blocks[id].size()
-  has_room = @fits_in_place(id, size)
-  if not has_room and not @move_to_fit(id, size, expected) { @spread(id, count) }
+  stays = @fits_in_place(id, size) and not (is_hint and @fits_only_elsewhere(id, expected))
+  if not stays and not @move_to_fit(id, size, expected) { @spread(id, count) }
   @resize(id, size, expected)
 }
 
@@ -536,6 +544,15 @@ inline fn Arena.mark_gap_stale(edit self, id: u32) {
 
 fn Arena.fits_in_place(self, id: u32, size: ByteCount) -> Bool {
   @blocks[id].size() > 0 and size - @blocks[id].size() <= @gap(id)
+}
+
+// Whether a linked block would have to move to hold `size` bytes, and a hole would take it. Its own
+// place counts, along with the holes on either side.
+fn Arena.fits_only_elsewhere(self, id: u32, size: ByteCount) -> Bool {
+  if @fits_in_place(id, size) { return false }
+  block = @blocks[id]
+  size <= @blocks[block.next].start - @blocks[block.previous].claim_end
+    or @holes.find(size) is not none
 }
 
 fn Arena.gap(self, id: u32) -> ByteCount { @blocks[@blocks[id].next].start - @blocks[id].end }

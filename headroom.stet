@@ -500,17 +500,18 @@ inline fn BufferHeap.extend_slowly(edit self, buffer: Buffer, count: ByteCount) 
   to = from + count
   largest = @largest_size(buffer)
   hint = @hints.get(buffer.id)
+  is_hinted = count > 0 and to <= hint.size
   if count <= @arena.blocks[buffer.id].claimed() {
     @arena.grow_within_claim(buffer.id, count)
 
     // Growth within a claim never moves a buffer, so a hint that doesn't fit here has to wait.
-    if hint.is_new and count > 0 and to <= hint.size {
+    if is_hinted and hint.is_new {
       @arena.set_room_if_it_fits(buffer.id, hint.size)
       @meter.set_reserved(@arena.reserved, @arena.used)
     }
   } else {
-    expected = if to <= hint.size { hint.size } else { @predict(buffer.label, to) }
-    @arena.grow_past_claim(buffer.id, to, expected)
+    expected = if is_hinted { hint.size } else { @predict(buffer.label, to) }
+    @arena.grow_past_claim(buffer.id, to, expected, is_hinted)
     @meter.set_reserved(@arena.reserved, @arena.used)
   }
 

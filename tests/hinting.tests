@@ -198,3 +198,53 @@ test "growth within a claim leaves it as it is, if the heap is a byte too small 
   heap.hint(a, size)
   expect appended(edit heap, a, 10) == (0, 20, claimed)
 }
+
+test "a hinted buffer moves while it's small, though it could have grown in place" {
+  var heap = BufferHeap(10_000)
+  [a, b, c] = [holding(edit heap, 64), holding(edit heap, 64), holding(edit heap, 64)]
+  heap.free(b)
+  (size, placement, moves) = each((1000, (192, 65, 935), 1), (0, (0, 65, 63), 0))
+  heap.hint(a, size)
+  expect appended(edit heap, a, 1) == placement and place(heap, c) == (128, 64, 0)
+  expect heap.report().heap.bytes_copied == 64 * moves and heap.report().heap.moves == moves
+  expect heap.bytes(a) == counting(64) + counting(1)
+}
+
+test "a hinted buffer stays if the hint fits there, or if no hole holds it all" {
+  var heap = BufferHeap(1000)
+  [a, b, _] = [holding(edit heap, 64), holding(edit heap, 64), holding(edit heap, 64)]
+  heap.free(b)
+  (size, placement) =
+    each((128, (0, 65, 63)), (129, (192, 65, 64)), (808, (192, 65, 743)), (809, (0, 65, 63)))
+  heap.hint(a, size)
+  expect appended(edit heap, a, 1) == placement
+}
+
+test "a hole that holds a hint can include the buffer's own place" {
+  var heap = BufferHeap(200)
+  [a, b] = [holding(edit heap, 64), holding(edit heap, 64)]
+  heap.free(a)
+  (size, placement) = each((200, (0, 65, 135)), (201, (64, 65, 71)))
+  heap.hint(b, size)
+  expect appended(edit heap, b, 1) == placement and heap.bytes(b) == counting(64) + counting(1)
+}
+
+test "a hint takes nobody's claim just to have its room" {
+  var heap = BufferHeap(1000)
+  [a, b] = [opened(edit heap), opened(edit heap)]
+  heap.hint(a, 900)
+  heap.hint(b, 500)
+  expect appended(edit heap, a, 1) == (0, 1, 899) and appended(edit heap, b, 1) == (900, 1, 99)
+  expect heap.report().claim_bytes_taken == 0
+}
+
+test "a hint that was too large for the heap's holes is tried again when the claim is outgrown" {
+  var heap = BufferHeap(1000)
+  [a, b] = [opened(edit heap), opened(edit heap)]
+  heap.hint(a, 900)
+  heap.hint(b, 500)
+  for buffer in [a, b] { heap.grow(buffer, 1) }
+  heap.free(a)
+  expect appended(edit heap, b, 99) == (900, 100, 0)
+  expect appended(edit heap, b, 1) == (0, 101, 399)
+}
