@@ -287,7 +287,7 @@ pub fn Arena.grow_past_claim(
 // Moves a block to where it can hold `size` bytes: a hole if one fits, and otherwise a claim. If
 // neither fits, this returns false and leaves the block where it was, or links an empty one where
 // there's most room.
-fn Arena.move_to_fit(edit self, id: u32, size: ByteCount, expected: ByteCount) -> Bool {
+inline fn Arena.move_to_fit(edit self, id: u32, size: ByteCount, expected: ByteCount) -> Bool {
   proved require @is_valid() and @is_growing(id) and @size_of(id) < size <= expected
   proved require size - @size_of(id) <= @free_bytes()
 
@@ -542,7 +542,7 @@ inline fn Arena.mark_gap_stale(edit self, id: u32) {
   }
 }
 
-fn Arena.fits_in_place(self, id: u32, size: ByteCount) -> Bool {
+inline fn Arena.fits_in_place(self, id: u32, size: ByteCount) -> Bool {
   @blocks[id].size() > 0 and size - @blocks[id].size() <= @gap(id)
 }
 
@@ -552,7 +552,7 @@ fn Arena.fits_only_elsewhere(self, id: u32, size: ByteCount) -> Bool {
   if @fits_in_place(id, size) { return false }
   block = @blocks[id]
   size <= @blocks[block.next].start - @blocks[block.previous].claim_end
-    or @holes.find(size) is not none
+    or size <= (@holes.largest()?.size else 0)
 }
 
 fn Arena.gap(self, id: u32) -> ByteCount { @blocks[@blocks[id].next].start - @blocks[id].end }

@@ -481,7 +481,12 @@ inline fn BufferHeap.extend(edit self, buffer: Buffer, count: Size) -> Int fails
   if count < @arena.blocks[buffer.id].quick_room {
     @arena.grow_quickly(buffer.id, count)
   } else {
-    @extend_slowly(buffer, count)
+    if @hints.has(buffer.id) {
+      @extend_with_hint(buffer, count)
+    } else {
+      @extend_slowly(buffer, count)
+    }
+
     at = @arena.blocks[buffer.id].end - count
   }
 
@@ -489,8 +494,7 @@ inline fn BufferHeap.extend(edit self, buffer: Buffer, count: Size) -> Int fails
   at
 }
 
-// For growth that may outgrow the claim, or the capacity that doubling would have given the buffer,
-// or that a hint may bear on.
+// For growth that may outgrow the claim, or the capacity that doubling would have given the buffer.
 inline fn BufferHeap.extend_slowly(edit self, buffer: Buffer, count: ByteCount) {
   proved require @has_slot(buffer) and @accepts(buffer, count)
 
@@ -499,29 +503,46 @@ inline fn BufferHeap.extend_slowly(edit self, buffer: Buffer, count: ByteCount) 
   from = @arena.blocks[buffer.id].size()
   to = from + count
   largest = @largest_size(buffer)
+  if count <= @arena.blocks[buffer.id].claimed() {
+    @arena.grow_within_claim(buffer.id, count)
+  } else {
+    @arena.grow_past_claim(buffer.id, to, @predict(buffer.label, to))
+    @meter.set_reserved(@arena.reserved, @arena.used)
+  }
+
+  spare = @meter.grow(from, to, largest, @arena.used)
+  @arena.allow_quick_growth(buffer.id, spare)
+}
+
+// The same for a buffer that has a hint. It's kept apart so that other buffers don't pay for it.
+fn BufferHeap.extend_with_hint(edit self, buffer: Buffer, count: ByteCount) {
+  if count == 0 { return }
   hint = @hints.get(buffer.id)
-  is_hinted = count > 0 and to <= hint.size
+  from = @arena.blocks[buffer.id].size()
+  to = from + count
+  @hints.record_growth(buffer.id, to)
+  if to > hint.size {
+    @extend_slowly(buffer, count)
+    return
+  }
+
+  largest = @largest_size(buffer)
   if count <= @arena.blocks[buffer.id].claimed() {
     @arena.grow_within_claim(buffer.id, count)
 
     // Growth within a claim never moves a buffer, so a hint that doesn't fit here has to wait.
-    if is_hinted and hint.is_new {
-      @arena.set_room_if_it_fits(buffer.id, hint.size)
-      @meter.set_reserved(@arena.reserved, @arena.used)
-    }
+    if hint.is_new { @arena.set_room_if_it_fits(buffer.id, hint.size) }
   } else {
-    expected = if is_hinted { hint.size } else { @predict(buffer.label, to) }
-    @arena.grow_past_claim(buffer.id, to, expected, is_hinted)
-    @meter.set_reserved(@arena.reserved, @arena.used)
+    @arena.grow_past_claim(buffer.id, to, hint.size, is_hint: true)
   }
 
-  var spare = @meter.grow(from, to, largest, @arena.used)
-  if hint.size > 0 {
-    if count > 0 { @hints.record_growth(buffer.id, to) }
-    spare = min(spare, @hints.get(buffer.id).leeway(to))
-  }
+  @meter.set_reserved(@arena.reserved, @arena.used)
+  spare = @meter.grow(from, to, largest, @arena.used)
 
-  @arena.allow_quick_growth(buffer.id, spare)
+  // Quick growth has to stop short of the hint, since reaching that ends it.
+  if to < hint.size {
+    @arena.allow_quick_growth(buffer.id, min(spare, hint.size - to - 1))
+  }
 }
 
 inline fn BufferHeap.largest_size(self, buffer: Buffer) -> ByteCount {

@@ -1,7 +1,7 @@
 // Remembers the size that each buffer's caller expects it to reach. Like the peaks, these are kept
 // beside the arena's blocks, so that a program which gives no hints doesn't pay for wider blocks.
 
-import ./size_class { ByteCount, max_bytes }
+import ./size_class { ByteCount }
 
 // A size of 0 stands for no hint. A hint is new until its buffer has grown by a byte or more.
 pub data Hint { size: ByteCount = 0, is_new: Bool = false }
@@ -13,6 +13,8 @@ pub fn Hints.new() -> Hints { Hints {} }
 
 pub inline fn Hints.get(self, id: u32) -> Hint { @entries.get(id) else Hint {} }
 
+pub inline fn Hints.has(self, id: u32) -> Bool { @get(id).size > 0 }
+
 pub fn Hints.set(edit self, id: u32, size: ByteCount) {
   if id >= @entries.size { @entries.grow_to(Int(id) + 1, Hint {}) }
   @entries[id] = Hint { size, is_new: true }
@@ -23,11 +25,6 @@ pub inline fn Hints.forget(edit self, id: u32) {
 }
 
 // Records that a buffer has added a byte or more, and now has `size`. That may end its hint.
-pub inline fn Hints.record_growth(edit self, id: u32, size: ByteCount) {
+pub fn Hints.record_growth(edit self, id: u32, size: ByteCount) {
   if size < @get(id).size { @entries[id].is_new = false } else { @forget(id) }
-}
-
-// How many bytes a buffer of this size can add before its hint has to be looked at again.
-pub inline fn Hint.leeway(self, size: ByteCount) -> ByteCount {
-  if @size == 0 { max_bytes } else if @is_new { 0 } else { @size - size - 1 }
 }
