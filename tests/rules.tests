@@ -14,12 +14,28 @@ type Step =
   | free(u8)
   | truncate(u8, Small)
   | consume(u8, Small)
+  | hint(u8, u8)
 
 // `capacity` is the one that the buffer would have under doubling.
-type Modeled { buffer: Buffer, label: Label, bytes: List<u8>, capacity: Int, is_finished: Bool }
+type Modeled {
+  buffer: Buffer,
+  label: Label,
+  bytes: List<u8>,
+  capacity: Int,
+  is_finished: Bool,
+  hint: Int? = none,
+  has_grown_since_hint: Bool = false,
+}
 
 // The ways in which a request to grow can end.
-type Outcome = refused | within_claim | used_hole | took_claim | slid
+type Outcome =
+  | refused
+  | within_claim
+  | used_hole
+  | took_claim
+  | slid
+  | hint_in_place
+  | hint_elsewhere
 
 type Tally { copied: Int = 0, moves: Int = 0, idle: List<Int> = [] }
 
@@ -56,6 +72,7 @@ fn World.perform(edit self, step: Step) {
       :free(pick) => @free(pick % @buffers.size)
       :truncate(pick, size) => @truncate(pick % @buffers.size, size)
       :consume(pick, count) => @consume(pick % @buffers.size, count)
+      :hint(pick, size) => @hint(pick % @buffers.size, size)
     }
   }
 
@@ -79,8 +96,46 @@ fn World.grow(edit self, at: Int, count: Int, is_zeros: Bool) {
   expect not must_refuse
   @buffers[at].bytes.extend(added)
   after = @placements()
-  @outcomes.add(check_growth(before, after, at, predicted, @capacity))
+  edit grown = @buffers[at]
+  if count > 0 and grown.hint is some(hint) and grown.bytes.size <= hint {
+    is_due = not grown.has_grown_since_hint or count > before[at].claimed
+    outcome = if is_due { check_hinted_growth(before, after, at, hint, @capacity) } else { none }
+    @outcomes.add(outcome else check_growth(before, after, at, hint, @capacity))
+  } else {
+    @outcomes.add(check_growth(before, after, at, predicted, @capacity))
+  }
+
+  if count > 0 { grown.has_grown_since_hint = true }
+  if grown.hint is some(hint) and grown.bytes.size >= hint { grown.hint = none }
   @tally_growth(before, after, at)
+}
+
+// Checks that a buffer got room for exactly its hint. Returns none if it couldn't have that, and so
+// has to grow as any other buffer does.
+fn check_hinted_growth(
+  before: [Placement],
+  after: [Placement],
+  at: Int,
+  hint: Int,
+  capacity: Int,
+) -> Outcome? {
+  (was, now) = (before[at], after[at])
+  others = before[..at] + before[at + 1..]
+  fits_here = fits_where_it_stands(was, hint, others, capacity)
+  may_move = now.size > was.size + was.claimed
+  has_hole = longest_run(capacity, others, each => each.size + each.claimed) >= hint
+  if not fits_here and not (may_move and has_hole) { return none }
+
+  expect now.size + now.claimed == hint and after[..at] + after[at + 1..] == others
+  if not fits_here { return :hint_elsewhere }
+  expect now.offset == was.offset
+  :hint_in_place
+}
+
+fn fits_where_it_stands(was: Placement, size: Int, others: [Placement], capacity: Int) -> Bool {
+  was.size > 0
+    and was.offset + size <= capacity
+    and not others.any(other => was.offset < other.offset < was.offset + size)
 }
 
 // Works out what the heap was allowed to do for one buffer's growth, and checks that it did no
@@ -102,6 +157,10 @@ fn check_growth(
   }
 
   expect now.size + now.claimed <= predicted
+  if fits_where_it_stands(was, now.size, others_before, capacity) {
+    expect now.offset == was.offset
+  }
+
   hole = longest_run(capacity, others_before, each => each.size + each.claimed)
   if hole >= now.size {
     expect others_after == others_before
@@ -160,6 +219,20 @@ fn World.tally_growth(edit self, before: [Placement], after: [Placement], at: In
   }
 
   @tally_idle()
+}
+
+fn World.hint(edit self, at: Int, size: Int) {
+  before = @placements()
+  edit hinted = @buffers[at]
+  if hinted.is_finished {
+    expect @heap.hint(hinted.buffer, size) fails :finished
+  } else {
+    @heap.hint(hinted.buffer, size)
+    hinted.hint = if size > hinted.bytes.size { size } else { none }
+    hinted.has_grown_since_hint = false
+  }
+
+  expect @placements() == before
 }
 
 fn World.truncate(edit self, at: Int, size: Int) {
@@ -278,9 +351,27 @@ fn World.any_shortening(self, edit rng: random.Rng) -> Step {
   if rng.chance(0.5) { :truncate(u8(at), number) } else { :consume(u8(at), number) }
 }
 
+// Most hints are near enough to be reached, and some are for more than the heap has.
+fn World.any_hint(self, edit rng: random.Rng) -> Step {
+  at = rng.below(@buffers.size)
+  size = if rng.chance(0.7) {
+    @buffers[at].bytes.size + rng.between(-2, 20)
+  } else {
+    rng.below(256)
+  }
+
+  :hint(u8(at), u8(size.clamp(0, 255)))
+}
+
 // Generated lists are too short to train a label and then run out of space, so this makes long
 // ones.
-fn busy_run(seed: u64, capacity: Int, step_count: Int, shortens: Bool = false) -> World {
+fn busy_run(
+  seed: u64,
+  capacity: Int,
+  step_count: Int,
+  shortens: Bool = false,
+  hints: Bool = false,
+) -> World {
   var rng = random.new(seed), world = World(capacity)
   for _ in 0..step_count {
     pick = u8(rng.below(256))
@@ -296,6 +387,10 @@ fn busy_run(seed: u64, capacity: Int, step_count: Int, shortens: Bool = false) -
     if shortens and not world.buffers.is_empty() and rng.chance(0.25) {
       world.perform(world.any_shortening(edit rng))
     }
+
+    if hints and not world.buffers.is_empty() and rng.chance(0.25) {
+      world.perform(world.any_hint(edit rng))
+    }
   }
 
   world
@@ -309,7 +404,13 @@ test "the rules hold through a long run that shortens its buffers" (seed: u64, c
   _ = busy_run(seed, 40 + Int(capacity), 400, shortens: true)
 }
 
+test "the rules hold through a long run that gives hints" (seed: u64, capacity: u8) {
+  _ = busy_run(seed, 40 + 2 * Int(capacity), 400, shortens: true, hints: true)
+}
+
 test "a long run ends requests in every way" {
-  expect busy_run(each(1, 2, 3), 200, 1500, shortens: each(false, true)).outcomes
-    == Set.of(Outcome.all)
+  hints = each(false, true)
+  expect busy_run(each(1, 2, 3), 200, 1500, shortens: each(false, true), hints).outcomes == Set.of(
+    Outcome.all.filter(outcome => hints or outcome is not :hint_in_place | :hint_elsewhere)
+  )
 }
