@@ -59,6 +59,20 @@ fn Pair.shorten_somehow(edit self, twin: Twin, edit rng: random.Rng) {
   if rng.chance(0.5) { @truncate(twin, number) } else { @consume(twin, number) }
 }
 
+fn Pair.hint(edit self, twin: Twin, size: Size) {
+  var problem = "", plain_problem = ""
+  @heap.hint(twin.buffer, size) catch e { problem = "{e}" }
+  @plain.hint(twin.plain, size) catch e { plain_problem = "{e}" }
+  expect problem == plain_problem
+}
+
+// Favors the numbers around the buffer's size, and the extremes.
+fn Pair.hint_somehow(edit self, twin: Twin, scale: Int, edit rng: random.Rng) {
+  size = @plain.placement(twin.plain).size catch :freed { 0 }
+  usual = rng.between(0, size + 8 * scale)
+  @hint(twin, [0, size, size + 1, size + 5, 1 << 48].get(rng.below(12)) else usual)
+}
+
 fn Pair.finish(edit self, twin: Twin) {
   var problem = "", plain_problem = ""
   @heap.finish(twin.buffer) catch e { problem = "{e}" }
@@ -91,7 +105,7 @@ fn Pair.compare_all(self) {
   expect "{@heap.report()}" == "{@plain.report()}"
 }
 
-fn compare_random_calls(seed: u64, shortens: Bool) {
+fn compare_random_calls(seed: u64, shortens: Bool, hints: Bool = false) {
   var rng = random.new(seed)
   scale = 1 << rng.between(2, 11)
   options = Options {
@@ -115,6 +129,7 @@ fn compare_random_calls(seed: u64, shortens: Bool) {
       2 => pair.finish(twin)
       3 | 4 => pair.grow(twin, count)
       5..=9 if shortens => pair.shorten_somehow(twin, edit rng)
+      10..=12 if hints => pair.hint_somehow(twin, scale, edit rng)
       else => pair.append(twin, source[from..from + count])
     }
 
@@ -130,6 +145,10 @@ test "any calls that shorten nothing get the same answers" (seed: u64) {
 }
 
 test "any calls get the same answers" (seed: u64) { compare_random_calls(seed, shortens: true) }
+
+test "any calls get the same answers when there are hints among them" (seed: u64) {
+  compare_random_calls(seed, shortens: true, hints: true)
+}
 
 // Returns a label's number, the largest piece and the final size, as in bench/service.stet.
 fn any_request(edit rng: random.Rng) -> (Int, Int, Int) {

@@ -135,6 +135,34 @@ pub fn Arena.grow_past_claim(edit self, id: u32, size: ByteCount, expected: Byte
   @resize(id, size, expected)
 }
 
+// Grows a block to `size` bytes, with room for exactly `hint` if it can have that.
+pub fn Arena.grow_with_hint(edit self, id: u32, size: ByteCount, hint: ByteCount) {
+  block = copy @blocks[id]
+  if block.size() > 0 and block.start + hint <= @blocks[block.next].start {
+    @resize(id, size, hint)
+  } else if block.start + size <= block.claim_end {
+    @grow_within_claim(id, size - block.size())
+  } else if @has_hole_without(id, hint) {
+    _ = @move_to_fit(id, size, hint)
+    @resize(id, size, hint)
+  } else {
+    @grow_past_claim(id, size, hint)
+  }
+}
+
+// Walks the whole memory, as if this block weren't there.
+fn Arena.has_hole_without(self, id: u32, size: ByteCount) -> Bool {
+  var other = head, hole_start = 0
+  while other != tail {
+    other = @blocks[other].next
+    if other == id { continue }
+    if @blocks[other].start - hole_start >= size { return true }
+    hole_start = @blocks[other].claim_end
+  }
+
+  false
+}
+
 // Moves a block to where it can hold `size` bytes: a hole if one fits, and otherwise a claim. If
 // neither fits, this returns false and leaves the block where it was, or links an empty one where
 // there's most room.

@@ -52,6 +52,9 @@ pub type BufferHeap {
   histories: List<History> = [],
   // The largest size that each unfinished buffer has grown to, by its id.
   largest_sizes: Map<u32, ByteCount> = Map(),
+  // The hints that are in force, and the buffers that haven't grown since they were given one.
+  hints: Map<Buffer, ByteCount> = Map(),
+  newly_hinted: Set<Buffer> = Set(),
   doubling: Doubling,
   heap_idle: IdleMeter = IdleMeter(),
   doubling_idle: IdleMeter = IdleMeter(),
@@ -82,6 +85,16 @@ pub fn BufferHeap.available(self) -> ByteCount { @arena.available() }
 pub fn BufferHeap.open(edit self, label: Label) -> Buffer {
   id = @arena.add()
   Buffer { id, label, generation: @arena.blocks[id].generation }
+}
+
+pub fn BufferHeap.hint(edit self, buffer: Buffer, size: ByteCount) fails Problem {
+  @check_is_live(buffer)
+  if @arena.blocks[buffer.id].is_finished { fail :finished }
+  _ = @hints.swap_remove(buffer)
+  if size > @placement(buffer).size {
+    @hints[buffer] = size
+    @newly_hinted.add(buffer)
+  }
 }
 
 pub fn BufferHeap.append(edit self, buffer: Buffer, bytes: [u8]) fails Problem {
@@ -158,11 +171,20 @@ inline fn BufferHeap.extend(edit self, buffer: Buffer, count: Size) -> ByteCount
     fail :out_of_space(Shortage { needed: count, available: @available() })
   }
 
-  if count <= @arena.blocks[buffer.id].claimed() {
+  is_within_claim = count <= @arena.blocks[buffer.id].claimed()
+  if count > 0
+      and @hints.get(buffer) is some(hint)
+      and size + count <= hint
+      and (@newly_hinted.has(buffer) or not is_within_claim) {
+    @arena.grow_with_hint(buffer.id, size + count, hint)
+  } else if is_within_claim {
     @arena.grow_within_claim(buffer.id, count)
   } else {
     @arena.grow_past_claim(buffer.id, size + count, @predict(buffer.label, size + count))
   }
+
+  if count > 0 { _ = @newly_hinted.swap_remove(buffer) }
+  if @hints.get(buffer) is some(hint) and size + count >= hint { _ = @hints.swap_remove(buffer) }
 
   edit largest = @largest_sizes.get_or_insert(buffer.id, 0)
   largest = max(largest, size + count)
