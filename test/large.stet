@@ -1,6 +1,6 @@
 // Runs the heap at sizes that the other tests are too slow for, and panics if a byte is lost.
 
-import headroom { BufferHeap, Options }
+import headroom { BufferHeap, Options, Placement }
 import random
 
 // Each buffer holds its own number, over and over.
@@ -54,6 +54,30 @@ fn shorten_a_million_buffers() {
   }
 }
 
+// Half of the buffers get the right hint, and the heap has just the room for those. The rest then
+// ask for the most that a hint can, and have to live on what the first half hasn't used.
+fn hint_a_million_buffers() {
+  count = 1_000_000
+  var heap = BufferHeap(8 * count)
+  label = heap.label("small")
+  buffers = List.filled_by(count, _ => heap.open(label))
+  for number, buffer in buffers {
+    heap.hint(buffer, if number < count / 2 { 16 } else { 1 << 48 })
+  }
+
+  if heap.report() != BufferHeap(0).report() { panic("a hint alone showed in the report") }
+  for number, buffer in buffers {
+    heap.append(buffer, u32(number).le_bytes())
+    if number < count / 2 and heap.placement(buffer).claimed != 12 {
+      panic("buffer {number} wasn't given its hint")
+    }
+  }
+
+  for number, buffer in buffers {
+    if heap.bytes(buffer) != u32(number).le_bytes() { panic("buffer {number} is damaged") }
+  }
+}
+
 // Claims aren't written to, so this needs only a few pages of real memory.
 fn place_beyond_four_gigabytes() {
   var heap = BufferHeap((1 << 32) + 100, Options { default_size: 1 << 32 })
@@ -74,8 +98,22 @@ fn place_beyond_four_gigabytes() {
   if heap.bytes(far)[..3] != "far".bytes { panic("the second buffer was damaged as it moved") }
 }
 
+fn hint_beyond_four_gigabytes() {
+  var heap = BufferHeap((1 << 32) + 200)
+  label = heap.label("huge")
+  [body, other] = [heap.open(label), heap.open(label)]
+  for buffer in [body, other] { heap.grow(buffer, 64) }
+  heap.hint(body, (1 << 32) + 1)
+  heap.append(body, "x")
+  if heap.placement(body) != Placement { offset: 128, size: 65, claimed: (1 << 32) - 64 } {
+    panic("the body wasn't given its hint")
+  }
+}
+
 fn main() {
   fill_with_a_million_buffers()
   shorten_a_million_buffers()
+  hint_a_million_buffers()
   place_beyond_four_gigabytes()
+  hint_beyond_four_gigabytes()
 }
