@@ -169,6 +169,7 @@ pub fn Arena.truncate(edit self, id: u32, size: ByteCount) {
   claim if size > 0 { @blocks[id].start == was.start }
   claim if size > 0 and was.stage is :growing { @blocks[id].claim_end == was.claim_end }
   claim if was.stage is :finished { @blocks[id].claimed() <= was.claimed() }
+  claim adds_no_quick_room(@blocks, old @blocks)
   claim never panics
 
   before = copy @blocks[id]
@@ -193,6 +194,7 @@ pub fn Arena.consume(edit self, id: u32, count: ByteCount) {
     @blocks[id].end == was.end and @blocks[id].claim_end == was.claim_end
   }
 
+  claim adds_no_quick_room(@blocks, old @blocks)
   claim never panics
 
   if count == 0 { return }
@@ -232,7 +234,14 @@ pub inline fn Arena.allow_quick_growth(edit self, id: u32, count: ByteCount) {
   @blocks[id].quick_room = u16(room + 1)
 }
 
-pub fn Arena.stop_quick_growth(edit self, id: u32) { @blocks[id].quick_room = 0 }
+pub fn Arena.stop_quick_growth(edit self, id: u32) {
+  proved require @is_valid() and id < @blocks.size
+
+  claim @is_valid()
+  claim never panics
+
+  @blocks[id].quick_room = 0
+}
 
 pub inline fn Arena.grow_within_claim(edit self, id: u32, count: Size) {
   require id < @blocks.size and count <= @blocks[id].claim_end - @blocks[id].end
@@ -251,6 +260,18 @@ pub inline fn Arena.grow_within_claim(edit self, id: u32, count: Size) {
 // Lengthens or shortens a block's claim, so that it holds and claims `room` bytes in all. This does
 // nothing if the next block is in the way.
 pub fn Arena.set_room_if_it_fits(edit self, id: u32, room: ByteCount) {
+  proved require @is_valid()
+    and @is_growing(id)
+    and 0 < @size_of(id) <= room
+    and @blocks[id].is_gap_stale
+
+  claim @is_valid() and keeps_stages(@blocks, old @blocks) and @blocks[id].is_gap_stale
+  claim @stays_put(old self, id) and @size_of(id) == (old self).size_of(id)
+  claim @room_of(id)
+    == if (old self).has_space_in_place(id, room) { room } else { (old self).room_of(id) }
+  claim adds_no_quick_room(@blocks, old @blocks)
+  claim never panics
+
   if @fits_in_place(id, room) { @resize(id, @blocks[id].size(), room) }
 }
 
@@ -274,6 +295,18 @@ pub fn Arena.grow_past_claim(
   claim @only_adds_to(old self, id)
   claim @disturbs_least(old self, id)
   claim @stays_if_it_can(old self, id)
+    or (is_hint
+      and not (old self).has_space_in_place(id, expected)
+      and (old self).has_space(id, expected, :bytes_and_claims))
+  claim if (old self).has_space_in_place(id, expected) {
+    @room_of(id) == expected and @stays_put(old self, id)
+  }
+
+  claim if is_hint and (old self).has_space(id, expected, :bytes_and_claims) {
+    @room_of(id) == expected and @disturbs_nobody(old self, id)
+  }
+
+  claim adds_no_quick_room(@blocks, old @blocks)
   claim @has_given_room(old self, id, expected)
   claim never panics except [Arena.tally]
   claim terminates
@@ -307,6 +340,7 @@ inline fn Arena.move_to_fit(edit self, id: u32, size: ByteCount, expected: ByteC
     result and @blocks[id].start + expected <= @limit(id)
   }
 
+  claim adds_no_quick_room(@blocks, old @blocks)
   claim never panics except [Arena.tally]
 
   before = copy @blocks[id]
@@ -364,6 +398,7 @@ fn Arena.widest_gap(edit self) -> u32 {
     }
   }
 
+  claim adds_no_quick_room(@blocks, old @blocks)
   claim never panics
 
   while @stale_gaps.pop() is some(id) {
@@ -390,6 +425,7 @@ fn Arena.take_claim(edit self, owner: u32, size: ByteCount, expected: ByteCount)
   claim @is_valid_but_for(owner) and @blocks[owner].claim_end <= result <= @limit(owner) - size
   claim leaves_others(@blocks, old @blocks, owner)
   claim moves_no_others(@blocks, old @blocks, nobody) and keeps_stages(@blocks, old @blocks)
+  claim adds_no_quick_room(@blocks, old @blocks)
   claim never panics except [Arena.tally]
 
   room = min(expected - size, (@gap(owner) - size) / 2)
@@ -485,6 +521,7 @@ fn Arena.unlink(edit self, id: u32) {
   claim leaves_others(@blocks, old @blocks, id) and keeps_stages(@blocks, old @blocks)
   claim @owns_gap((old @blocks)[id].previous)
     and @limit((old @blocks)[id].previous) == (old self).limit(id)
+  claim adds_no_quick_room(@blocks, old @blocks)
   claim never panics
 
   block = copy @blocks[id]
@@ -549,8 +586,15 @@ inline fn Arena.fits_in_place(self, id: u32, size: ByteCount) -> Bool {
 // Whether a linked block would have to move to hold `size` bytes, and a hole would take it. Its own
 // place counts, along with the holes on either side.
 fn Arena.fits_only_elsewhere(self, id: u32, size: ByteCount) -> Bool {
+  proved require @is_valid() and 0 < @size_of(id) <= size
+
+  claim result == (not @has_space_in_place(id, size) and @has_space(id, size, :bytes_and_claims))
+  claim never panics
+
   if @fits_in_place(id, size) { return false }
   block = @blocks[id]
+  proof space_is_own_or_a_hole(self, id, size)
+  proof holes_are_space(self, id, size)
   size <= @blocks[block.next].start - @blocks[block.previous].claim_end
     or size <= (@holes.largest()?.size else 0)
 }

@@ -21,6 +21,7 @@ fn Arena.spread(edit self, id: u32, count: ByteCount) {
   claim @is_valid_but_for(id) and @owns_gap(id) and @blocks[id].end + count <= @limit(id)
   claim keeps_other_sizes(@blocks, old @blocks, nobody) and keeps_stages(@blocks, old @blocks)
   claim @keeps_contents(old self, nobody)
+  claim adds_no_quick_room(@blocks, old @blocks)
   claim never panics except [Arena.tally]
 
   targets = @targets_in(@window_around(id, count), id, count)
@@ -47,6 +48,7 @@ fn Arena.cut_claims_for(edit self, targets: [Target]) {
 
   claim @is_laid_out() and @is_ready_for(targets)
   claim @differs_within(old self, targets) and moves_no_others(@blocks, old @blocks, nobody)
+  claim adds_no_quick_room(@blocks, old @blocks)
   claim never panics except [Arena.tally]
 
   for target in targets { @cut_claim(target.id, @blocks[target.id].end + target.gap) }

@@ -21,6 +21,11 @@ pub spec fn Arena.size_of(self, id: Int) -> Int {
   if 0 <= id < @blocks.size { @blocks[id].end - @blocks[id].start } else { 0 }
 }
 
+// A block's size and its claim together.
+pub spec fn Arena.room_of(self, id: Int) -> Int {
+  if 0 <= id < @blocks.size { @blocks[id].claim_end - @blocks[id].start } else { 0 }
+}
+
 pub spec fn Arena.contents(self, id: Int) -> [u8] {
   if @blocks.get(id) is some(block) and block.start < block.end <= @memory.size {
     @memory[block.start..block.end]
@@ -55,6 +60,12 @@ pub spec fn keeps_stages(now: [Block], before: [Block]) -> Bool {
   now.size == before.size and every id in 0..now.size {
     now[id].stage == before[id].stage and now[id].generation == before[id].generation
   }
+}
+
+// No block may grow quickly by more than it could.
+pub spec fn adds_no_quick_room(now: [Block], before: [Block]) -> Bool {
+  now.size == before.size
+    and every id in 0..now.size { now[id].quick_room <= before[id].quick_room }
 }
 
 // Every block but this one has the same place and the same claim.
@@ -111,6 +122,14 @@ pub spec fn Arena.has_space(self, id: Int, size: Int, obstacle: Obstacle) -> Boo
   any at in 0..=@capacity - size { is_clear(@blocks, id, at, size, obstacle) }
 }
 
+// Whether this block could have this size where it stands, clear of the others and their claims.
+pub spec fn Arena.has_space_in_place(self, id: Int, size: Int) -> Bool {
+  @blocks.get(id) is some(block)
+    and block.start < block.end
+    and block.start + size <= @capacity
+    and is_clear(@blocks, id, block.start, size, :bytes_and_claims)
+}
+
 spec fn is_clear(blocks: [Block], id: Int, at: Int, size: Int, obstacle: Obstacle) -> Bool {
   every other, block in blocks {
     other == id
@@ -118,6 +137,16 @@ spec fn is_clear(blocks: [Block], id: Int, at: Int, size: Int, obstacle: Obstacl
       or block.end_of(obstacle) <= at
       or at + size <= block.start
   }
+}
+
+pub spec fn Arena.disturbs_nobody(self, before: Arena, id: Int) -> Bool {
+  leaves_others(@blocks, before.blocks, id) and @claim_bytes_taken == before.claim_bytes_taken
+}
+
+pub spec fn Arena.stays_put(self, before: Arena, id: Int) -> Bool {
+  @disturbs_nobody(before, id)
+    and 0 <= id < @blocks.size
+    and @blocks[id].start == before.blocks[id].start
 }
 
 // A block that has grown took nobody's claim if a hole would have held it. If a claim would have,

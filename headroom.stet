@@ -6,8 +6,8 @@ pub module
 
 part proofs/headroom
 
-import ./arena { Arena, keeps_stages, leaves_others }
-import ./hints { Hints }
+import ./arena { Arena, adds_no_quick_room, keeps_other_sizes, keeps_stages, leaves_others }
+import ./hints { Hint, Hints }
 import ./history { History, doubled_size }
 import ./peaks { Peaks }
 import ./short_copy { copy_bytes }
@@ -96,6 +96,12 @@ pub type BufferHeap {
     }
   }
 
+  // Only `hint` and growth change a buffer's hint, once it's open. Shortening leaves it in force.
+  claim every pub method except [append, bytes, grow, hint, open] { identical(@hints, old @hints) }
+
+  // No hint outlasts the growth that reaches it, and the short path of an append never skips one.
+  claim every id: u32 { @is_short_of_hint(id) }
+
 // No two buffers or claims overlap, and all of them are inside the heap.
 pub proof fn buffers_stay_apart(heap: BufferHeap, one: Buffer, other: Buffer) {
   require heap.has_slot(one) and heap.has_slot(other)
@@ -181,6 +187,9 @@ pub fn BufferHeap.open(edit self, label: Label) -> Buffer {
   claim @has_slot(result) and result.label == label
   claim @is_live(result) and @arena.is_growing(result.id) and @contents(result).is_empty()
 
+  // It doesn't inherit the hint of a buffer that had its slot.
+  claim @hints.get(result.id) == Hint {}
+
   // It isn't one that somebody has already, and it disturbs nobody.
   claim every other: Buffer {
     if (old self).is_live(other) { other.id != result.id }
@@ -203,6 +212,24 @@ pub fn BufferHeap.open(edit self, label: Label) -> Buffer {
 pub fn BufferHeap.hint(edit self, buffer: Buffer, size: ByteCount) fails Problem {
   require @has_slot(buffer)
 
+  claim succeeds == (old self).accepts(buffer, 0)
+  claim if fails Problem(problem) {
+    problem is :freed | :finished and (old self).is_reason(problem, buffer, 0)
+  }
+
+  claim if fails { identical(self, old self) }
+  claim if succeeds {
+    @hints.get(buffer.id)
+      == if size > @contents(buffer).size { Hint { size, is_new: true } } else { Hint {} }
+  }
+
+  // The call itself costs nothing.
+  claim @has_layout_of(old self) and @contents(buffer) == (old self).contents(buffer)
+  claim @keeps_others(old self, buffer) and keeps_stages(@arena.blocks, old @arena.blocks)
+  claim @report() == (old self).report()
+  claim never panics
+  claim terminates
+
   @check_is_live(buffer)
   if @arena.blocks[buffer.id].stage is :finished { fail :finished }
   if size > @arena.blocks[buffer.id].size() {
@@ -221,11 +248,15 @@ pub fn BufferHeap.append(edit self, buffer: Buffer, bytes: [u8]) fails Problem {
   claim if fails Problem(problem) { (old self).is_reason(problem, buffer, bytes.size) }
   claim if fails { identical(self, old self) }
 
-  // Growth within a claim moves nothing.
-  claim if (old self).is_within_claim(buffer, bytes.size) { @has_layout_of(old self) }
+  // Growth within a claim moves nothing, whatever the hint.
+  claim if (old self).is_within_claim(buffer, bytes.size) {
+    @has_grown_in_claim(old self, buffer, bytes.size)
+  }
 
-  // Nor is a buffer copied when there's room behind it.
-  claim if succeeds { @arena.stays_if_it_can(old @arena, buffer.id) }
+  // Nor is a buffer copied when there's room behind it, except to a hole that holds its hint.
+  claim if succeeds and not (old self).moves_for_hint(buffer, bytes.size) {
+    @arena.stays_if_it_can(old @arena, buffer.id)
+  }
 
   // Every buffer keeps its bytes, whatever moves.
   claim if succeeds { @contents(buffer) == (old self).contents(buffer) + bytes }
@@ -234,8 +265,10 @@ pub fn BufferHeap.append(edit self, buffer: Buffer, bytes: [u8]) fails Problem {
   // A claim is taken only when no unclaimed hole fits.
   claim if succeeds { @arena.disturbs_least(old @arena, buffer.id) }
 
-  // A buffer that outgrows its claim gets its prediction, or the default.
+  // A buffer that outgrows its claim gets its hint, or else its prediction or the default.
   claim if succeeds { @has_given_prediction(old self, buffer, bytes.size) }
+  claim if succeeds { @has_given_hint(old self, buffer, bytes.size) }
+  claim if succeeds { @has_aged_hint(old self, buffer, bytes.size) }
 
   // Only the report's running totals could overflow.
   claim never panics except [
@@ -260,8 +293,14 @@ pub fn BufferHeap.grow(edit self, buffer: Buffer, count: Size) fails Problem {
   claim succeeds == (old self).accepts(buffer, count)
   claim if fails Problem(problem) { (old self).is_reason(problem, buffer, count) }
   claim if fails { identical(self, old self) }
-  claim if (old self).is_within_claim(buffer, count) { @has_layout_of(old self) }
-  claim if succeeds { @arena.stays_if_it_can(old @arena, buffer.id) }
+  claim if (old self).is_within_claim(buffer, count) {
+    @has_grown_in_claim(old self, buffer, count)
+  }
+
+  claim if succeeds and not (old self).moves_for_hint(buffer, count) {
+    @arena.stays_if_it_can(old @arena, buffer.id)
+  }
+
   claim if succeeds {
     @contents(buffer) == (old self).contents(buffer) + repeated_byte(0, count)
   }
@@ -269,6 +308,8 @@ pub fn BufferHeap.grow(edit self, buffer: Buffer, count: Size) fails Problem {
   claim @keeps_others(old self, buffer) and keeps_stages(@arena.blocks, old @arena.blocks)
   claim if succeeds { @arena.disturbs_least(old @arena, buffer.id) }
   claim if succeeds { @has_given_prediction(old self, buffer, count) }
+  claim if succeeds { @has_given_hint(old self, buffer, count) }
+  claim if succeeds { @has_aged_hint(old self, buffer, count) }
   claim never panics except [
     Arena.tally,
     Meter.count_doubling_copy,
@@ -496,7 +537,7 @@ inline fn BufferHeap.extend(edit self, buffer: Buffer, count: Size) -> Int fails
 
 // For growth that may outgrow the claim, or the capacity that doubling would have given the buffer.
 inline fn BufferHeap.extend_slowly(edit self, buffer: Buffer, count: ByteCount) {
-  proved require @has_slot(buffer) and @accepts(buffer, count)
+  proved require @has_slot(buffer) and @accepts(buffer, count) and not @hints.has(buffer.id)
 
   claim @has_extended(old self, buffer, count)
 
@@ -516,6 +557,10 @@ inline fn BufferHeap.extend_slowly(edit self, buffer: Buffer, count: ByteCount) 
 
 // The same for a buffer that has a hint. It's kept apart so that other buffers don't pay for it.
 fn BufferHeap.extend_with_hint(edit self, buffer: Buffer, count: ByteCount) {
+  proved require @has_slot(buffer) and @accepts(buffer, count) and @hints.has(buffer.id)
+
+  claim @has_extended(old self, buffer, count)
+
   if count == 0 { return }
   hint = @hints.get(buffer.id)
   from = @arena.blocks[buffer.id].size()
@@ -536,6 +581,11 @@ fn BufferHeap.extend_with_hint(edit self, buffer: Buffer, count: ByteCount) {
     @arena.grow_past_claim(buffer.id, to, hint.size, is_hint: true)
   }
 
+  prove adds_no_quick_room(@arena.blocks, old @arena.blocks)
+  prove keeps_other_sizes(@arena.blocks, old @arena.blocks, buffer.id)
+    and @arena.size_of(buffer.id) == to
+  prove @has_extended(old self, buffer, count)
+  prove every id: u32 { @is_short_of_hint(id) }
   @meter.set_reserved(@arena.reserved, @arena.used)
   spare = @meter.grow(from, to, largest, @arena.used)
 
@@ -645,6 +695,18 @@ spec fn BufferHeap.has_layout_of(self, before: BufferHeap) -> Bool {
   }
 }
 
+// Nothing has moved, and nothing was taken. No claim's end has changed either, unless it's this
+// buffer's and a new hint has set it.
+spec fn BufferHeap.has_grown_in_claim(
+  self,
+  before: BufferHeap,
+  buffer: Buffer,
+  count: Int,
+) -> Bool {
+  @arena.stays_put(before.arena, buffer.id)
+    and (before.is_due_hint(buffer, count) or @has_layout_of(before))
+}
+
 spec fn BufferHeap.is_live(self, buffer: Buffer) -> Bool {
   @arena.blocks.get(buffer.id) is some(block)
     and block.generation == buffer.generation
@@ -654,26 +716,27 @@ spec fn BufferHeap.is_live(self, buffer: Buffer) -> Bool {
 // What `bytes` returns.
 spec fn BufferHeap.contents(self, buffer: Buffer) -> [u8] { @arena.contents(buffer.id) }
 
-// Every other buffer is still there, with the same bytes, and can grow if it could before.
+// Every other buffer is still there, with the same bytes and hint, and can grow if it could before.
 spec fn BufferHeap.keeps_others(self, before: BufferHeap, buffer: Buffer) -> Bool {
   every other: Buffer {
     if other.id != buffer.id {
       @is_live(other) == before.is_live(other)
         and @arena.is_growing(other.id) == before.arena.is_growing(other.id)
         and @contents(other) == before.contents(other)
+        and @hints.get(other.id) == before.hints.get(other.id)
     }
   }
 }
 
-// If this growth went past the buffer's claim, it was given the room that its label predicted. With
-// too little history, that's the room that doubling would give.
+// If this growth went past the buffer's claim and any hint, it was given the room that its label
+// predicted. With too little history, that's the room that doubling would give.
 spec fn BufferHeap.has_given_prediction(
   self,
   before: BufferHeap,
   buffer: Buffer,
   count: Int,
 ) -> Bool {
-  if before.is_within_claim(buffer, count) { return true }
+  if before.is_within_claim(buffer, count) or before.is_due_hint(buffer, count) { return true }
   size = before.arena.size_of(buffer.id) + count
   before.has_slot(buffer)
     and 0 < size <= max_bytes
@@ -681,6 +744,51 @@ spec fn BufferHeap.has_given_prediction(
     and if before.lacks_history(buffer.label, size) {
       @arena.has_given_room(before.arena, buffer.id, doubled_size(size, @options.default_size))
     }
+}
+
+// This growth adds a byte or more and doesn't go beyond the hint. It's the first since that was
+// given, or it outgrows the claim.
+spec fn BufferHeap.is_due_hint(self, buffer: Buffer, count: Int) -> Bool {
+  hint = @hints.get(buffer.id)
+  count > 0
+    and @arena.size_of(buffer.id) + count <= hint.size
+    and (hint.is_new or not @is_within_claim(buffer, count))
+}
+
+spec fn BufferHeap.moves_for_hint(self, buffer: Buffer, count: Int) -> Bool {
+  room = @hints.get(buffer.id).size
+  @is_due_hint(buffer, count)
+    and not @is_within_claim(buffer, count)
+    and not @arena.has_space_in_place(buffer.id, room)
+    and @arena.has_space(buffer.id, room, :bytes_and_claims)
+}
+
+// A hint that was due was given in full: in place if it fitted there, and otherwise in a hole.
+// Failing that, the buffer grew as if the hint were its prediction.
+spec fn BufferHeap.has_given_hint(self, before: BufferHeap, buffer: Buffer, count: Int) -> Bool {
+  if not before.is_due_hint(buffer, count) { return true }
+  room = before.hints.get(buffer.id).size
+  if before.arena.has_space_in_place(buffer.id, room) {
+    @arena.room_of(buffer.id) == room and @arena.stays_put(before.arena, buffer.id)
+  } else if before.moves_for_hint(buffer, count) {
+    @arena.room_of(buffer.id) == room and @arena.disturbs_nobody(before.arena, buffer.id)
+  } else if before.is_within_claim(buffer, count) {
+    @has_layout_of(before)
+  } else {
+    @arena.has_given_room(before.arena, buffer.id, room)
+  }
+}
+
+// After growth of a byte or more, a hint is no longer new. If it has been reached, it has ended.
+spec fn BufferHeap.has_aged_hint(self, before: BufferHeap, buffer: Buffer, count: Int) -> Bool {
+  (was, now) = (before.hints.get(buffer.id), @hints.get(buffer.id))
+  if count == 0 {
+    now == was
+  } else if @arena.size_of(buffer.id) < was.size {
+    now.size == was.size and not now.is_new
+  } else {
+    now.size == 0
+  }
 }
 
 // Too few of this label's buffers have ended at about this size or more.

@@ -26,5 +26,10 @@ pub inline fn Hints.forget(edit self, id: u32) {
 
 // Records that a buffer has added a byte or more, and now has `size`. That may end its hint.
 pub fn Hints.record_growth(edit self, id: u32, size: ByteCount) {
+  spec was = (old self).get(id)
+  claim @get(id) == if size < was.size { Hint { size: was.size } } else { Hint {} }
+  claim every other: u32 { other == id or @get(other) == (old self).get(other) }
+  claim never panics
+
   if size < @get(id).size { @entries[id].is_new = false } else { @forget(id) }
 }

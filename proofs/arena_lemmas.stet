@@ -115,6 +115,45 @@ proof fn space_has_owner(arena: Arena, before: Arena, id: Int, size: Int, obstac
   }
 }
 
+// A stretch that's clear of the other blocks either overlaps this one's place, or is in a hole.
+proof fn space_is_own_or_a_hole(arena: Arena, id: Int, size: Int) {
+  require arena.is_valid() and arena.size_of(id) > 0 and size > 0
+
+  spec fits_around = arena.blocks[arena.blocks[id].previous].claim_end + size <= arena.limit(id)
+  claim if arena.has_space(id, size, :bytes_and_claims) {
+    fits_around or arena.has_owner_of(size, :bytes_and_claims)
+  }
+
+  prove every at in 0..=arena.capacity - size {
+    if is_clear(arena.blocks, id, at, size, :bytes_and_claims) {
+      fits_around or arena.has_owner_of(size, :bytes_and_claims)
+    }
+  } by {
+    if at + size <= arena.blocks[id].start or arena.blocks[id].claim_end <= at {
+      walk_to_owner(arena, head, at, size, :bytes_and_claims)
+    }
+  }
+}
+
+proof fn holes_are_space(arena: Arena, id: Int, size: Int) {
+  require arena.is_valid() and arena.size_of(id) > 0 and size > 0
+
+  spec front = arena.blocks[arena.blocks[id].previous].claim_end
+  claim if front + size <= arena.limit(id) or arena.has_owner_of(size, :bytes_and_claims) {
+    arena.has_space(id, size, :bytes_and_claims)
+  }
+
+  prove if front + size <= arena.limit(id) {
+    is_clear(arena.blocks, id, front, size, :bytes_and_claims)
+  }
+
+  prove every owner in 0..arena.blocks.size {
+    if arena.owns_gap(owner) and arena.blocks[owner].claim_end + size <= arena.limit(owner) {
+      is_clear(arena.blocks, id, arena.blocks[owner].claim_end, size, :bytes_and_claims)
+    }
+  }
+}
+
 proof fn walk_to_owner(arena: Arena, from: Int, at: Int, size: Int, obstacle: Obstacle) {
   require arena.is_valid() and arena.owns_gap(from) and arena.blocks[from].end_of(obstacle) <= at
   require 0 < size <= arena.capacity - at and is_clear(arena.blocks, nobody, at, size, obstacle)
