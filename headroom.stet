@@ -561,7 +561,12 @@ fn BufferHeap.extend_with_hint(edit self, buffer: Buffer, count: ByteCount) {
 
   claim @has_extended(old self, buffer, count)
 
-  if count == 0 { return }
+  if count == 0 {
+    // This lists the gap as stale, as it does for any buffer, and that list's order settles ties.
+    @arena.grow_within_claim(buffer.id, 0)
+    return
+  }
+
   hint = @hints.get(buffer.id)
   from = @arena.blocks[buffer.id].size()
   to = from + count

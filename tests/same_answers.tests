@@ -150,6 +150,10 @@ test "any calls get the same answers when there are hints among them" (seed: u64
   compare_random_calls(seed, shortens: true, hints: true)
 }
 
+test "a hinted buffer that adds no bytes leaves ties between gaps as any other does" {
+  compare_random_calls(4_680_241_579_277_447_543, shortens: true, hints: true)
+}
+
 // Returns a label's number, the largest piece and the final size, as in bench/service.stet.
 fn any_request(edit rng: random.Rng) -> (Int, Int, Int) {
   (kind, piece, usual) = match rng.below(100) {
