@@ -76,3 +76,64 @@ README.md or NOTES.md allows each of these, but each could hurt a user.
    hinted too high, and copied 30 bytes for each one added, though it was never over 21% full.
 6. **A rare size is forgotten before it comes again.** With `percentile: 100`, and every 200th buffer
    reaching 5,000 bytes among others of 100, the prediction missed all 44 large ones that I checked.
+
+## 2027-01-08, a second review, of commit 0b52d9a
+I found one more bug, also of speed. I saw no lost byte, wrong refusal or wrong number in a report.
+
+I looked at larger sizes, long runs of mixed loads, and the package as an importer gets it.
+- A built program made 5,000 random runs of 4,000 steps, with random options and hints, heaps of up
+  to 8 MB and pieces of up to 128 KB, many of them near 65,535 or a power of two. It checked the
+  bytes, the refusals and every number in the report against a model of my own.
+- I timed queues with a backlog, and growing or limited logs beside a cache whose entries come and go.
+- I measured how fast a label follows a change, and how many buffers its predictions hold. Both are
+  as NOTES.md and README.md say.
+- I ran README.md's readers with lines of up to 60 MB, short reads and odd declared lengths.
+- In a new project, `stet add`, README.md's first example, a test with a 1 GB heap and
+  `stet prove deps` all work. The compiler refuses a slice from `bytes` that's held across a change.
+
+### Bug 3: a log with a limit of any size is copied again and again, beside a cache, in a half-empty heap
+A service keeps the last 10 MB of its log, and a cache of 10,000 finished entries of up to 2 KB.
+
+```stet
+var heap = BufferHeap(40_000_000), rng = random.new(1)
+(log, entry) = (heap.open(heap.label("tail")), heap.label("entry"))
+var cache = List.filled_by(10_000, _ => heap.open(entry))
+line = List.filled(100, u8(65))
+for _ in 0..2_000_000 {
+  at = rng.below(cache.size)
+  heap.free(cache[at])
+  cache[at] = heap.open(entry)
+  heap.grow(cache[at], 1 + rng.below(2000))
+  heap.finish(cache[at])
+
+  heap.append(log, line)
+  heap.consume(log, max(heap.bytes(log).size - 10_000_000, 0))
+}
+```
+
+**The right answer** is a second or two, with copying of the order of the 200 MB that the log is given.
+The heap is never over 51% full, so its free bytes are about twice the log's size. No other buffer
+keeps a claim, so the spec's rule on taking claims doesn't force these copies. README.md's warning is
+of 2 bytes copied for each one appended at 70% full. In a heap of 64 MB, the same loop takes 0.9 s
+and copies 68 MB in 22 moves.
+
+**What it did:** it took 57 s, and copied 1,373,688,389,400 bytes in 137,384 moves. That's 6,900 for
+each byte added to the log, or 600 if the cache's are counted too. It starts well and gets slower, so
+a short test misses it. The log ended at (29999046, 10000000, 954), with 20 MB free. Seeds 2 and 3 took
+50 s and 62 s. The report gives no warning, since doubling's column is 14 times larger.
+
+This isn't bug 2's input: the limit is no power of two or other size that a label predicts, 10,000,001
+takes 49 s, and the log alone is fast in a heap that it half fills. A log that's only a tenth of the heap
+does it too. With a capacity of 100 MB, and 40,000 entries that are replaced in turn and never
+finished, 400,000 rounds took 53 s, and the last 120,000 moved the log at almost every append.
+
+### For the owner to decide
+README.md allows these too. They follow the six above.
+
+7. **One client's wrong hint can bring on bug 3's minute in a heap that's 98% empty.** I ran that loop
+   in a heap of 1 GB, where it takes 1.0 s. Then I first gave one more buffer a hint of 2 GB and one
+   byte, as `read_body` would for a client that lies and stalls. It took 61 s, and copied 1,558 GB in
+   place of 8 MB. "A wrong hint costs only copies and idle bytes" is true, but those are other buffers'
+   copies, and far more of them than item 5 found.
+8. **README.md's `read_lines` never hands over a last line that has no newline.** It returns as usual,
+   and that line stays in the inbox, where a caller who copied the example may just free it.
