@@ -1,0 +1,57 @@
+// Draws loads of each kind that README.md bounds the copying for, in heaps that are never more than
+// two-thirds full. It panics if one is ever over that bound, or loses a byte.
+
+import random
+import ../tests/watched { Tracked, Watched }
+
+// Small numbers are as likely as large ones, and round ones and their neighbors are favored.
+fn any_size(edit rng: random.Rng, low: Int, high: Int) -> Int {
+  power = 1 << rng.between(low.bit_width() - 1, high.bit_width() - 1)
+  round = power + power / 4 * rng.below(4)
+  size = [power, round, round + 1, round - 1].get(rng.below(8)) else power + rng.below(power)
+  size.clamp(low, high)
+}
+
+// Returns a capacity that this many bytes fill by two-thirds or less, and often by just that.
+fn any_capacity(edit rng: random.Rng, most_held: Int) -> Int {
+  least = (3 * most_held).ceil_div(2)
+  least + if rng.chance(0.3) { 0 } else { any_size(edit rng, 1, 20 * most_held) }
+}
+
+// A buffer that keeps its last `limit` bytes.
+type Tail { tracked: Tracked, limit: Size, line: Size, lines_vary: Bool, trims_first: Bool }
+
+// The log may start full, its label may know its limit, and it may have a hint, right or wrong.
+fn any_tail(edit watched: Watched, edit rng: random.Rng, limit: Size, line: Size) -> Tail {
+  label = watched.heap.label("log")
+  if rng.chance(0.3) { watched.teach(label, limit) }
+  var tracked = watched.open(label)
+  if rng.chance(0.3) {
+    watched.heap.hint(tracked.buffer, limit - 1 + any_size(edit rng, 1, 4 * limit))
+  }
+
+  watched.add(edit tracked, if rng.chance(0.5) { limit } else { line })
+  Tail { tracked, limit, line, lines_vary: rng.chance(0.4), trims_first: rng.chance(0.5) }
+}
+
+fn Tail.add_line(edit self, edit watched: Watched, edit rng: random.Rng) {
+  count = if @lines_vary { rng.between(1, @line) } else { @line }
+  if @trims_first { watched.trim(edit @tracked, @limit - count) }
+  watched.add(edit @tracked, count)
+  watched.trim(edit @tracked, @limit)
+}
+
+fn keep_a_log(seed: Int) {
+  var rng = random.new(seed)
+  limit = any_size(edit rng, 500, 200_000)
+  line = any_size(edit rng, limit / 2000 + 1, limit / 100)
+  var watched = Watched("the log of seed {seed}", any_capacity(edit rng, limit + line + 1))
+  var tail = any_tail(edit watched, edit rng, limit, line)
+  other = watched.holding(watched.heap.label("other"), rng.below(2))
+  for _ in 0..20_000 { tail.add_line(edit watched, edit rng) }
+  for each in [tail.tracked, other] { watched.check_bytes(each) }
+}
+
+fn main() {
+  for seed in 0..500 { keep_a_log(seed) }
+}
