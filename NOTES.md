@@ -1,14 +1,10 @@
 # Notes
 
 ## Open questions about the spec
-1. **May a new hint move a buffer that's growing within its claim?** The ticket on hints says that it
-   moves at its next growth, if the hint doesn't fit where it stands. SPEC.md and rule 1 say that
-   growth within a claim never moves it, and the ticket doesn't name that rule, so the rule wins. The
-   buffer keeps its place and its claim, and moves when it outgrows that claim. Say that A is
-   (0, 60, 4), with B behind it, and gets a hint of 1,000. Appending 2 leaves it at (0, 62, 2), and 3
-   more move it.
-2. **Is "while it's still cheap to copy" a limit?** I took it as the reason for moving early, since it
-   gives no size. So a hinted buffer moves to a hole that holds its hint, however large it is already.
+1. **May a buffer that has had bytes consumed get more room than its hint?** The ticket on copying
+   allows more than its prediction, and a hint takes the prediction's place, so I took it that it may.
+   Otherwise a log that's hinted at a byte over its limit is copied at every append. It still gets
+   exactly its hint wherever that fits in place.
 
 ## Rules that must always hold
 1. A buffer that grows within its claim stays where it is, even if it has a hint.
@@ -46,6 +42,8 @@
   With a `percentile` near 1 or 100, that can take up to 1,024.
 - A label learns the largest size that a buffer ever had, once, when it's finished or freed. Only a
   buffer that never held a byte teaches nothing. Growth that was refused doesn't count.
+- A buffer that has had bytes consumed gets room to add half as much again as it holds, whenever it
+  outgrows its claim, if that's more than its prediction. That lasts until it's freed.
 - Truncated bytes join the buffer's claim, unless it's finished, and consumed bytes become a hole.
   Either way they're available at once, to any buffer.
 - A buffer that's shortened to nothing gives up its place and its claim. It's still live, and is placed
@@ -55,7 +53,7 @@
 - If no hole holds a buffer's whole prediction, it takes the largest hole that holds its bytes, with a
   shorter claim. It doesn't take anybody's claim just to have a longer one of its own.
 - A buffer that can grow into the hole behind it stays there, even if that cuts its new claim short.
-  Only a hint that some other hole holds in full makes it move.
+  Only a hint that some other hole holds in full makes it move, however large the buffer is already.
 - Giving a hint changes no placement and no number in the report. The buffer gets room for exactly the
   hint at its next growth of a byte or more, and whenever it outgrows its claim after that.
 - It gets that room where it stands, or else in a hole that holds it all, which can include its own

@@ -12,7 +12,7 @@ part proofs/arena_validity, proofs/arena_lemmas, proofs/arena_slide_plans
 
 import ./fit_index { FitIndex }
 import ./read_ahead { ReadAhead }
-import ./size_class { ByteCount }
+import ./size_class { ByteCount, max_bytes }
 
 // Two empty blocks mark the ends of the memory.
 const head: u32 = 0
@@ -278,13 +278,14 @@ pub fn Arena.set_room_if_it_fits(edit self, id: u32, room: ByteCount) {
 // Grows a block to `size` bytes, and claims as much as it can of the rest of `expected`. The new
 // bytes hold whatever was there before. A block only moves if it has to, unless `expected` is a
 // hint. Then it would have to move later, with more to copy, so it goes to any hole that holds it
-// all.
+// all. A block that has had bytes consumed may get more than `expected`.
 pub fn Arena.grow_past_claim(
   edit self,
   id: u32,
   size: ByteCount,
   expected: ByteCount,
   is_hint: Bool = false,
+  has_consumed: Bool = false,
 ) {
   require id < @blocks.size and @blocks[id].claim_end - @blocks[id].start < size <= expected
   require size - @blocks[id].size() <= @available()
@@ -298,23 +299,34 @@ pub fn Arena.grow_past_claim(
     or (is_hint
       and not (old self).has_space_in_place(id, expected)
       and (old self).has_space(id, expected, :bytes_and_claims))
-  claim if (old self).has_space_in_place(id, expected) {
-    @room_of(id) == expected and @stays_put(old self, id)
+  claim if is_hint and (old self).has_space(id, expected, :bytes_and_claims) {
+    @room_of(id) >= expected and @disturbs_nobody(old self, id)
   }
 
-  claim if is_hint and (old self).has_space(id, expected, :bytes_and_claims) {
-    @room_of(id) == expected and @disturbs_nobody(old self, id)
+  claim if is_hint and (old self).has_space_in_place(id, expected) {
+    @room_of(id) == expected and @stays_put(old self, id)
+  } else {
+    @has_given_room(old self, id, expected, has_consumed)
   }
 
   claim adds_no_quick_room(@blocks, old @blocks)
-  claim @has_given_room(old self, id, expected)
   claim never panics except [Arena.tally]
   claim terminates
 
-  count = size - @blocks[id].size()
+  held = @blocks[id].size()
+
+  // A block that's consumed as it grows creeps forward, and uses up room while its size stays the
+  // same. So it needs room in proportion to what it would cost to move, whatever it's expected to
+  // hold.
+  room = if has_consumed and not (is_hint and @fits_in_place(id, expected)) {
+    max(expected, min(size + held / 2, max_bytes))
+  } else {
+    expected
+  }
+
   stays = @fits_in_place(id, size) and not (is_hint and @fits_only_elsewhere(id, expected))
-  if not stays and not @move_to_fit(id, size, expected) { @spread(id, count) }
-  @resize(id, size, expected)
+  if not stays and not @move_to_fit(id, size, room) { @spread(id, size - held) }
+  @resize(id, size, room)
 }
 
 // Moves a block to where it can hold `size` bytes: a hole if one fits, and otherwise a claim. If
@@ -336,8 +348,10 @@ inline fn Arena.move_to_fit(edit self, id: u32, size: ByteCount, expected: ByteC
       and @claim_bytes_taken == old @claim_bytes_taken
   }
 
-  claim if (old self).has_space(id, expected, :bytes_and_claims) {
-    result and @blocks[id].start + expected <= @limit(id)
+  claim every room in size..=expected {
+    if (old self).has_space(id, room, :bytes_and_claims) {
+      result and @blocks[id].start + room <= @limit(id)
+    }
   }
 
   claim adds_no_quick_room(@blocks, old @blocks)
@@ -348,8 +362,12 @@ inline fn Arena.move_to_fit(edit self, id: u32, size: ByteCount, expected: ByteC
   // This comes before the search, since the block's own place may be part of what fits.
   if before.size() > 0 { @unlink(id) }
 
-  proof space_has_owner(self, old self, id, size, :bytes_and_claims)
-  proof space_has_owner(self, old self, id, expected, :bytes_and_claims)
+  prove every room in size..=expected {
+    if (old self).has_space(id, room, :bytes_and_claims) { @has_owner_of(room, :bytes_and_claims) }
+  } by {
+    space_has_owner(self, old self, id, room, :bytes_and_claims)
+  }
+
   if @hole_for(size, expected) is some(owner) {
     @link(id, owner, @blocks[owner].claim_end, before.size())
   } else {
@@ -375,9 +393,10 @@ fn Arena.hole_for(self, size: ByteCount, expected: ByteCount) -> u32? {
   proved require @is_valid() and 0 < size <= expected
 
   claim if result is some(owner) { @owns_gap(owner) and @holes.size_of(owner) >= size }
-  claim if @has_owner_of(size, :bytes_and_claims) { result is not none }
-  claim if @has_owner_of(expected, :bytes_and_claims) {
-    result is some(owner) and @holes.size_of(owner) >= expected
+  claim every room in size..=expected {
+    if @has_owner_of(room, :bytes_and_claims) {
+      result is some(owner) and @holes.size_of(owner) >= room
+    }
   }
 
   claim never panics

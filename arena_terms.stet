@@ -172,14 +172,26 @@ pub spec fn Arena.stays_if_it_can(self, before: Arena, id: Int) -> Bool {
         }
 }
 
-// A block that has outgrown its claim now holds and claims `room` bytes in all, unless the next
-// block or the end of the memory is in the way. If it was put somewhere new, that's only so when no
-// hole had the room.
-pub spec fn Arena.has_given_room(self, before: Arena, id: Int, room: Int) -> Bool {
+// A block that has outgrown its claim got room for what's expected of it, and no more. But if it
+// has had bytes consumed, it got room to add half as much again as it held, if that's more.
+pub spec fn Arena.has_given_room(
+  self,
+  before: Arena,
+  id: Int,
+  expected: Int,
+  has_consumed: Bool,
+) -> Bool {
+  creeping_room = min(@size_of(id) + before.size_of(id) / 2, max_bytes)
+  room = if has_consumed { max(expected, creeping_room) } else { expected }
+  @room_of(id) <= room and @has_room_for(before, id, room) and @has_room_for(before, id, expected)
+}
+
+// A block now holds and claims at least `room` bytes in all, unless the next block or the end of
+// the memory is in the way. If it was put somewhere new, that's only so when no hole had the room.
+spec fn Arena.has_room_for(self, before: Arena, id: Int, room: Int) -> Bool {
   @blocks.get(id) is some(now)
     and before.blocks.get(id) is some(was)
-    and now.claim_end <= now.start + room
-    and (now.claim_end == now.start + room
+    and (now.claim_end >= now.start + room
       or (@is_taken(now.claim_end)
         and ((was.start < was.end and now.start == was.start)
           or not before.has_space(id, room, :bytes_and_claims))))

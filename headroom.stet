@@ -7,6 +7,7 @@ pub module
 part proofs/headroom
 
 import ./arena { Arena, adds_no_quick_room, keeps_other_sizes, keeps_stages, leaves_others }
+import ./consumers { Consumers }
 import ./hints { Hint, Hints }
 import ./history { History, doubled_size }
 import ./peaks { Peaks }
@@ -60,6 +61,7 @@ pub type BufferHeap {
   histories: List<History> = [],
   peaks: Peaks = Peaks(),
   hints: Hints = Hints(),
+  consumers: Consumers = Consumers(),
   meter: Meter,
 }
   claim @arena.is_valid()
@@ -98,6 +100,9 @@ pub type BufferHeap {
 
   // Only `hint` and growth change a buffer's hint, once it's open. Shortening leaves it in force.
   claim every pub method except [append, bytes, grow, hint, open] { identical(@hints, old @hints) }
+
+  // Only `consume` makes a buffer one that may get more room than is expected of it.
+  claim every pub method except [bytes, consume, open] { identical(@consumers, old @consumers) }
 
   // No hint outlasts the growth that reaches it, and the short path of an append never skips one.
   claim every id: u32 { @is_short_of_hint(id) }
@@ -187,8 +192,8 @@ pub fn BufferHeap.open(edit self, label: Label) -> Buffer {
   claim @has_slot(result) and result.label == label
   claim @is_live(result) and @arena.is_growing(result.id) and @contents(result).is_empty()
 
-  // It doesn't inherit the hint of a buffer that had its slot.
-  claim @hints.get(result.id) == Hint {}
+  // It inherits nothing from a buffer that had its slot.
+  claim @hints.get(result.id) == Hint {} and not @consumers.has(result.id)
 
   // It isn't one that somebody has already, and it disturbs nobody.
   claim every other: Buffer {
@@ -203,6 +208,7 @@ pub fn BufferHeap.open(edit self, label: Label) -> Buffer {
   id = @arena.add()
   @peaks.forget(id)
   @hints.forget(id)
+  @consumers.forget(id)
   Buffer { id, label, generation: @arena.blocks[id].generation }
 }
 
@@ -375,6 +381,10 @@ pub fn BufferHeap.consume(edit self, buffer: Buffer, count: Size) fails Problem 
   }
 
   claim if succeeds { @only_gives_back(old self, buffer) }
+  claim if succeeds {
+    @consumers.has(buffer.id) == ((old @consumers).has(buffer.id) or count > 0)
+  }
+
   claim never panics except [
     Meter.count_doubling_copy,
     Meter.release,
@@ -386,9 +396,13 @@ pub fn BufferHeap.consume(edit self, buffer: Buffer, count: Size) fails Problem 
   @check_holds(buffer, count)
   @peaks.record(buffer.id, @arena.blocks[buffer.id].size())
   @arena.consume(buffer.id, count)
+  if count > 0 {
+    @consumers.add(buffer.id)
 
-  // Doubling would shift the rest to the front.
-  if count > 0 { @meter.count_doubling_copy(@arena.blocks[buffer.id].size()) }
+    // Doubling would shift the rest to the front.
+    @meter.count_doubling_copy(@arena.blocks[buffer.id].size())
+  }
+
   @sample_shortening(buffer, count)
 }
 
@@ -547,7 +561,8 @@ inline fn BufferHeap.extend_slowly(edit self, buffer: Buffer, count: ByteCount) 
   if count <= @arena.blocks[buffer.id].claimed() {
     @arena.grow_within_claim(buffer.id, count)
   } else {
-    @arena.grow_past_claim(buffer.id, to, @predict(buffer.label, to))
+    expected = @predict(buffer.label, to)
+    @arena.grow_past_claim(buffer.id, to, expected, has_consumed: @consumers.has(buffer.id))
     @meter.set_reserved(@arena.reserved, @arena.used)
   }
 
@@ -583,7 +598,8 @@ fn BufferHeap.extend_with_hint(edit self, buffer: Buffer, count: ByteCount) {
     // Growth within a claim never moves a buffer, so a hint that doesn't fit here has to wait.
     if hint.is_new { @arena.set_room_if_it_fits(buffer.id, hint.size) }
   } else {
-    @arena.grow_past_claim(buffer.id, to, hint.size, is_hint: true)
+    has_consumed = @consumers.has(buffer.id)
+    @arena.grow_past_claim(buffer.id, to, hint.size, is_hint: true, has_consumed)
   }
 
   prove adds_no_quick_room(@arena.blocks, old @arena.blocks)
@@ -729,6 +745,7 @@ spec fn BufferHeap.keeps_others(self, before: BufferHeap, buffer: Buffer) -> Boo
         and @arena.is_growing(other.id) == before.arena.is_growing(other.id)
         and @contents(other) == before.contents(other)
         and @hints.get(other.id) == before.hints.get(other.id)
+        and @consumers.has(other.id) == before.consumers.has(other.id)
     }
   }
 }
@@ -745,10 +762,14 @@ spec fn BufferHeap.has_given_prediction(
   size = before.arena.size_of(buffer.id) + count
   before.has_slot(buffer)
     and 0 < size <= max_bytes
-    and @arena.has_given_room(before.arena, buffer.id, before.predict(buffer.label, size))
+    and @has_given_room(before, buffer, before.predict(buffer.label, size))
     and if before.lacks_history(buffer.label, size) {
-      @arena.has_given_room(before.arena, buffer.id, doubled_size(size, @options.default_size))
+      @has_given_room(before, buffer, doubled_size(size, @options.default_size))
     }
+}
+
+spec fn BufferHeap.has_given_room(self, before: BufferHeap, buffer: Buffer, expected: Int) -> Bool {
+  @arena.has_given_room(before.arena, buffer.id, expected, before.consumers.has(buffer.id))
 }
 
 // This growth adds a byte or more and doesn't go beyond the hint. It's the first since that was
@@ -776,11 +797,13 @@ spec fn BufferHeap.has_given_hint(self, before: BufferHeap, buffer: Buffer, coun
   if before.arena.has_space_in_place(buffer.id, room) {
     @arena.room_of(buffer.id) == room and @arena.stays_put(before.arena, buffer.id)
   } else if before.moves_for_hint(buffer, count) {
-    @arena.room_of(buffer.id) == room and @arena.disturbs_nobody(before.arena, buffer.id)
+    @arena.room_of(buffer.id) >= room
+      and @has_given_room(before, buffer, room)
+      and @arena.disturbs_nobody(before.arena, buffer.id)
   } else if before.is_within_claim(buffer, count) {
     @has_layout_of(before)
   } else {
-    @arena.has_given_room(before.arena, buffer.id, room)
+    @has_given_room(before, buffer, room)
   }
 }
 

@@ -25,6 +25,7 @@ spec fn BufferHeap.has_extended(self, before: BufferHeap, buffer: Buffer, count:
     and @has_given_prediction(before, buffer, count)
     and @has_given_hint(before, buffer, count)
     and @has_aged_hint(before, buffer, count)
+    and identical(@consumers, before.consumers)
     and every id: u32 { id == buffer.id or @hints.get(id) == before.hints.get(id) }
 }
 

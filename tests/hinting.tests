@@ -248,3 +248,12 @@ test "a hint that was too large for the heap's holes is tried again when the cla
   expect appended(edit heap, b, 99) == (900, 100, 0)
   expect appended(edit heap, b, 1) == (0, 101, 399)
 }
+
+test "a buffer that has had bytes consumed gets more than a close hint, if it has to move" {
+  var heap = BufferHeap(1000)
+  [log, _] = [holding(edit heap, 64), holding(edit heap, 1)]
+  heap.consume(log, 4)
+  (size, claimed) = each((65, 30), (200, 136))
+  heap.hint(log, size)
+  expect appended(edit heap, log, 4) == (128, 64, claimed)
+}

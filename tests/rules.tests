@@ -25,6 +25,7 @@ type Modeled {
   is_finished: Bool,
   hint: Int? = none,
   has_grown_since_hint: Bool = false,
+  has_consumed: Bool = false,
 }
 
 // The ways in which a request to grow can end.
@@ -97,12 +98,21 @@ fn World.grow(edit self, at: Int, count: Int, is_zeros: Bool) {
   @buffers[at].bytes.extend(added)
   after = @placements()
   edit grown = @buffers[at]
+
+  // A buffer that has had bytes consumed is due this much room, even if less is expected of it.
+  creeping_room = if grown.has_consumed { after[at].size + before[at].size / 2 } else { 0 }
   if count > 0 and grown.hint is some(hint) and grown.bytes.size <= hint {
     is_due = not grown.has_grown_since_hint or count > before[at].claimed
-    outcome = if is_due { check_hinted_growth(before, after, at, hint, @capacity) } else { none }
-    @outcomes.add(outcome else check_growth(before, after, at, hint, @capacity))
+    room = max(hint, creeping_room)
+    outcome = if is_due {
+      check_hinted_growth(before, after, at, hint, room, @capacity)
+    } else {
+      none
+    }
+
+    @outcomes.add(outcome else check_growth(before, after, at, room, @capacity))
   } else {
-    @outcomes.add(check_growth(before, after, at, predicted, @capacity))
+    @outcomes.add(check_growth(before, after, at, max(predicted, creeping_room), @capacity))
   }
 
   if count > 0 { grown.has_grown_since_hint = true }
@@ -110,23 +120,25 @@ fn World.grow(edit self, at: Int, count: Int, is_zeros: Bool) {
   @tally_growth(before, after, at)
 }
 
-// Checks that a buffer got room for exactly its hint. Returns none if it couldn't have that, and so
-// has to grow as any other buffer does.
+// Checks that a buffer got room for exactly its hint, or for up to `room` if it moved. Returns none
+// if it couldn't have its hint, and so has to grow as any other buffer does.
 fn check_hinted_growth(
   before: [Placement],
   after: [Placement],
   at: Int,
   hint: Int,
+  room: Int,
   capacity: Int,
 ) -> Outcome? {
   (was, now) = (before[at], after[at])
   others = before[..at] + before[at + 1..]
   fits_here = fits_where_it_stands(was, hint, others, capacity)
   may_move = now.size > was.size + was.claimed
-  has_hole = longest_run(capacity, others, each => each.size + each.claimed) >= hint
-  if not fits_here and not (may_move and has_hole) { return none }
+  hole = longest_run(capacity, others, each => each.size + each.claimed)
+  if not fits_here and not (may_move and hole >= hint) { return none }
 
-  expect now.size + now.claimed == hint and after[..at] + after[at + 1..] == others
+  expect now.size + now.claimed == if fits_here { hint } else { min(room, hole) }
+  expect after[..at] + after[at + 1..] == others
   if not fits_here { return :hint_elsewhere }
   expect now.offset == was.offset
   :hint_in_place
@@ -264,6 +276,7 @@ fn World.consume(edit self, at: Int, count: Int) {
 
   @heap.consume(buffer, count)
   @buffers[at].bytes.remove_range(0, count)
+  if count > 0 { @buffers[at].has_consumed = true }
   expected[at].offset += count
   expected[at].size -= count
   if 0 < count < was.size {

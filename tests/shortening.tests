@@ -199,3 +199,18 @@ test "an emptied buffer gets the prediction for its new size, and not for its la
   heap.append(buffer, "k")
   expect place(heap, buffer) == (0, 1, 63) and heap.report().doubling.idle_now == 255
 }
+
+test "a buffer that has had bytes consumed gets room for half as much again, and its heir doesn't" {
+  var heap = BufferHeap(1000)
+  log = holding(edit heap, counting(64))
+  _ = holding(edit heap, "x")
+  heap.consume(log, 4)
+  heap.append(log, "line")
+  expect place(heap, log) == (128, 64, 30)
+
+  heap.free(log)
+  heir = holding(edit heap, counting(100))
+  heap.consume(heir, 0)
+  heap.append(heir, counting(156))
+  expect place(heap, heir) == (128, 256, 0)
+}

@@ -23,6 +23,7 @@ pub data Block {
   // Counts how often this id has been freed, which tells an old handle from a new one.
   generation: Int = 0,
   is_finished: Bool = false,
+  has_consumed: Bool = false,
   is_gap_stale: Bool = false,
 }
 
@@ -83,6 +84,7 @@ pub fn Arena.remove(edit self, id: u32) {
   if @blocks[id].size() > 0 { @unlink(id) }
   @blocks[id].generation += 1
   @blocks[id].is_finished = false
+  @blocks[id].has_consumed = false
   @vacant.push(id)
 }
 
@@ -96,6 +98,7 @@ pub fn Arena.finish(edit self, id: u32) {
 // Drops bytes from the front of a block and from its back.
 pub fn Arena.shorten(edit self, id: u32, front: ByteCount, back: ByteCount) {
   if front + back == 0 { return }
+  if front > 0 { @blocks[id].has_consumed = true }
   if front + back == @blocks[id].size() {
     @unlink(id)
     return
@@ -130,9 +133,15 @@ pub fn Arena.grow_past_claim(edit self, id: u32, size: ByteCount, expected: Byte
   require size - @blocks[id].size() <= @available()
 
   count = size - @blocks[id].size()
+  room = @room_for(id, size, expected)
   has_room = @blocks[id].size() > 0 and count <= @gap(id)
-  if not has_room and not @move_to_fit(id, size, expected) { @spread(id, count) }
-  @resize(id, size, expected)
+  if not has_room and not @move_to_fit(id, size, room) { @spread(id, count) }
+  @resize(id, size, room)
+}
+
+// A block that has had bytes consumed gets room to add at least half of what it holds.
+fn Arena.room_for(self, id: u32, size: ByteCount, expected: ByteCount) -> ByteCount {
+  if @blocks[id].has_consumed { max(expected, size + @blocks[id].size() / 2) } else { expected }
 }
 
 // Grows a block to `size` bytes, with room for exactly `hint` if it can have that.
@@ -143,8 +152,9 @@ pub fn Arena.grow_with_hint(edit self, id: u32, size: ByteCount, hint: ByteCount
   } else if block.start + size <= block.claim_end {
     @grow_within_claim(id, size - block.size())
   } else if @has_hole_without(id, hint) {
-    _ = @move_to_fit(id, size, hint)
-    @resize(id, size, hint)
+    room = @room_for(id, size, hint)
+    _ = @move_to_fit(id, size, room)
+    @resize(id, size, room)
   } else {
     @grow_past_claim(id, size, hint)
   }
