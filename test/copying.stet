@@ -1,6 +1,7 @@
 // Runs ordinary loads that a heap could spend a minute copying for, at their full sizes. It panics
 // if one copies too much, or loses a byte.
 
+import random
 import ../tests/watched { Watched }
 
 const line = 100
@@ -37,9 +38,55 @@ fn keep_a_log_whose_label_knows_its_limit() {
   watched.check_copied(241_000_000)
 }
 
+// The defaults are for a heap that's about half full.
+data Service {
+  seed: Int = 1,
+  capacity: Int = 40_000_000,
+  limit: Size = 10_000_000,
+  entries: Size = 10_000,
+  rounds: Int = 2_000_000,
+  // Otherwise the entries are replaced in turn, and stay open.
+  finishes_random_entries: Bool = true,
+}
+
+fn keep_a_log_beside_a_cache(title: Str, service: Service, most_copied: Int) {
+  var watched = Watched(title, service.capacity), rng = random.new(service.seed)
+  var log = watched.open(watched.heap.label("log"))
+  label = watched.heap.label("entry")
+  var cache = List.filled_by(service.entries, _ => watched.open(label))
+  for round in 0..service.rounds {
+    at = if service.finishes_random_entries { rng.below(cache.size) } else { round % cache.size }
+    watched.free(cache[at])
+    cache[at] = watched.holding(label, rng.between(1, 2000))
+    if service.finishes_random_entries { watched.heap.finish(cache[at].buffer) }
+
+    watched.add(edit log, line)
+    watched.trim(edit log, service.limit)
+  }
+
+  for each in cache + [log] { watched.check_bytes(each) }
+  watched.check_copied(most_copied)
+}
+
 fn main() {
   keep_a_full_log(16_777_216, 267_000_000)
   keep_a_full_log(1_048_576, 110_000_000)
   keep_a_full_log(65_536, 100_000_000)
   keep_a_log_whose_label_knows_its_limit()
+
+  for seed in 1..=3 {
+    keep_a_log_beside_a_cache("seed {seed}", Service { seed }, 22_000_000_000)
+  }
+
+  keep_a_log_beside_a_cache("an odd limit", Service { limit: 10_000_001 }, 22_000_000_000)
+  keep_a_log_beside_a_cache(
+    "entries that stay open",
+    Service {
+      capacity: 100_000_000,
+      entries: 40_000,
+      rounds: 400_000,
+      finishes_random_entries: false,
+    },
+    4_400_000_000,
+  )
 }
