@@ -1,6 +1,7 @@
 // Draws loads of each kind that README.md bounds the copying for, in heaps that are never more than
 // two-thirds full. It panics if one is ever over that bound, or loses a byte.
 
+import headroom { Label }
 import random
 import ../tests/watched { Tracked, Watched }
 
@@ -52,6 +53,60 @@ fn keep_a_log(seed: Int) {
   for each in [tail.tracked, other] { watched.check_bytes(each) }
 }
 
+// Buffers of mixed sizes that are each replaced now and then.
+type Cache {
+  entries: List<Tracked>,
+  label: Label,
+  smallest: Size,
+  largest: Size,
+  finishes: Bool,
+  // The next entry to go, unless they're replaced at random.
+  turn: Int?,
+  budget: Int,
+  held: Int = 0,
+}
+
+// It holds at most `budget` bytes, and its label may expect far more of an entry than it gets.
+fn any_cache(edit watched: Watched, edit rng: random.Rng, budget: Int) -> Cache {
+  label = watched.heap.label("entry")
+  largest = any_size(edit rng, budget / 2000 + 1, budget)
+  smallest = if rng.chance(0.3) { largest } else { 1 }
+  if rng.chance(0.3) { watched.teach(label, any_size(edit rng, largest, budget)) }
+  entries = List.filled_by(2 * budget / (smallest + largest), _ => watched.open(label))
+  turn = if rng.chance(0.5) { 0 } else { none }
+  Cache { entries, label, smallest, largest, finishes: rng.chance(0.4), turn, budget }
+}
+
+fn Cache.replace_one(edit self, edit watched: Watched, edit rng: random.Rng) {
+  at = @turn else rng.below(@entries.size)
+  @turn = @turn.map(turn => (turn + 1) % @entries.size)
+  @held -= @entries[at].size
+  watched.free(@entries[at])
+
+  size = min(rng.between(@smallest, @largest), @budget - @held)
+  @held += size
+  @entries[at] = watched.holding(@label, size)
+  if @finishes { watched.heap.finish(@entries[at].buffer) }
+}
+
+fn keep_a_log_beside_a_cache(seed: Int) {
+  var rng = random.new(seed)
+  (limit, budget) = (any_size(edit rng, 500, 200_000), any_size(edit rng, 500, 200_000))
+  line = any_size(edit rng, limit / 2000 + 1, limit / 100)
+  capacity = any_capacity(edit rng, limit + line + budget)
+  var watched = Watched("the log and cache of seed {seed}", capacity)
+  var tail = any_tail(edit watched, edit rng, limit, line)
+  var cache = any_cache(edit watched, edit rng, budget)
+  lines_per_entry = if rng.chance(0.5) { 1 } else { any_size(edit rng, 1, 1000) }
+  for round in 0..20_000 {
+    if round % lines_per_entry == 0 { cache.replace_one(edit watched, edit rng) }
+    tail.add_line(edit watched, edit rng)
+  }
+
+  for each in cache.entries + [tail.tracked] { watched.check_bytes(each) }
+}
+
 fn main() {
+  for seed in 0..500 { keep_a_log_beside_a_cache(seed) }
   for seed in 0..500 { keep_a_log(seed) }
 }
