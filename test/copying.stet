@@ -47,10 +47,18 @@ data Service {
   rounds: Int = 2_000_000,
   // Otherwise the entries are replaced in turn, and stay open.
   finishes_random_entries: Bool = true,
+  // What a client declares, before it sends one byte and stalls.
+  lie: Int? = none,
 }
 
 fn keep_a_log_beside_a_cache(title: Str, service: Service, most_copied: Int) {
   var watched = Watched(title, service.capacity), rng = random.new(service.seed)
+  var liar = watched.open(watched.heap.label("body"))
+  if service.lie is some(size) {
+    watched.heap.hint(liar.buffer, size)
+    watched.add(edit liar, 1)
+  }
+
   var log = watched.open(watched.heap.label("log"))
   label = watched.heap.label("entry")
   var cache = List.filled_by(service.entries, _ => watched.open(label))
@@ -64,7 +72,7 @@ fn keep_a_log_beside_a_cache(title: Str, service: Service, most_copied: Int) {
     watched.trim(edit log, service.limit)
   }
 
-  for each in cache + [log] { watched.check_bytes(each) }
+  for each in cache + [log, liar] { watched.check_bytes(each) }
   watched.check_copied(most_copied)
 }
 
@@ -73,6 +81,11 @@ fn main() {
   keep_a_full_log(1_048_576, 110_000_000)
   keep_a_full_log(65_536, 100_000_000)
   keep_a_log_whose_label_knows_its_limit()
+
+  for lie in [2_000_000_000, 990_000_000] {
+    service = Service { capacity: 1_000_000_000, lie }
+    keep_a_log_beside_a_cache("a hint of {lie}", service, 22_000_000_000)
+  }
 
   for seed in 1..=3 {
     keep_a_log_beside_a_cache("seed {seed}", Service { seed }, 22_000_000_000)
