@@ -89,24 +89,45 @@ fn Cache.replace_one(edit self, edit watched: Watched, edit rng: random.Rng) {
   if @finishes { watched.heap.finish(@entries[at].buffer) }
 }
 
-fn keep_a_log_beside_a_cache(seed: Int) {
+// A client declares too much, sends one byte and stalls. It may leave the others all of the heap,
+// or none, or just a little more than the log needs.
+fn any_liar(edit watched: Watched, edit rng: random.Rng, tail: Tail) -> Tracked {
+  available = watched.heap.available()
+  left = match rng.below(3) {
+    0 => -available
+    1 => rng.below(available)
+    else => min(rng.between(1, 3) * tail.limit + rng.below(5 * tail.line), available)
+  }
+
+  var liar = watched.open(watched.heap.label("body"))
+  watched.heap.hint(liar.buffer, available - left)
+  watched.add(edit liar, 1)
+  liar
+}
+
+fn keep_a_log_beside_a_cache(seed: Int, has_liar: Bool) {
   var rng = random.new(seed)
   (limit, budget) = (any_size(edit rng, 500, 200_000), any_size(edit rng, 500, 200_000))
   line = any_size(edit rng, limit / 2000 + 1, limit / 100)
-  capacity = any_capacity(edit rng, limit + line + budget)
-  var watched = Watched("the log and cache of seed {seed}", capacity)
+  capacity = any_capacity(edit rng, limit + line + budget + Int(has_liar))
+  title = if has_liar { "the wrong hint" } else { "the log and cache" }
+  var watched = Watched("{title} of seed {seed}", capacity)
   var tail = any_tail(edit watched, edit rng, limit, line)
   var cache = any_cache(edit watched, edit rng, budget)
   lines_per_entry = if rng.chance(0.5) { 1 } else { any_size(edit rng, 1, 1000) }
+  lies_at = any_size(edit rng, 1, 5000) - 1
+  var liars = List<Tracked>()
   for round in 0..20_000 {
+    if has_liar and round == lies_at { liars.push(any_liar(edit watched, edit rng, tail)) }
     if round % lines_per_entry == 0 { cache.replace_one(edit watched, edit rng) }
     tail.add_line(edit watched, edit rng)
   }
 
-  for each in cache.entries + [tail.tracked] { watched.check_bytes(each) }
+  for each in cache.entries + liars + [tail.tracked] { watched.check_bytes(each) }
 }
 
 fn main() {
-  for seed in 0..500 { keep_a_log_beside_a_cache(seed) }
+  for seed in 0..1000 { keep_a_log_beside_a_cache(seed, has_liar: true) }
+  for seed in 0..500 { keep_a_log_beside_a_cache(seed, has_liar: false) }
   for seed in 0..500 { keep_a_log(seed) }
 }
