@@ -8,7 +8,8 @@
 
 ## Rules that must always hold
 1. A buffer that grows within its claim stays where it is, even if it has a hint.
-2. My claim is taken only when no unclaimed hole fits the request.
+2. My claim is taken only when no unclaimed hole fits the request. The place that the growing buffer
+   is leaving needn't count as such a hole.
 3. A request is refused only if the heap has too few free bytes, and claimed bytes count as free. The
    heap slides buffers together rather than refuse, however much that copies. A refusal changes
    nothing.
@@ -67,8 +68,12 @@
   claim that the old one gave stays.
 - A hint may be larger than the heap, but one that's negative or above 2^48 is the caller's mistake.
   Hinting a freed or a finished buffer fails, whatever the number.
+- A move is *worth its copy* if it leaves a buffer with room for a quarter more than it held, or for all
+  that it's due. In a heap that's over three-quarters full, any move is, unless the buffer has had
+  bytes consumed. A buffer's own place only counts as a hole or a gap that fits if the move is worth it.
 - A buffer that has to take a claim uses the widest gap between two buffers. It also claims up to half
-  of what's left there, or its next append would copy it again.
+  of what's left there, or its next append would copy it again. It takes more than half only to make
+  the move worth its copy.
 - A slide shares the spare room among the unfinished buffers that it reaches. That can shorten their
   claims, and never lengthens them.
 - In the report, an idle byte is one that's claimed, or under doubling, spare capacity. Holes aren't

@@ -291,18 +291,15 @@ pub fn Arena.grow_past_claim(
   require size - @blocks[id].size() <= @available()
   proved require @is_valid() and @is_growing(id)
 
+  spec least_room = (old self).least_room(id, size, expected, has_consumed)
+  spec has_hole = (old self).has_fit(id, expected, least_room, :bytes_and_claims)
   claim @is_valid() and keeps_stages(@blocks, old @blocks) and @blocks[id].is_gap_stale
   claim @size_of(id) == size
   claim @only_adds_to(old self, id)
-  claim @disturbs_least(old self, id)
+  claim @disturbs_least(old self, id, expected, has_consumed)
   claim @stays_if_it_can(old self, id)
-    or (is_hint
-      and not (old self).has_space_in_place(id, expected)
-      and (old self).has_space(id, expected, :bytes_and_claims))
-  claim if is_hint and (old self).has_space(id, expected, :bytes_and_claims) {
-    @room_of(id) >= expected and @disturbs_nobody(old self, id)
-  }
-
+    or (is_hint and has_hole and not (old self).has_space_in_place(id, expected))
+  claim if is_hint and has_hole { @room_of(id) >= expected and @disturbs_nobody(old self, id) }
   claim if is_hint and (old self).has_space_in_place(id, expected) {
     @room_of(id) == expected and @stays_put(old self, id)
   } else {
@@ -313,96 +310,92 @@ pub fn Arena.grow_past_claim(
   claim never panics except [Arena.tally]
   claim terminates
 
-  held = @blocks[id].size()
+  if is_hint and @fits_in_place(id, expected) {
+    @resize(id, size, expected)
+    return
+  }
 
   // A block that's consumed as it grows creeps forward, and uses up room while its size stays the
   // same. So it needs room in proportion to what it would cost to move, whatever it's expected to
   // hold.
-  room = if has_consumed and not (is_hint and @fits_in_place(id, expected)) {
-    max(expected, min(size + held / 2, max_bytes))
-  } else {
-    expected
-  }
+  held = @blocks[id].size()
+  room = if has_consumed { max(expected, min(size + held / 2, max_bytes)) } else { expected }
 
-  stays = @fits_in_place(id, size) and not (is_hint and @fits_only_elsewhere(id, expected))
-  if not stays and not @move_to_fit(id, size, room) { @spread(id, size - held) }
+  // With less than this, it would soon be copied again. But in a crowded memory, a slide gives
+  // little more and copies the neighbors too, so only a block that creeps holds out for it.
+  is_crowded = 4 * @used > 3 * @capacity
+  least = if is_crowded and not has_consumed { size } else { min(max(size, held + held / 4), room) }
+
+  proof measures_space(self, id, size)
+  proof measures_space(self, id, least)
+  proof measures_space(self, id, expected)
+  proof measures_space(self, id, room)
+  stays = @fits_in_place(id, size) and not (is_hint and @has_hole(id, expected, least))
+  if not stays and not @move_to_fit(id, size, least, room) { @spread(id, size - held) }
   @resize(id, size, room)
 }
 
-// Moves a block to where it can hold `size` bytes: a hole if one fits, and otherwise a claim. If
-// neither fits, this returns false and leaves the block where it was, or links an empty one where
-// there's most room.
-inline fn Arena.move_to_fit(edit self, id: u32, size: ByteCount, expected: ByteCount) -> Bool {
-  proved require @is_valid() and @is_growing(id) and @size_of(id) < size <= expected
-  proved require size - @size_of(id) <= @free_bytes()
+// Moves a block to where it can hold `size` bytes: a hole if one fits, and otherwise a claim. Its
+// own place only counts if that holds `least`. If nothing fits, this returns false and leaves the
+// block where it was, or links an empty one where there's most room.
+inline fn Arena.move_to_fit(
+  edit self,
+  id: u32,
+  size: ByteCount,
+  least: ByteCount,
+  expected: ByteCount,
+) -> Bool {
+  proved require @is_valid() and @is_growing(id) and @size_of(id) < size <= least <= expected
+  proved require size - @size_of(id) <= @free_bytes() and least <= size + @size_of(id)
 
+  spec hole = (old self).largest_hole()
+  spec own_hole = (old self).own_hole(id)
   claim @is_valid_but_for(id) and @owns_gap(id) and keeps_stages(@blocks, old @blocks)
   claim @size_of(id) == (old self).size_of(id) and @used == old @used
   claim moves_no_others(@blocks, old @blocks, id) and cuts_one_claim(@blocks, old @blocks, id)
   claim if result { @blocks[id].start + size <= @limit(id) }
   claim @keeps_contents(old self, nobody)
-  claim if (old self).has_space(id, size, :bytes) { result }
-  claim if (old self).has_space(id, size, :bytes_and_claims) {
+  claim if (old self).has_owner_of(size, :bytes) or (old self).own_gap(id) >= least { result }
+  claim if hole >= size or own_hole >= least {
     result
-      and leaves_others(@blocks, old @blocks, id)
-      and @claim_bytes_taken == old @claim_bytes_taken
-  }
-
-  claim every room in size..=expected {
-    if (old self).has_space(id, room, :bytes_and_claims) {
-      result and @blocks[id].start + room <= @limit(id)
-    }
+      and @disturbs_nobody(old self, id)
+      and @blocks[id].start + min(expected, max(hole, own_hole)) <= @limit(id)
   }
 
   claim adds_no_quick_room(@blocks, old @blocks)
   claim never panics except [Arena.tally]
 
   before = copy @blocks[id]
-
-  // This comes before the search, since the block's own place may be part of what fits.
-  if before.size() > 0 { @unlink(id) }
-
-  prove every room in size..=expected {
-    if (old self).has_space(id, room, :bytes_and_claims) { @has_owner_of(room, :bytes_and_claims) }
-  } by {
-    space_has_owner(self, old self, id, room, :bytes_and_claims)
-  }
-
-  if @hole_for(size, expected) is some(owner) {
+  if @has_hole(id, size, least) {
+    // This comes before the search, since the block's own place may be part of what fits.
+    if before.size() > 0 { @unlink(id) }
+    owner = @hole_for(expected)
     @link(id, owner, @blocks[owner].claim_end, before.size())
   } else {
-    owner = @widest_gap()
-    proof space_has_owner(self, old self, id, size, :bytes)
-    if @gap(owner) >= size {
-      @link(id, owner, @take_claim(owner, size, expected), before.size())
-    } else if before.size() > 0 {
-      @link(id, before.previous, before.start, before.size())
-      return false
-    } else {
-      @link(id, owner, @blocks[owner].claim_end, 0)
+    var owner = @widest_gap()
+    if @own_gap(id) >= max(least, @gap(owner) + 1) {
+      owner = before.previous
+    } else if @gap(owner) < size {
+      if before.size() == 0 { @link(id, owner, @blocks[owner].claim_end, 0) }
       return false
     }
+
+    if before.size() > 0 { @unlink(id) }
+    @link(id, owner, @take_claim(owner, size, least, expected), before.size())
   }
 
   @copy_bytes(before.start, @blocks[id].start, before.size())
   true
 }
 
-// Returns the owner of a hole for the expected size, or else of the largest one if `size` fits.
-fn Arena.hole_for(self, size: ByteCount, expected: ByteCount) -> u32? {
-  proved require @is_valid() and 0 < size <= expected
+// Returns the owner of a hole for the expected size, or else of the largest one.
+fn Arena.hole_for(self, expected: ByteCount) -> u32 {
+  proved require @is_valid() and expected > 0 and @largest_hole() > 0
 
-  claim if result is some(owner) { @owns_gap(owner) and @holes.size_of(owner) >= size }
-  claim every room in size..=expected {
-    if @has_owner_of(room, :bytes_and_claims) {
-      result is some(owner) and @holes.size_of(owner) >= room
-    }
-  }
-
+  claim @owns_gap(result) and @holes.size_of(result) >= min(expected, @largest_hole())
   claim never panics
 
-  hole = try (@holes.find(expected) else @holes.largest())
-  if hole.size >= size { hole.id } else { none }
+  (@holes.find(expected) else @holes.largest())?.id else panic("there's a hole")
 }
 
 // Returns the owner of the widest gap. The memory mustn't be full.
@@ -436,9 +429,16 @@ fn Arena.widest_gap(edit self) -> u32 {
 }
 
 // Makes room for `size` bytes at the far end of a gap, and returns where it starts. What's spare is
-// shared with the owner, since a block with no room would be copied again on its next append.
-fn Arena.take_claim(edit self, owner: u32, size: ByteCount, expected: ByteCount) -> ByteCount {
-  proved require @is_valid() and @owns_gap(owner) and size <= expected
+// shared with the owner, since a block with no room would be copied again on its next append. The
+// block gets more than half only to make up `least`.
+fn Arena.take_claim(
+  edit self,
+  owner: u32,
+  size: ByteCount,
+  least: ByteCount,
+  expected: ByteCount,
+) -> ByteCount {
+  proved require @is_valid() and @owns_gap(owner) and size <= least <= expected
   proved require @blocks[owner].end + size <= @limit(owner)
 
   claim @is_valid_but_for(owner) and @blocks[owner].claim_end <= result <= @limit(owner) - size
@@ -447,8 +447,9 @@ fn Arena.take_claim(edit self, owner: u32, size: ByteCount, expected: ByteCount)
   claim adds_no_quick_room(@blocks, old @blocks)
   claim never panics except [Arena.tally]
 
-  room = min(expected - size, (@gap(owner) - size) / 2)
-  start = @blocks[@blocks[owner].next].start - room - size
+  gap = @gap(owner)
+  room = min(max(size + (gap - size) / 2, least), min(expected, gap))
+  start = @blocks[@blocks[owner].next].start - room
   @cut_claim(owner, start)
   start
 }
@@ -602,20 +603,27 @@ inline fn Arena.fits_in_place(self, id: u32, size: ByteCount) -> Bool {
   @blocks[id].size() > 0 and size - @blocks[id].size() <= @gap(id)
 }
 
-// Whether a linked block would have to move to hold `size` bytes, and a hole would take it. Its own
-// place counts, along with the holes on either side.
-fn Arena.fits_only_elsewhere(self, id: u32, size: ByteCount) -> Bool {
-  proved require @is_valid() and 0 < @size_of(id) <= size
+// Whether a hole would hold `size` bytes. The block's own place counts if it holds `least` too.
+inline fn Arena.has_hole(self, id: u32, size: ByteCount, least: ByteCount) -> Bool {
+  @largest_hole() >= size or @own_hole(id) >= max(size, least)
+}
 
-  claim result == (not @has_space_in_place(id, size) and @has_space(id, size, :bytes_and_claims))
-  claim never panics
+fn Arena.largest_hole(self) -> ByteCount { @holes.largest()?.size else 0 }
 
-  if @fits_in_place(id, size) { return false }
+// The hole that there would be where a block is, if it left.
+fn Arena.own_hole(self, id: u32) -> Int {
   block = @blocks[id]
-  proof space_is_own_or_a_hole(self, id, size)
-  proof holes_are_space(self, id, size)
-  size <= @blocks[block.next].start - @blocks[block.previous].claim_end
-    or size <= (@holes.largest()?.size else 0)
+  if block.size() == 0 {
+    0
+  } else {
+    @blocks[block.next].start - @blocks[block.previous].claim_end
+  }
+}
+
+// The same, along with the claim in front of it.
+fn Arena.own_gap(self, id: u32) -> Int {
+  block = @blocks[id]
+  if block.size() == 0 { 0 } else { @blocks[block.next].start - @blocks[block.previous].end }
 }
 
 fn Arena.gap(self, id: u32) -> ByteCount { @blocks[@blocks[id].next].start - @blocks[id].end }

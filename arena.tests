@@ -10,6 +10,14 @@ fn Arena.grow_to(edit self, id: u32, size: ByteCount, expected: ByteCount) {
   @bytes(id)[before..].fill('a' + u8(id - 2))
 }
 
+// Drops a byte from the front of a block, and adds one at the back, where there's no room for it.
+fn Arena.creep(edit self, id: u32) {
+  size = @blocks[id].size()
+  @consume(id, 1)
+  @grow_past_claim(id, size, size, has_consumed: true)
+  @bytes(id).fill('a' + u8(id - 2))
+}
+
 fn Arena.place(edit self, size: ByteCount, expected: ByteCount) -> ignorable u32 {
   id = @add()
   @grow_to(id, size, expected)
@@ -64,6 +72,33 @@ test "a block can move into a hole that overlaps its own place" {
   arena.remove(a)
   arena.grow_to(b, 5, 8)
   expect arena.picture() == "wxyzb+c"
+}
+
+test "a block takes a claim, if its own place would leave it next to no room" {
+  var arena = Arena.new(42)
+  a = arena.place(12, 12)
+  arena.place(1, 30)
+  arena.creep(a)
+  expect arena.picture() == "............b++++++++++++aaaaaaaaaaaa+++++"
+}
+
+test "a block gets more than half of what's spare in a claim, if half isn't worth its move" {
+  var arena = Arena.new(26)
+  a = arena.place(12, 12)
+  arena.place(1, 14)
+  arena.creep(a)
+  expect arena.picture() == "............baaaaaaaaaaaa+"
+}
+
+test "a block slides its neighbors, if its own place is all that fits and the heap has room" {
+  (capacity, picture) = each((24, ".bbbbbbbbbbbbb+++++++c++"), (17, "bbbbbbbbbbbbbc+++"))
+  var arena = Arena.new(capacity)
+  a = arena.place(1, 1)
+  b = arena.place(12, 12)
+  arena.place(1, capacity)
+  arena.remove(a)
+  arena.grow_to(b, 13, 26)
+  expect arena.picture() == picture
 }
 
 test "a new block prefers a hole for its whole claim, and settles for the largest" {

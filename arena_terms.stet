@@ -118,8 +118,13 @@ spec fn Block.end_of(self, obstacle: Obstacle) -> Int {
 
 // Whether some stretch of the memory would hold this block at this size. Its own place counts as
 // free.
-pub spec fn Arena.has_space(self, id: Int, size: Int, obstacle: Obstacle) -> Bool {
+spec fn Arena.has_space(self, id: Int, size: Int, obstacle: Obstacle) -> Bool {
   any at in 0..=@capacity - size { is_clear(@blocks, id, at, size, obstacle) }
+}
+
+// The same, but its own place only counts if that would hold `least` too.
+pub spec fn Arena.has_fit(self, id: Int, size: Int, least: Int, obstacle: Obstacle) -> Bool {
+  @has_space(nobody, size, obstacle) or @has_space(id, max(size, least), obstacle)
 }
 
 // Whether this block could have this size where it stands, clear of the others and their claims.
@@ -151,11 +156,19 @@ pub spec fn Arena.stays_put(self, before: Arena, id: Int) -> Bool {
 
 // A block that has grown took nobody's claim if a hole would have held it. If a claim would have,
 // it took from just one, and moved nobody else.
-pub spec fn Arena.disturbs_least(self, before: Arena, id: Int) -> Bool {
-  (if before.has_space(id, @size_of(id), :bytes_and_claims) {
-    leaves_others(@blocks, before.blocks, id) and @claim_bytes_taken == before.claim_bytes_taken
+pub spec fn Arena.disturbs_least(
+  self,
+  before: Arena,
+  id: Int,
+  expected: Int,
+  has_consumed: Bool,
+) -> Bool {
+  size = @size_of(id)
+  least = before.least_room(id, size, expected, has_consumed)
+  (if before.has_space_in_place(id, size) or before.has_fit(id, size, least, :bytes_and_claims) {
+    @disturbs_nobody(before, id)
   })
-    and (if before.has_space(id, @size_of(id), :bytes) {
+    and (if before.has_fit(id, size, least, :bytes) {
       moves_no_others(@blocks, before.blocks, id) and cuts_one_claim(@blocks, before.blocks, id)
     })
     and keeps_other_sizes(@blocks, before.blocks, id)
@@ -172,8 +185,22 @@ pub spec fn Arena.stays_if_it_can(self, before: Arena, id: Int) -> Bool {
         }
 }
 
-// A block that has outgrown its claim got room for what's expected of it, and no more. But if it
-// has had bytes consumed, it got room to add half as much again as it held, if that's more.
+// A block that outgrows its claim to reach `size` is due room for what's expected of it. If it has
+// had bytes consumed, it's due room to add half as much again as it held, if that's more.
+spec fn Arena.room_due(self, id: Int, size: Int, expected: Int, has_consumed: Bool) -> Int {
+  if has_consumed { max(expected, min(size + @size_of(id) / 2, max_bytes)) } else { expected }
+}
+
+// The place that a block is leaving only counts if it has this much room. That's a quarter more
+// than the block held, or else all that it's due. In a memory that's over three-quarters full, any
+// room will do for a block that hasn't had bytes consumed.
+pub spec fn Arena.least_room(self, id: Int, size: Int, expected: Int, has_consumed: Bool) -> Int {
+  if not has_consumed and 4 * @free_bytes() < @capacity { return size }
+  min(max(size, @size_of(id) + @size_of(id) / 4), @room_due(id, size, expected, has_consumed))
+}
+
+// A block that has outgrown its claim got the room that it was due, and no more. Failing that, it
+// got what's expected of it.
 pub spec fn Arena.has_given_room(
   self,
   before: Arena,
@@ -181,20 +208,22 @@ pub spec fn Arena.has_given_room(
   expected: Int,
   has_consumed: Bool,
 ) -> Bool {
-  creeping_room = min(@size_of(id) + before.size_of(id) / 2, max_bytes)
-  room = if has_consumed { max(expected, creeping_room) } else { expected }
-  @room_of(id) <= room and @has_room_for(before, id, room) and @has_room_for(before, id, expected)
+  room = before.room_due(id, @size_of(id), expected, has_consumed)
+  least = before.least_room(id, @size_of(id), expected, has_consumed)
+  @room_of(id) <= room
+    and @has_room_for(before, id, room, least)
+    and @has_room_for(before, id, expected, least)
 }
 
 // A block now holds and claims at least `room` bytes in all, unless the next block or the end of
 // the memory is in the way. If it was put somewhere new, that's only so when no hole had the room.
-spec fn Arena.has_room_for(self, before: Arena, id: Int, room: Int) -> Bool {
+spec fn Arena.has_room_for(self, before: Arena, id: Int, room: Int, least: Int) -> Bool {
   @blocks.get(id) is some(now)
     and before.blocks.get(id) is some(was)
     and (now.claim_end >= now.start + room
       or (@is_taken(now.claim_end)
         and ((was.start < was.end and now.start == was.start)
-          or not before.has_space(id, room, :bytes_and_claims))))
+          or not before.has_fit(id, room, least, :bytes_and_claims))))
 }
 
 spec fn Arena.is_taken(self, at: Int) -> Bool {

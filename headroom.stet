@@ -269,7 +269,7 @@ pub fn BufferHeap.append(edit self, buffer: Buffer, bytes: [u8]) fails Problem {
   claim @keeps_others(old self, buffer) and keeps_stages(@arena.blocks, old @arena.blocks)
 
   // A claim is taken only when no unclaimed hole fits.
-  claim if succeeds { @arena.disturbs_least(old @arena, buffer.id) }
+  claim if succeeds { @disturbs_least(old self, buffer, bytes.size) }
 
   // A buffer that outgrows its claim gets its hint, or else its prediction or the default.
   claim if succeeds { @has_given_prediction(old self, buffer, bytes.size) }
@@ -312,7 +312,7 @@ pub fn BufferHeap.grow(edit self, buffer: Buffer, count: Size) fails Problem {
   }
 
   claim @keeps_others(old self, buffer) and keeps_stages(@arena.blocks, old @arena.blocks)
-  claim if succeeds { @arena.disturbs_least(old @arena, buffer.id) }
+  claim if succeeds { @disturbs_least(old self, buffer, count) }
   claim if succeeds { @has_given_prediction(old self, buffer, count) }
   claim if succeeds { @has_given_hint(old self, buffer, count) }
   claim if succeeds { @has_aged_hint(old self, buffer, count) }
@@ -750,6 +750,24 @@ spec fn BufferHeap.keeps_others(self, before: BufferHeap, buffer: Buffer) -> Boo
   }
 }
 
+// Growth within a claim disturbs nobody. Past it, what counts as a fit depends on the room that the
+// buffer was expected to need.
+spec fn BufferHeap.disturbs_least(self, before: BufferHeap, buffer: Buffer, count: Int) -> Bool {
+  if before.is_within_claim(buffer, count) {
+    return @arena.disturbs_nobody(before.arena, buffer.id)
+  }
+
+  size = before.arena.size_of(buffer.id) + count
+  if not before.has_slot(buffer) or not (0 < size <= max_bytes) { return false }
+  expected = if before.is_due_hint(buffer, count) {
+    before.hints.get(buffer.id).size
+  } else {
+    before.predict(buffer.label, size)
+  }
+
+  @arena.disturbs_least(before.arena, buffer.id, expected, before.consumers.has(buffer.id))
+}
+
 // If this growth went past the buffer's claim and any hint, it was given the room that its label
 // predicted. With too little history, that's the room that doubling would give.
 spec fn BufferHeap.has_given_prediction(
@@ -783,10 +801,12 @@ spec fn BufferHeap.is_due_hint(self, buffer: Buffer, count: Int) -> Bool {
 
 spec fn BufferHeap.moves_for_hint(self, buffer: Buffer, count: Int) -> Bool {
   room = @hints.get(buffer.id).size
+  size = @arena.size_of(buffer.id) + count
+  least = @arena.least_room(buffer.id, size, room, @consumers.has(buffer.id))
   @is_due_hint(buffer, count)
     and not @is_within_claim(buffer, count)
     and not @arena.has_space_in_place(buffer.id, room)
-    and @arena.has_space(buffer.id, room, :bytes_and_claims)
+    and @arena.has_fit(buffer.id, room, least, :bytes_and_claims)
 }
 
 // A hint that was due was given in full: in place if it fitted there, and otherwise in a hole.

@@ -101,55 +101,56 @@ proof fn some_gap_is_open(arena: Arena, id: Int) {
   }
 }
 
-// Once a block is unlinked, any space that there was for it is behind one of the others.
-proof fn space_has_owner(arena: Arena, before: Arena, id: Int, size: Int, obstacle: Obstacle) {
-  require arena.is_valid() and arena.size_of(id) == 0 and size > 0
-  require arena.capacity == before.capacity and leaves_others(arena.blocks, before.blocks, id)
+// Ties the space that the claims speak of to what the code looks at.
+proof fn measures_space(arena: Arena, id: u32, size: Int) {
+  require arena.is_valid() and id < arena.blocks.size and size > 0
 
-  claim if before.has_space(id, size, obstacle) { arena.has_owner_of(size, obstacle) }
+  claim arena.has_space(nobody, size, :bytes_and_claims) == (size <= arena.largest_hole())
+  claim arena.has_space(id, size, :bytes_and_claims)
+    == (size <= max(arena.largest_hole(), arena.own_hole(id)))
+  claim arena.has_space(nobody, size, :bytes) == arena.has_owner_of(size, :bytes)
+  claim arena.has_space(id, size, :bytes)
+    == (arena.has_owner_of(size, :bytes) or size <= arena.own_gap(id))
+
+  space_has_owner(arena, size, :bytes)
+  space_has_owner(arena, size, :bytes_and_claims)
+  space_is_own_or_elsewhere(arena, id, size, :bytes)
+  space_is_own_or_elsewhere(arena, id, size, :bytes_and_claims)
+}
+
+// Any space that's clear of all the blocks is behind one of them.
+proof fn space_has_owner(arena: Arena, size: Int, obstacle: Obstacle) {
+  require arena.is_valid() and size > 0
+
+  claim arena.has_space(nobody, size, obstacle) == arena.has_owner_of(size, obstacle)
 
   prove every at in 0..=arena.capacity - size {
-    if is_clear(before.blocks, id, at, size, obstacle) { arena.has_owner_of(size, obstacle) }
+    if is_clear(arena.blocks, nobody, at, size, obstacle) { arena.has_owner_of(size, obstacle) }
   } by {
     walk_to_owner(arena, head, at, size, obstacle)
   }
-}
-
-// A stretch that's clear of the other blocks either overlaps this one's place, or is in a hole.
-proof fn space_is_own_or_a_hole(arena: Arena, id: Int, size: Int) {
-  require arena.is_valid() and arena.size_of(id) > 0 and size > 0
-
-  spec fits_around = arena.blocks[arena.blocks[id].previous].claim_end + size <= arena.limit(id)
-  claim if arena.has_space(id, size, :bytes_and_claims) {
-    fits_around or arena.has_owner_of(size, :bytes_and_claims)
-  }
-
-  prove every at in 0..=arena.capacity - size {
-    if is_clear(arena.blocks, id, at, size, :bytes_and_claims) {
-      fits_around or arena.has_owner_of(size, :bytes_and_claims)
-    }
-  } by {
-    if at + size <= arena.blocks[id].start or arena.blocks[id].claim_end <= at {
-      walk_to_owner(arena, head, at, size, :bytes_and_claims)
-    }
-  }
-}
-
-proof fn holes_are_space(arena: Arena, id: Int, size: Int) {
-  require arena.is_valid() and arena.size_of(id) > 0 and size > 0
-
-  spec front = arena.blocks[arena.blocks[id].previous].claim_end
-  claim if front + size <= arena.limit(id) or arena.has_owner_of(size, :bytes_and_claims) {
-    arena.has_space(id, size, :bytes_and_claims)
-  }
-
-  prove if front + size <= arena.limit(id) {
-    is_clear(arena.blocks, id, front, size, :bytes_and_claims)
-  }
 
   prove every owner in 0..arena.blocks.size {
-    if arena.owns_gap(owner) and arena.blocks[owner].claim_end + size <= arena.limit(owner) {
-      is_clear(arena.blocks, id, arena.blocks[owner].claim_end, size, :bytes_and_claims)
+    if arena.owns_gap(owner) and arena.blocks[owner].end_of(obstacle) + size <= arena.limit(owner) {
+      is_clear(arena.blocks, nobody, arena.blocks[owner].end_of(obstacle), size, obstacle)
+    }
+  }
+}
+
+// A stretch that's clear of the other blocks either overlaps this one's place, or is clear of it
+// too.
+proof fn space_is_own_or_elsewhere(arena: Arena, id: u32, size: Int, obstacle: Obstacle) {
+  require arena.is_valid() and id < arena.blocks.size and size > 0
+
+  spec front = arena.blocks[arena.blocks[id].previous].end_of(obstacle)
+  spec fits_around = arena.size_of(id) > 0 and front + size <= arena.limit(id)
+  claim arena.has_space(id, size, obstacle)
+    == (fits_around or arena.has_space(nobody, size, obstacle))
+
+  prove if fits_around { is_clear(arena.blocks, id, front, size, obstacle) }
+  prove every at in 0..=arena.capacity - size {
+    if is_clear(arena.blocks, id, at, size, obstacle) {
+      fits_around or is_clear(arena.blocks, nobody, at, size, obstacle)
     }
   }
 }

@@ -20,7 +20,7 @@ spec fn BufferHeap.has_extended(self, before: BufferHeap, buffer: Buffer, count:
     and (if before.is_within_claim(buffer, count) { @has_grown_in_claim(before, buffer, count) })
     and keeps_stages(@arena.blocks, before.arena.blocks)
     and @arena.only_adds_to(before.arena, buffer.id)
-    and @arena.disturbs_least(before.arena, buffer.id)
+    and @disturbs_least(before, buffer, count)
     and (before.moves_for_hint(buffer, count) or @arena.stays_if_it_can(before.arena, buffer.id))
     and @has_given_prediction(before, buffer, count)
     and @has_given_hint(before, buffer, count)

@@ -82,11 +82,6 @@ fn main() {
   keep_a_full_log(65_536, 100_000_000)
   keep_a_log_whose_label_knows_its_limit()
 
-  for lie in [2_000_000_000, 990_000_000] {
-    service = Service { capacity: 1_000_000_000, lie }
-    keep_a_log_beside_a_cache("a hint of {lie}", service, 22_000_000_000)
-  }
-
   for seed in 1..=3 {
     keep_a_log_beside_a_cache("seed {seed}", Service { seed }, 22_000_000_000)
   }
@@ -102,4 +97,9 @@ fn main() {
     },
     4_400_000_000,
   )
+
+  for lie in [2_000_000_000, 990_000_000] {
+    service = Service { capacity: 1_000_000_000, lie }
+    keep_a_log_beside_a_cache("a hint of {lie}", service, 22_000_000_000)
+  }
 }

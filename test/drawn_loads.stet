@@ -127,7 +127,7 @@ fn keep_a_log_beside_a_cache(seed: Int, has_liar: Bool) {
 }
 
 fn main() {
-  for seed in 0..1000 { keep_a_log_beside_a_cache(seed, has_liar: true) }
-  for seed in 0..500 { keep_a_log_beside_a_cache(seed, has_liar: false) }
   for seed in 0..500 { keep_a_log(seed) }
+  for seed in 0..500 { keep_a_log_beside_a_cache(seed, has_liar: false) }
+  for seed in 0..1000 { keep_a_log_beside_a_cache(seed, has_liar: true) }
 }

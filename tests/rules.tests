@@ -98,21 +98,13 @@ fn World.grow(edit self, at: Int, count: Int, is_zeros: Bool) {
   @buffers[at].bytes.extend(added)
   after = @placements()
   edit grown = @buffers[at]
-
-  // A buffer that has had bytes consumed is due this much room, even if less is expected of it.
-  creeping_room = if grown.has_consumed { after[at].size + before[at].size / 2 } else { 0 }
+  growth = Growth { before, after, at, capacity: @capacity, has_consumed: grown.has_consumed }
   if count > 0 and grown.hint is some(hint) and grown.bytes.size <= hint {
     is_due = not grown.has_grown_since_hint or count > before[at].claimed
-    room = max(hint, creeping_room)
-    outcome = if is_due {
-      check_hinted_growth(before, after, at, hint, room, @capacity)
-    } else {
-      none
-    }
-
-    @outcomes.add(outcome else check_growth(before, after, at, room, @capacity))
+    outcome = if is_due { growth.check_hinted(hint) } else { none }
+    @outcomes.add(outcome else growth.check(hint))
   } else {
-    @outcomes.add(check_growth(before, after, at, max(predicted, creeping_room), @capacity))
+    @outcomes.add(growth.check(predicted))
   }
 
   if count > 0 { grown.has_grown_since_hint = true }
@@ -120,72 +112,74 @@ fn World.grow(edit self, at: Int, count: Int, is_zeros: Bool) {
   @tally_growth(before, after, at)
 }
 
-// Checks that a buffer got room for exactly its hint, or for up to `room` if it moved. Returns none
-// if it couldn't have its hint, and so has to grow as any other buffer does.
-fn check_hinted_growth(
-  before: [Placement],
-  after: [Placement],
-  at: Int,
-  hint: Int,
-  room: Int,
-  capacity: Int,
-) -> Outcome? {
-  (was, now) = (before[at], after[at])
-  others = before[..at] + before[at + 1..]
-  fits_here = fits_where_it_stands(was, hint, others, capacity)
-  may_move = now.size > was.size + was.claimed
-  hole = longest_run(capacity, others, each => each.size + each.claimed)
-  if not fits_here and not (may_move and hole >= hint) { return none }
+// The placements before and after the buffer at `at` grew.
+type Growth { before: [Placement], after: [Placement], at: Int, capacity: Int, has_consumed: Bool }
 
-  expect now.size + now.claimed == if fits_here { hint } else { min(room, hole) }
-  expect after[..at] + after[at + 1..] == others
-  if not fits_here { return :hint_elsewhere }
-  expect now.offset == was.offset
-  :hint_in_place
+fn Growth.others(self, placements: [Placement]) -> List<Placement> {
+  placements[..@at] + placements[@at + 1..]
 }
 
-fn fits_where_it_stands(was: Placement, size: Int, others: [Placement], capacity: Int) -> Bool {
+// The room that the buffer is due, if it's expected to reach this size.
+fn Growth.room(self, expected: Int) -> Int {
+  max(expected, if @has_consumed { @after[@at].size + @before[@at].size / 2 } else { 0 })
+}
+
+// The longest run that the buffer could have moved to. One that takes in its own place only counts
+// if it's worth the copy.
+fn Growth.longest_fit(self, expected: Int, extent: fn(Placement) -> Int) -> Int {
+  with_own = longest_run(@capacity, @others(@before), extent)
+  is_crowded = 4 * @before.sum(each => each.size) > 3 * @capacity
+  is_worth_it = with_own >= min(@before[@at].size * 5 / 4, @room(expected))
+  if is_worth_it or (is_crowded and not @has_consumed) { return with_own }
+  longest_run(@capacity, @before, extent)
+}
+
+fn Growth.fits_where_it_stands(self, size: Int) -> Bool {
+  was = @before[@at]
   was.size > 0
-    and was.offset + size <= capacity
-    and not others.any(other => was.offset < other.offset < was.offset + size)
+    and was.offset + size <= @capacity
+    and not @others(@before).any(other => was.offset < other.offset < was.offset + size)
+}
+
+// Checks that a buffer got room for its hint, and for exactly that if it fitted where it stood.
+// Returns none if it couldn't have its hint, and so has to grow as any other buffer does.
+fn Growth.check_hinted(self, hint: Int) -> Outcome? {
+  (was, now) = (@before[@at], @after[@at])
+  if @fits_where_it_stands(hint) {
+    expect now.offset == was.offset and now.size + now.claimed == hint
+    expect @others(@after) == @others(@before)
+    return :hint_in_place
+  }
+
+  may_move = now.size > was.size + was.claimed
+  if not may_move or @longest_fit(hint, with_claim) < hint { return none }
+  @check_move_to_hole(hint)
+  :hint_elsewhere
 }
 
 // Works out what the heap was allowed to do for one buffer's growth, and checks that it did no
 // more.
-fn check_growth(
-  before: [Placement],
-  after: [Placement],
-  at: Int,
-  predicted: Int,
-  capacity: Int,
-) -> Outcome {
-  (was, now) = (before[at], after[at])
-  others_before = before[..at] + before[at + 1..]
-  others_after = after[..at] + after[at + 1..]
+fn Growth.check(self, expected: Int) -> Outcome {
+  (was, now) = (@before[@at], @after[@at])
+  (others_before, others_after) = (@others(@before), @others(@after))
   if now.size <= was.size + was.claimed {
     expect now.offset == was.offset and now.size + now.claimed == was.size + was.claimed
     expect others_after == others_before
     return :within_claim
   }
 
-  expect now.size + now.claimed <= predicted
-  if fits_where_it_stands(was, now.size, others_before, capacity) {
-    expect now.offset == was.offset
-  }
-
-  hole = longest_run(capacity, others_before, each => each.size + each.claimed)
-  if hole >= now.size {
-    expect others_after == others_before
-
-    // A buffer that's put somewhere new gets as much of its prediction as any hole holds.
-    if was.size == 0 or now.offset != was.offset {
-      expect now.size + now.claimed == min(predicted, hole)
-    }
-
+  expect now.size + now.claimed <= @room(expected)
+  if @fits_where_it_stands(now.size) {
+    expect now.offset == was.offset and others_after == others_before
     return :used_hole
   }
 
-  if longest_run(capacity, others_before, each => each.size) >= now.size {
+  if @longest_fit(expected, with_claim) >= now.size {
+    @check_move_to_hole(expected)
+    return :used_hole
+  }
+
+  if @longest_fit(expected, each => each.size) >= now.size {
     expect others_after.map(each => each.offset) == others_before.map(each => each.offset)
     expect others_after.count(each => not others_before.has(each)) == 1
     return :took_claim
@@ -193,6 +187,15 @@ fn check_growth(
 
   :slid
 }
+
+// A buffer that's put somewhere new gets as much of its room as any hole holds.
+fn Growth.check_move_to_hole(self, expected: Int) {
+  hole = longest_run(@capacity, @others(@before), with_claim)
+  expect with_claim(@after[@at]) == min(@room(expected), hole)
+  expect @others(@after) == @others(@before)
+}
+
+fn with_claim(placement: Placement) -> Int { placement.size + placement.claimed }
 
 // The longest run of bytes that none of these buffers covers.
 fn longest_run(capacity: Int, placements: [Placement], extent: fn(Placement) -> Int) -> Int {

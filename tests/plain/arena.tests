@@ -147,12 +147,12 @@ fn Arena.room_for(self, id: u32, size: ByteCount, expected: ByteCount) -> ByteCo
 // Grows a block to `size` bytes, with room for exactly `hint` if it can have that.
 pub fn Arena.grow_with_hint(edit self, id: u32, size: ByteCount, hint: ByteCount) {
   block = copy @blocks[id]
+  room = @room_for(id, size, hint)
   if block.size() > 0 and block.start + hint <= @blocks[block.next].start {
     @resize(id, size, hint)
   } else if block.start + size <= block.claim_end {
     @grow_within_claim(id, size - block.size())
-  } else if @has_hole_without(id, hint) {
-    room = @room_for(id, size, hint)
+  } else if @has_hole(hint) or @has_hole(max(hint, @least_for(id, size, room)), without: id) {
     _ = @move_to_fit(id, size, room)
     @resize(id, size, room)
   } else {
@@ -160,12 +160,19 @@ pub fn Arena.grow_with_hint(edit self, id: u32, size: ByteCount, hint: ByteCount
   }
 }
 
-// Walks the whole memory, as if this block weren't there.
-fn Arena.has_hole_without(self, id: u32, size: ByteCount) -> Bool {
+// A block only moves within its own place if it then has this much room.
+fn Arena.least_for(self, id: u32, size: ByteCount, room: ByteCount) -> ByteCount {
+  block = @blocks[id]
+  if @available() * 4 < @memory.size and not block.has_consumed { return size }
+  (block.size() * 5 / 4).clamp(size, room)
+}
+
+// Walks the whole memory, as if the block `without` weren't there.
+fn Arena.has_hole(self, size: ByteCount, without: u32? = none) -> Bool {
   var other = head, hole_start = 0
   while other != tail {
     other = @blocks[other].next
-    if other == id { continue }
+    if without == other { continue }
     if @blocks[other].start - hole_start >= size { return true }
     hole_start = @blocks[other].claim_end
   }
@@ -176,35 +183,30 @@ fn Arena.has_hole_without(self, id: u32, size: ByteCount) -> Bool {
 // Moves a block to where it can hold `size` bytes: a hole if one fits, and otherwise a claim. If
 // neither fits, this returns false and leaves the block where it was, or links an empty one where
 // there's most room.
-fn Arena.move_to_fit(edit self, id: u32, size: ByteCount, expected: ByteCount) -> Bool {
+fn Arena.move_to_fit(edit self, id: u32, size: ByteCount, room: ByteCount) -> Bool {
   before = copy @blocks[id]
-
-  // This comes before the search, since the block's own place may be part of what fits.
-  if before.size() > 0 { @unlink(id) }
-
-  if @hole_for(size, expected) is some(owner) {
+  least = @least_for(id, size, room)
+  if @has_hole(size) or @has_hole(least, without: id) {
+    // This comes before the search, since the block's own place may be part of what fits.
+    if before.size() > 0 { @unlink(id) }
+    owner = (@holes.find(room) else @holes.largest())?.id else panic("there's a hole")
     @link(id, owner, @blocks[owner].claim_end, before.size())
   } else {
-    owner = @widest_gap()
-    if @gap(owner) >= size {
-      @link(id, owner, @take_claim(owner, size, expected), before.size())
-    } else if before.size() > 0 {
-      @link(id, before.previous, before.start, before.size())
-      return false
-    } else {
-      @link(id, owner, @blocks[owner].claim_end, 0)
+    widest = @widest_gap()
+    around = if before.size() > 0 { @gap(before.previous) + before.size() + @gap(id) } else { 0 }
+    stays_near = around >= least and around > @gap(widest)
+    if not stays_near and @gap(widest) < size {
+      if before.size() == 0 { @link(id, widest, @blocks[widest].claim_end, 0) }
       return false
     }
+
+    owner = if stays_near { before.previous } else { widest }
+    if before.size() > 0 { @unlink(id) }
+    @link(id, owner, @take_claim(owner, size, least, room), before.size())
   }
 
   @copy_bytes(before.start, @blocks[id].start, before.size())
   true
-}
-
-// Returns the owner of a hole for the expected size, or else of the largest one if `size` fits.
-fn Arena.hole_for(self, size: ByteCount, expected: ByteCount) -> u32? {
-  hole = try (@holes.find(expected) else @holes.largest())
-  if hole.size >= size { hole.id } else { none }
 }
 
 // Returns the owner of the widest gap. The memory mustn't be full.
@@ -220,8 +222,15 @@ fn Arena.widest_gap(edit self) -> u32 {
 
 // Makes room for `size` bytes at the far end of a gap, and returns where it starts. What's spare is
 // shared with the owner, since a block with no room would be copied again on its next append.
-fn Arena.take_claim(edit self, owner: u32, size: ByteCount, expected: ByteCount) -> ByteCount {
-  room = min(expected - size, (@gap(owner) - size) / 2)
+fn Arena.take_claim(
+  edit self,
+  owner: u32,
+  size: ByteCount,
+  least: ByteCount,
+  expected: ByteCount,
+) -> ByteCount {
+  spare = @gap(owner) - size
+  room = max(min(expected - size, spare / 2), min(least - size, spare))
   start = @blocks[@blocks[owner].next].start - room - size
   @cut_claim(owner, start)
   start
