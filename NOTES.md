@@ -71,6 +71,9 @@
 - A move is *worth its copy* if it leaves a buffer with room for a quarter more than it held, or for all
   that it's due. In a heap that's over three-quarters full, any move is, unless the buffer has had
   bytes consumed. A buffer's own place only counts as a hole or a gap that fits if the move is worth it.
+- If a buffer that has had bytes consumed fits a hole, but none is worth the copy, its neighbors may
+  slide to merge their holes with its own. They keep their whole claims. The heap waits until such
+  cramped moves have copied a quarter of what that slide would.
 - A buffer that has to take a claim uses the widest gap between two buffers. It also claims up to half
   of what's left there, or its next append would copy it again. It takes more than half only to make
   the move worth its copy.

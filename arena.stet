@@ -7,7 +7,7 @@
 // of their own, and they merge as soon as the block between them is unlinked. An empty block isn't
 // linked, since it would split a hole in two.
 
-part arena_slides, arena_terms
+part arena_merges, arena_slides, arena_terms
 part proofs/arena_validity, proofs/arena_lemmas, proofs/arena_slide_plans
 
 import ./fit_index { FitIndex }
@@ -61,6 +61,9 @@ pub type Arena {
   pub readonly moves: Int = 0,
   pub readonly bytes_copied: Int = 0,
   pub readonly claim_bytes_taken: i128 = 0,
+  // What creeping blocks have copied, since holes were last merged, to move to ones that barely
+  // fit.
+  cramped_bytes: Int where it >= 0 = 0,
 }
 
 pub fn Arena.new(capacity: ByteCount) -> Arena {
@@ -299,7 +302,7 @@ pub fn Arena.grow_past_claim(
   claim @disturbs_least(old self, id, expected, has_consumed)
   claim @stays_if_it_can(old self, id)
     or (is_hint and has_hole and not (old self).has_space_in_place(id, expected))
-  claim if is_hint and has_hole { @room_of(id) >= expected and @disturbs_nobody(old self, id) }
+  claim if is_hint and has_hole { @room_of(id) >= expected }
   claim if is_hint and (old self).has_space_in_place(id, expected) {
     @room_of(id) == expected and @stays_put(old self, id)
   } else {
@@ -330,7 +333,15 @@ pub fn Arena.grow_past_claim(
   proof measures_space(self, id, least)
   proof measures_space(self, id, expected)
   proof measures_space(self, id, room)
-  stays = @fits_in_place(id, size) and not (is_hint and @has_hole(id, expected, least))
+  var stays = @fits_in_place(id, size) and not (is_hint and @has_hole(id, expected, least))
+  if has_consumed
+      and not @fits_in_place(id, size)
+      and size <= @largest_hole()
+      and not @has_hole(id, least, least) {
+    @merge_holes_if_due(id)
+    stays = @fits_in_place(id, least)
+  }
+
   if not stays and not @move_to_fit(id, size, least, room) { @spread(id, size - held) }
   @resize(id, size, room)
 }
@@ -570,10 +581,16 @@ fn Arena.copy_bytes(edit self, from: ByteCount, to: ByteCount, count: ByteCount)
 }
 
 // Nothing limits these totals, so this is left out of the claims that nothing panics.
-inline fn Arena.tally(edit self, copied: ByteCount = 0, taken: ByteCount = 0) {
+inline fn Arena.tally(
+  edit self,
+  copied: ByteCount = 0,
+  taken: ByteCount = 0,
+  cramped: ByteCount = 0,
+) {
   @moves += Int(copied > 0)
   @bytes_copied += copied
   @claim_bytes_taken += taken
+  @cramped_bytes += cramped
 }
 
 // This has to follow every change to a linked block's hole.
@@ -588,7 +605,7 @@ fn Arena.reindex(edit self, id: u32) {
 
   claim never panics
 
-  @holes.set(id, @blocks[@blocks[id].next].start - @blocks[id].claim_end)
+  @holes.set(id, @hole(id))
   @mark_gap_stale(id)
 }
 
@@ -624,6 +641,10 @@ fn Arena.own_hole(self, id: u32) -> Int {
 fn Arena.own_gap(self, id: u32) -> Int {
   block = @blocks[id]
   if block.size() == 0 { 0 } else { @blocks[block.next].start - @blocks[block.previous].end }
+}
+
+inline fn Arena.hole(self, id: u32) -> ByteCount {
+  @blocks[@blocks[id].next].start - @blocks[id].claim_end
 }
 
 fn Arena.gap(self, id: u32) -> ByteCount { @blocks[@blocks[id].next].start - @blocks[id].end }

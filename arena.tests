@@ -101,6 +101,30 @@ test "a block slides its neighbors, if its own place is all that fits and the he
   expect arena.picture() == picture
 }
 
+test "a creeping block that barely fits a hole merges that with its own, and takes no claim" {
+  var arena = Arena.new(34)
+  a = arena.place(12, 12)
+  arena.place(1, 4)
+  c = arena.place(12, 12)
+  arena.place(1, 6)
+  arena.remove(c)
+  expect arena.picture() == "aaaaaaaaaaaab+++............d+++++"
+
+  arena.creep(a)
+  expect arena.picture() == "aaaaaaaaaaaa+++++.......b+++d+++++" and arena.claim_bytes_taken == 0
+}
+
+test "a creeping block hops between distant holes, until that has cost about as much as a merge" {
+  var arena = Arena.new(224)
+  a = arena.place(12, 12)
+  b = arena.place(200, 200)
+  for _ in 0..5 { arena.creep(a) }
+  expect arena.blocks[b].start == 12 and arena.bytes_copied == 5 * 11
+
+  arena.creep(a)
+  expect arena.blocks[b].start == 0 and arena.blocks[a].claimed() == 5
+}
+
 test "a new block prefers a hole for its whole claim, and settles for the largest" {
   var arena = Arena.new(12)
   a = arena.place(3, 3)

@@ -154,8 +154,18 @@ pub spec fn Arena.stays_put(self, before: Arena, id: Int) -> Bool {
     and @blocks[id].start == before.blocks[id].start
 }
 
-// A block that has grown took nobody's claim if a hole would have held it. If a claim would have,
-// it took from just one, and moved nobody else.
+// Every block but this one has as long a claim as it had, wherever it is now.
+spec fn Arena.takes_no_claim(self, before: Arena, but: Int) -> Bool {
+  @claim_bytes_taken == before.claim_bytes_taken
+    and @blocks.size == before.blocks.size
+    and every id, was in before.blocks {
+      id == but or @blocks[id].claim_end - @blocks[id].end == was.claim_end - was.end
+    }
+}
+
+// A block that has grown took nobody's claim if a hole would have held it. It moved nobody either,
+// unless it has had bytes consumed and every such hole was cramped. If just a claim would have held
+// it, it took from only one, and moved nobody else.
 pub spec fn Arena.disturbs_least(
   self,
   before: Arena,
@@ -165,13 +175,16 @@ pub spec fn Arena.disturbs_least(
 ) -> Bool {
   size = @size_of(id)
   least = before.least_room(id, size, expected, has_consumed)
-  (if before.has_space_in_place(id, size) or before.has_fit(id, size, least, :bytes_and_claims) {
-    @disturbs_nobody(before, id)
-  })
-    and (if before.has_fit(id, size, least, :bytes) {
+  keeps_other_sizes(@blocks, before.blocks, id)
+    and if before.has_space_in_place(id, size) or before.has_space(id, least, :bytes_and_claims) {
+      @disturbs_nobody(before, id)
+    } else if before.has_space(nobody, size, :bytes_and_claims) {
+      @takes_no_claim(before, id) and (has_consumed or @disturbs_nobody(before, id))
+    } else if before.has_fit(id, size, least, :bytes) {
       moves_no_others(@blocks, before.blocks, id) and cuts_one_claim(@blocks, before.blocks, id)
-    })
-    and keeps_other_sizes(@blocks, before.blocks, id)
+    } else {
+      true
+    }
 }
 
 // A block that has grown is still where it was, if nobody's bytes were in its way.

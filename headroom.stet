@@ -817,9 +817,7 @@ spec fn BufferHeap.has_given_hint(self, before: BufferHeap, buffer: Buffer, coun
   if before.arena.has_space_in_place(buffer.id, room) {
     @arena.room_of(buffer.id) == room and @arena.stays_put(before.arena, buffer.id)
   } else if before.moves_for_hint(buffer, count) {
-    @arena.room_of(buffer.id) >= room
-      and @has_given_room(before, buffer, room)
-      and @arena.disturbs_nobody(before.arena, buffer.id)
+    @arena.room_of(buffer.id) >= room and @has_given_room(before, buffer, room)
   } else if before.is_within_claim(buffer, count) {
     @has_layout_of(before)
   } else {

@@ -33,6 +33,7 @@ type Outcome =
   | refused
   | within_claim
   | used_hole
+  | merged_holes
   | took_claim
   | slid
   | hint_in_place
@@ -153,7 +154,8 @@ fn Growth.check_hinted(self, hint: Int) -> Outcome? {
 
   may_move = now.size > was.size + was.claimed
   if not may_move or @longest_fit(hint, with_claim) < hint { return none }
-  @check_move_to_hole(hint)
+  expect with_claim(now) >= hint
+  _ = @check_move_to_hole(hint)
   :hint_elsewhere
 }
 
@@ -174,10 +176,7 @@ fn Growth.check(self, expected: Int) -> Outcome {
     return :used_hole
   }
 
-  if @longest_fit(expected, with_claim) >= now.size {
-    @check_move_to_hole(expected)
-    return :used_hole
-  }
+  if @longest_fit(expected, with_claim) >= now.size { return @check_move_to_hole(expected) }
 
   if @longest_fit(expected, each => each.size) >= now.size {
     expect others_after.map(each => each.offset) == others_before.map(each => each.offset)
@@ -188,11 +187,20 @@ fn Growth.check(self, expected: Int) -> Outcome {
   :slid
 }
 
-// A buffer that's put somewhere new gets as much of its room as any hole holds.
-fn Growth.check_move_to_hole(self, expected: Int) {
-  hole = longest_run(@capacity, @others(@before), with_claim)
-  expect with_claim(@after[@at]) == min(@room(expected), hole)
-  expect @others(@after) == @others(@before)
+// A buffer that's put somewhere new gets as much of its room as any hole holds. If that isn't worth
+// the copy and it has had bytes consumed, the others may slide instead, and keep all their claims.
+fn Growth.check_move_to_hole(self, expected: Int) -> Outcome {
+  (others_before, others_after) = (@others(@before), @others(@after))
+  hole = longest_run(@capacity, others_before, with_claim)
+  if others_after == others_before {
+    expect with_claim(@after[@at]) == min(@room(expected), hole)
+    return :used_hole
+  }
+
+  expect @has_consumed and hole < @before[@at].size * 5 / 4 <= with_claim(@after[@at])
+  expect with_claim(@after[@at]) <= @room(expected)
+  expect others_after.map(each => each.claimed) == others_before.map(each => each.claimed)
+  :merged_holes
 }
 
 fn with_claim(placement: Placement) -> Int { placement.size + placement.claimed }
@@ -424,9 +432,45 @@ test "the rules hold through a long run that gives hints" (seed: u64, capacity: 
   _ = busy_run(seed, 40 + 2 * Int(capacity), 400, shortens: true, hints: true)
 }
 
-test "a long run ends requests in every way" {
+test "a long run ends requests in every way that doesn't need a log" {
   hints = each(false, true)
-  expect busy_run(each(1, 2, 3), 200, 1500, shortens: each(false, true), hints).outcomes == Set.of(
-    Outcome.all.filter(outcome => hints or outcome is not :hint_in_place | :hint_elsewhere)
-  )
+  ways = Outcome.all.filter(outcome => outcome is not :merged_holes)
+  expect busy_run(each(1, 2, 3), 200, 1500, shortens: each(false, true), hints).outcomes
+    == Set.of(ways.filter(outcome => hints or outcome is not :hint_in_place | :hint_elsewhere))
+}
+
+// The first two buffers are logs that keep their last bytes. The others come and go, and are about
+// as large, so the holes that they leave barely fit a log.
+fn run_with_logs(seed: u64, capacity: Int) -> World {
+  var rng = random.new(seed), world = World(capacity)
+  limit = rng.between(16, 38)
+  for pick in 0..8 {
+    world.perform(:open(0))
+    world.perform(:grow(u8(pick), limit))
+  }
+
+  for _ in 0..200 {
+    log = rng.below(2)
+    world.perform(:consume(u8(log), 1))
+    world.perform(:append(u8(log), 1))
+    if rng.chance(0.05) { world.perform(world.any_hint(edit rng)) }
+    if rng.chance(0.1) {
+      world.perform(:free(u8(rng.between(2, 7))))
+      world.perform(:open(1))
+    }
+
+    if rng.chance(0.1) and world.buffers[7].bytes.is_empty() {
+      world.perform(:grow(7, limit + rng.below(3)))
+    }
+  }
+
+  world
+}
+
+test "the rules hold through a long run with logs" (seed: u64, capacity: u8) {
+  _ = run_with_logs(seed, 100 + Int(capacity) / 2)
+}
+
+test "a long run with logs merges holes" {
+  expect run_with_logs(each(2, 4, 5), 150).outcomes.has(:merged_holes)
 }

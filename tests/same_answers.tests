@@ -154,6 +154,30 @@ test "a hinted buffer that adds no bytes leaves ties between gaps as any other d
   compare_random_calls(4_680_241_579_277_447_543, shortens: true, hints: true)
 }
 
+test "logs among buffers that come and go get the same answers" (seed: u64) {
+  var rng = random.new(seed), pair = Pair(rng.between(1500, 6000))
+  source = rng.bytes(200)
+  limits = List.filled_by(rng.between(1, 4), _ => rng.between(20, 300))
+  pair.twins = List.filled_by(20, i => pair.open(Int(i < limits.size)))
+  for _ in 0..500 {
+    log = rng.below(limits.size)
+    pair.append(pair.twins[log], source[..rng.between(1, 12)])
+    size = pair.heap.placement(pair.twins[log].buffer).size
+    pair.consume(pair.twins[log], max(size - limits[log], 0))
+    if rng.chance(0.05) { pair.hint_somehow(pair.twins[rng.below(20)], 10, edit rng) }
+    if rng.chance(0.2) {
+      at = rng.between(limits.size, 19)
+      pair.free(pair.twins[at])
+      pair.twins[at] = pair.open(0)
+      pair.append(pair.twins[at], source[..rng.below(200)])
+    }
+
+    pair.compare_buffer(pair.twins[log])
+  }
+
+  pair.compare_all()
+}
+
 // Returns a label's number, the largest piece and the final size, as in bench/service.stet.
 fn any_request(edit rng: random.Rng) -> (Int, Int, Int) {
   (kind, piece, usual) = match rng.below(100) {

@@ -51,6 +51,7 @@ pub type Arena {
   pub readonly moves: Int = 0,
   pub readonly bytes_copied: Int = 0,
   pub readonly claim_bytes_taken: Int = 0,
+  cramped_bytes: Int = 0,
 }
 
 pub fn Arena.new(capacity: ByteCount) -> Arena {
@@ -134,7 +135,7 @@ pub fn Arena.grow_past_claim(edit self, id: u32, size: ByteCount, expected: Byte
 
   count = size - @blocks[id].size()
   room = @room_for(id, size, expected)
-  has_room = @blocks[id].size() > 0 and count <= @gap(id)
+  has_room = (@blocks[id].size() > 0 and count <= @gap(id)) or @merge_holes(id, size, room)
   if not has_room and not @move_to_fit(id, size, room) { @spread(id, count) }
   @resize(id, size, room)
 }
@@ -153,7 +154,10 @@ pub fn Arena.grow_with_hint(edit self, id: u32, size: ByteCount, hint: ByteCount
   } else if block.start + size <= block.claim_end {
     @grow_within_claim(id, size - block.size())
   } else if @has_hole(hint) or @has_hole(max(hint, @least_for(id, size, room)), without: id) {
-    _ = @move_to_fit(id, size, room)
+    if size - block.size() <= @gap(id) or not @merge_holes(id, size, room) {
+      _ = @move_to_fit(id, size, room)
+    }
+
     @resize(id, size, room)
   } else {
     @grow_past_claim(id, size, hint)
@@ -179,6 +183,51 @@ fn Arena.has_hole(self, size: ByteCount, without: u32? = none) -> Bool {
 
   false
 }
+
+// Merges the holes around a block that has had bytes consumed, if it only fits cramped ones and
+// such moves have cost enough. Returns whether it did.
+fn Arena.merge_holes(edit self, id: u32, size: ByteCount, room: ByteCount) -> Bool {
+  is_cramped = @has_hole(size) and not @has_hole(@least_for(id, size, room), without: id)
+  if not @blocks[id].has_consumed or not is_cramped { return false }
+  earlier = @cramped_bytes
+  @cramped_bytes += @blocks[id].size()
+  if @cramped_bytes.bit_width() == earlier.bit_width() { return false }
+
+  // The blocks that would slide, from the nearest outward.
+  var front: List<u32> = [id], back = List<u32>()
+  loop {
+    (first, last) = (@blocks[front[front.size - 1]].previous, back.last() else id)
+    bytes = @total_size(front) + @total_size(back)
+    if bytes > 4 * @cramped_bytes { return false }
+    holes = (front[1..] + back + [first]).sum(each => @gap(each) - @blocks[each].claimed())
+    next = @blocks[last].next
+    if holes + @gap(id) >= bytes / 4 or (first == head and next == tail) { break }
+
+    is_back_cheaper = @total_size(back + [next]) <= @total_size(front[1..] + [first])
+    if next != tail and (first == head or is_back_cheaper) {
+      back.push(next)
+    } else {
+      front.push(first)
+    }
+  }
+
+  for each in reverse front {
+    @slide(each, @blocks[@blocks[each].previous].claim_end)
+    @reindex(@blocks[each].previous)
+    @reindex(each)
+  }
+
+  for each in reverse back {
+    @slide(each, @blocks[each].start + @gap(each) - @blocks[each].claimed())
+    @reindex(@blocks[each].previous)
+    @reindex(each)
+  }
+
+  @cramped_bytes = 0
+  true
+}
+
+fn Arena.total_size(self, ids: [u32]) -> Int { ids.sum(id => @blocks[id].size()) }
 
 // Moves a block to where it can hold `size` bytes: a hole if one fits, and otherwise a claim. If
 // neither fits, this returns false and leaves the block where it was, or links an empty one where

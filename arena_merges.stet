@@ -1,0 +1,115 @@
+// A creeping block that barely fits a hole leaves another such hole behind it, and could hop
+// between the two forever. It may take no claim while one fits, so this slides its neighbors,
+// claims and all, to merge their holes with its own.
+
+part of arena
+
+// A merge may copy this many times what the cramped moves before it have.
+const merge_budget = 4
+
+// Call this when a block is about to make a cramped move. Holes may be so far apart that merging
+// them costs far more than the move, which may be this block's last. So it waits until such moves
+// have cost about as much, and only looks again each time that their total has doubled.
+fn Arena.merge_holes_if_due(edit self, id: u32) {
+  proved require @is_valid() and @size_of(id) > 0
+
+  claim @is_valid() and @only_merges_holes(old self)
+  claim never panics except [Arena.tally]
+  claim terminates
+
+  before = @cramped_bytes
+  @tally(cramped: @blocks[id].size())
+  if @cramped_bytes.bit_width() == before.bit_width() { return }
+  (first, last) = @run_to_merge(id, min(@cramped_bytes, @used)) else return
+  @cramped_bytes = 0
+
+  var at = first
+  while at != id {
+    invariant @is_valid() and @only_merges_holes(old self)
+    invariant @owns_gap(at) and @rank(at) <= @rank(id)
+    decreases @rank(id) - @rank(at)
+
+    at = @blocks[at].next
+    @slide_across_hole(at, :front)
+  }
+
+  at = last
+  while at != id {
+    invariant @is_valid() and @only_merges_holes(old self)
+    invariant @owns_gap(at) and @rank(at) >= @rank(id)
+    decreases @rank(at) - @rank(id)
+
+    @slide_across_hole(at, :back)
+    at = @blocks[at].previous
+  }
+}
+
+// Widens a run of neighbors around a block, as evenly as it can, until their holes come to a
+// quarter of what would be copied, or it has them all. Returns the owners of its first hole and its
+// last, or none if it would cost too much.
+fn Arena.run_to_merge(self, id: u32, cramped_bytes: ByteCount) -> (u32, u32)? {
+  proved require @is_valid() and @size_of(id) > 0
+
+  claim if result is some((first, last)) {
+    @owns_gap(first) and @owns_gap(last) and @rank(first) <= @rank(id) <= @rank(last)
+  }
+
+  claim never panics
+  claim terminates
+
+  size = @blocks[id].size()
+  var first = @blocks[id].previous, last = id, front_bytes = 0, back_bytes = 0
+  var free = @own_hole(id) - size
+  while free < (front_bytes + size + back_bytes) / 4 {
+    invariant @owns_gap(first) and @owns_gap(last) and @rank(first) <= @rank(id) <= @rank(last)
+    invariant 0 <= free and 0 <= front_bytes and 0 <= back_bytes
+    invariant front_bytes + back_bytes <= merge_budget * cramped_bytes
+    decreases @rank(first) + @rank(tail) - @rank(last)
+
+    next = @blocks[last].next
+    is_back_cheaper = back_bytes + @blocks[next].size() <= front_bytes + @blocks[first].size()
+    if next != tail and (first == head or is_back_cheaper) {
+      back_bytes += @blocks[next].size()
+      last = next
+      free += @hole(last)
+    } else if first != head {
+      front_bytes += @blocks[first].size()
+      first = @blocks[first].previous
+      free += @hole(first)
+    } else {
+      break
+    }
+
+    if front_bytes + size + back_bytes > merge_budget * cramped_bytes { return none }
+  }
+
+  (first, last)
+}
+
+type Side = front | back
+
+// Slides a block and its claim across the hole on one side, which joins the hole on the other.
+fn Arena.slide_across_hole(edit self, id: u32, side: Side) {
+  proved require @is_valid() and @owns_gap(id) and id != head
+
+  claim @is_valid() and @only_merges_holes(old self)
+  claim never panics except [Arena.tally]
+
+  previous = @blocks[id].previous
+  @slide(id, @blocks[id].start + if side is :front { -@hole(previous) } else { @hole(id) })
+  @reindex(previous)
+  @reindex(id)
+}
+
+// The blocks have the same order, bytes and claims, and any request that a hole fitted still has
+// one.
+spec fn Arena.only_merges_holes(self, before: Arena) -> Bool {
+  @order == before.order
+    and @used == before.used
+    and @takes_no_claim(before, nobody)
+    and keeps_other_sizes(@blocks, before.blocks, nobody)
+    and keeps_stages(@blocks, before.blocks)
+    and adds_no_quick_room(@blocks, before.blocks)
+    and @keeps_contents(before, nobody)
+    and @largest_hole() >= before.largest_hole()
+}
