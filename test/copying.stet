@@ -76,6 +76,26 @@ fn keep_a_log_beside_a_cache(title: Str, service: Service, most_copied: Int) {
   watched.check_copied(most_copied)
 }
 
+fn open_bodies_among_small_buffers() {
+  var watched = Watched("bodies among small buffers", 409_600_000), rng = random.new(1)
+  (small, body) = (watched.heap.label("small"), watched.heap.label("body"))
+  watched.teach(small, 4096)
+  smalls = List.filled_by(100_000, _ => watched.holding(small, rng.between(1, 2048)))
+  bodies = List.filled_by(10_000, _ => watched.holding(body, 16_384))
+  for each in smalls + bodies { watched.check_bytes(each) }
+  watched.check_copied(2_700_000_000)
+}
+
+fn open_bodies_among_equal_buffers() {
+  var watched = Watched("bodies among equal buffers", 1_024_000_000)
+  (small, body) = (watched.heap.label("small"), watched.heap.label("body"))
+  watched.teach(small, 1024)
+  smalls = List.filled_by(1_000_000, _ => watched.holding(small, 256))
+  bodies = List.filled_by(400, _ => watched.holding(body, 1_048_576))
+  for each in smalls + bodies { watched.check_bytes(each) }
+  watched.check_copied(6_750_000_000)
+}
+
 fn main() {
   keep_a_full_log(16_777_216, 267_000_000)
   keep_a_full_log(1_048_576, 110_000_000)
@@ -102,4 +122,7 @@ fn main() {
     service = Service { capacity: 1_000_000_000, lie }
     keep_a_log_beside_a_cache("a hint of {lie}", service, 22_000_000_000)
   }
+
+  open_bodies_among_small_buffers()
+  open_bodies_among_equal_buffers()
 }
