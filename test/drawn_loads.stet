@@ -126,7 +126,51 @@ fn keep_a_log_beside_a_cache(seed: Int, has_liar: Bool) {
   for each in cache.entries + liars + [tail.tracked] { watched.check_bytes(each) }
 }
 
+// Small buffers stay open, and their claims may cover the heap. Bodies then fill it to two-thirds,
+// whole or in pieces, and some at once. After that, each new one may take an old one's place.
+fn open_bodies_among_small_buffers(seed: Int) {
+  var rng = random.new(seed)
+  (count, largest_small) = (any_size(edit rng, 100, 10_000), any_size(edit rng, 8, 256))
+  smallest = if rng.chance(0.4) { largest_small } else { 1 }
+  sizes = List.filled_by(count, _ => rng.between(smallest, largest_small))
+  budget = any_size(edit rng, 4 * largest_small, 8 * sizes.sum())
+  var watched = Watched("the bodies of seed {seed}", (3 * (sizes.sum() + budget)).ceil_div(2))
+  (small, body) = (watched.heap.label("small"), watched.heap.label("body"))
+  largest = any_size(edit rng, max(2 * largest_small, budget / 2000), budget)
+  if rng.chance(0.8) {
+    watched.teach(small, any_size(edit rng, largest_small, 32 * largest_small))
+  }
+
+  if rng.chance(0.3) { watched.teach(body, any_size(edit rng, largest, budget)) }
+  smalls = sizes.map(size => watched.holding(small, size))
+
+  piece = if rng.chance(0.5) { largest } else { any_size(edit rng, largest / 50 + 1, largest) }
+  at_once = if rng.chance(0.5) { 1 } else { any_size(edit rng, 1, budget / largest) }
+  (sizes_vary, finishes) = (rng.chance(0.5), rng.chance(0.2))
+  var bodies = List<Tracked>()
+  for _ in 0..rng.between(1, 4) * (budget / largest / at_once) {
+    while (bodies.size + at_once) * largest > budget {
+      watched.free(bodies.swap_remove(rng.below(bodies.size)))
+    }
+
+    size = if sizes_vary { rng.between(largest * 3 / 4, largest) } else { largest }
+    var batch = List.filled_by(at_once, _ => watched.open(body))
+    while batch[0].size < size {
+      for edit each in batch { watched.add(edit each, min(piece, size - each.size)) }
+    }
+
+    if finishes {
+      for each in batch { watched.heap.finish(each.buffer) }
+    }
+
+    bodies += batch
+  }
+
+  for each in smalls + bodies { watched.check_bytes(each) }
+}
+
 fn main() {
+  for seed in 0..500 { open_bodies_among_small_buffers(seed) }
   for seed in 0..500 { keep_a_log(seed) }
   for seed in 0..500 { keep_a_log_beside_a_cache(seed, has_liar: false) }
   for seed in 0..1000 { keep_a_log_beside_a_cache(seed, has_liar: true) }
