@@ -77,7 +77,8 @@
 - A buffer that has to take a claim uses the widest gap between two buffers. It also claims up to half
   of what's left there, or its next append would copy it again. It takes more than half only to make
   the move worth its copy.
-- A slide shares the spare room among the unfinished buffers that it reaches. That can shorten their
+- Any other slide shares spare room among the unfinished buffers that it reaches, up to an eighth of the
+  bytes in its reach, and leaves the rest behind the buffer that's growing. That can shorten their
   claims, and never lengthens them.
 - In the report, an idle byte is one that's claimed, or under doubling, spare capacity. Holes aren't
   idle. The peak and the average are over the moments just after each growth, shortening, finish and

@@ -91,7 +91,7 @@ test "a block gets more than half of what's spare in a claim, if half isn't wort
 }
 
 test "a block slides its neighbors, if its own place is all that fits and the heap has room" {
-  (capacity, picture) = each((24, ".bbbbbbbbbbbbb+++++++c++"), (17, "bbbbbbbbbbbbbc+++"))
+  (capacity, picture) = each((24, ".bbbbbbbbbbbbb+++++++++c"), (17, "bbbbbbbbbbbbbc+++"))
   var arena = Arena.new(capacity)
   a = arena.place(1, 1)
   b = arena.place(12, 12)
@@ -218,7 +218,14 @@ test "a slide moves the cheaper neighbor, and leaves distant blocks alone" {
 
   // The hole at b's own place and the claim in front of it come to 10 bytes.
   arena.grow_to(b, 11, 11)
-  expect arena.picture() == "a++bbbbbbbbbbb..cc+d++" and arena.bytes_copied == 2
+  expect arena.picture() == "a++bbbbbbbbbbb...ccd++" and arena.bytes_copied == 2
+}
+
+test "a slide shares out an eighth of what it copies, and leaves the rest in one piece" {
+  var arena = Arena.new(64)
+  for _ in 0..2 { arena.place(16, 32) }
+  arena.place(20, 20)
+  expect arena.picture() == "aaaaaaaaaaaaaaaa+bbbbbbbbbbbbbbbb+cccccccccccccccccccc.........."
 }
 
 test "a block can draw on both sides at once" {

@@ -144,8 +144,10 @@ fn Arena.is_roomy(self, window: Window, count: ByteCount) -> Bool {
   spare >= 0 and 2 * i128(spare) * @used >= i128(window.bytes) * (@available() - count)
 }
 
-// Lays a window out again, with `count` extra bytes for the block `id`. What's spare goes to the
-// blocks that can still grow, about half of it evenly and half by their sizes.
+// Lays a window out again, with `count` extra bytes for the block `id`. The blocks that can still
+// grow share what's spare, up to an eighth of the window's bytes, about half of it evenly and half
+// by their sizes. The rest stays in one piece behind `id`, for it or a later request to use. Shared
+// out too, it would leave no gap for the next large request, which would slide them all again.
 fn Arena.targets_in(self, window: Window, id: u32, count: ByteCount) -> List<Target> {
   proved require @is_laid_out() and @is_window(window, id) and @is_growing(id)
   proved require window.free >= count
@@ -168,7 +170,7 @@ fn Arena.targets_in(self, window: Window, id: u32, count: ByteCount) -> List<Tar
   prove even_weight * window.length <= window.bytes + window.length
   prove weights[@rank(id) - @rank(window.first)] > 0
   proof item_is_within_sum(weights, @rank(id) - @rank(window.first))
-  gaps = shares_of(window.free - count, weights)
+  gaps = shares_of(min(window.free - count, window.bytes / 8), weights)
   left_over = window.free - gaps.sum()
 
   spec first = @rank(window.first)

@@ -170,8 +170,8 @@ fn open_bodies_among_small_buffers(seed: Int) {
 }
 
 fn main() {
-  for seed in 0..500 { open_bodies_among_small_buffers(seed) }
   for seed in 0..500 { keep_a_log(seed) }
   for seed in 0..500 { keep_a_log_beside_a_cache(seed, has_liar: false) }
   for seed in 0..1000 { keep_a_log_beside_a_cache(seed, has_liar: true) }
+  for seed in 0..500 { open_bodies_among_small_buffers(seed) }
 }

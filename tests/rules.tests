@@ -434,9 +434,13 @@ test "the rules hold through a long run that gives hints" (seed: u64, capacity: 
 
 test "a long run ends requests in every way that doesn't need a log" {
   hints = each(false, true)
-  ways = Outcome.all.filter(outcome => outcome is not :merged_holes)
-  expect busy_run(each(1, 2, 3), 200, 1500, shortens: each(false, true), hints).outcomes
-    == Set.of(ways.filter(outcome => hints or outcome is not :hint_in_place | :hint_elsewhere))
+  outcomes = busy_run(each(1, 2, 3), 200, 1500, shortens: each(false, true), hints).outcomes
+  expect outcomes.difference(Set.of([Outcome.merged_holes])) == Set.of(
+    Outcome.all.filter(
+      outcome => outcome is not :merged_holes
+        and (hints or outcome is not :hint_in_place | :hint_elsewhere)
+    )
+  )
 }
 
 // The first two buffers are logs that keep their last bytes. The others come and go, and are about

@@ -346,7 +346,8 @@ fn Arena.is_roomy(self, window: Window, count: ByteCount) -> Bool {
 }
 
 // Lays a window out again, with `count` extra bytes for the block `id`. What's spare goes to the
-// blocks that can still grow, about half of it evenly and half by their sizes.
+// blocks that can still grow, about half of it evenly and half by their sizes. Whatever is over an
+// eighth of the window's bytes goes to `id`.
 fn Arena.targets_in(self, window: Window, id: u32, count: ByteCount) -> List<Target> {
   var ids: List<u32> = [window.first]
   for i in 1..window.length { ids.push(@blocks[ids[i - 1]].next) }
@@ -357,7 +358,8 @@ fn Arena.targets_in(self, window: Window, id: u32, count: ByteCount) -> List<Tar
   })
 
   total_weight = weights.sum()
-  gaps = weights.map(weight => Int(i128(window.free - count) * weight / total_weight))
+  shared = min(window.bytes / 8, window.free - count)
+  gaps = weights.map(weight => Int(i128(shared) * weight / total_weight))
   left_over = window.free - gaps.sum()
 
   var targets = List<Target>(), start: Int = @blocks[window.first].start
