@@ -44,6 +44,35 @@ test "every line arrives whole, however the reads divide them" (seed: u64) {
     line => received.push(line.utf8_lossy()),
   )
 
-  expect received == sent and heap.bytes(inbox) == "unfinished".bytes
+  expect received == sent + ["unfinished"] and heap.bytes(inbox).is_empty()
   expect heap.report().heap.bytes_copied * 10 < stream.size
+}
+
+// Returns the lines that are handed over, if the first reads have these sizes and the rest take all
+// that they can. The inbox has to end up empty.
+fn lines_of(stream: [u8], reads: [Int]) -> List<List<u8>> {
+  var heap = BufferHeap(stream.size + 4096), lines = List<List<u8>>(), at = 0, turn = 0
+  inbox = heap.open(heap.label("inbox"))
+  read_lines(
+    edit heap,
+    inbox,
+    room => {
+      count = min(min(reads.get(turn) else room.size, room.size), stream.size - at)
+      room[..count].copy_from(stream[at..at + count])
+      (at, turn) = (at + count, turn + 1)
+      count
+    },
+    line => lines.push(copy line),
+  )
+
+  expect heap.bytes(inbox).is_empty()
+  lines
+}
+
+test "the last line is handed over, with or without a newline" {
+  reads = [each(1..=13), each(1..=13), each(1, 13)]
+  expect lines_of("one\ntwo\nthree", reads).map(line => line.utf8_lossy())
+    == ["one", "two", "three"]
+  expect lines_of("one\ntwo\n", reads).map(line => line.utf8_lossy()) == ["one", "two"]
+  expect lines_of("", reads).is_empty()
 }
