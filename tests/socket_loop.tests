@@ -76,3 +76,25 @@ test "the last line is handed over, with or without a newline" {
   expect lines_of("one\ntwo\n", reads).map(line => line.utf8_lossy()) == ["one", "two"]
   expect lines_of("", reads).is_empty()
 }
+
+test "the lines of any stream add up to it" (pieces: List<List<u8>>, reads: List<u8>) {
+  stream = pieces.join("\n")
+  lines = lines_of(stream, reads.map(size => Int(size) + 1))
+  expect lines.all(line => not line.has('\n'))
+
+  ending = if stream.is_empty() or stream.ends_with("\n") { "" } else { "\n" }
+  expect lines.flat_map(line => concat([line, "\n"])) == concat([stream, ending])
+}
+
+const readme: [u8] = embed "../README.md"
+const this_file: [u8] = embed "socket_loop.tests"
+
+// The text of the first `read_lines` in a file.
+fn reader_in(file: [u8]) -> [u8] {
+  reader = file.cut_bytes("fn read_lines(").1 else panic("there's no reader")
+  reader.cut_bytes("\n}\n").0
+}
+
+test "the reader that's tested is the one in README.md" {
+  expect reader_in(readme).utf8_lossy() == reader_in(this_file).utf8_lossy()
+}
