@@ -15,12 +15,16 @@ fn read_lines(
     heap.grow(inbox, 4096)
     count = receive(edit heap.bytes(inbox)[kept..])
     heap.truncate(inbox, kept + count)  // Give back what the read didn't fill.
-    if count == 0 { return }
+    if count == 0 { break }
 
     last_newline = heap.bytes(inbox)[kept..].find_last('\n') else continue
     for line in heap.bytes(inbox)[..kept + last_newline].split('\n') { handle(line) }
     heap.consume(inbox, kept + last_newline + 1)  // Part of a line may be left for the next read.
   }
+
+  // The last line needn't end with a newline.
+  if not heap.bytes(inbox).is_empty() { handle(heap.bytes(inbox)) }
+  heap.truncate(inbox, 0)
 }
 
 // The stream is many times the size of the heap, so the buffer reaches the heap's end and moves
