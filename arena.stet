@@ -313,6 +313,8 @@ pub fn Arena.grow_past_claim(
   claim never panics except [Arena.tally]
   claim terminates
 
+  proof measures_space(self, id, size)
+  proof measures_space(self, id, expected)
   if is_hint and @fits_in_place(id, expected) {
     @resize(id, size, expected)
     return
@@ -329,21 +331,58 @@ pub fn Arena.grow_past_claim(
   is_crowded = 4 * @used > 3 * @capacity
   least = if is_crowded and not has_consumed { size } else { min(max(size, held + held / 4), room) }
 
-  proof measures_space(self, id, size)
+  prove room == @room_due(id, size, expected, has_consumed)
+  prove least == @least_room(id, size, expected, has_consumed)
   proof measures_space(self, id, least)
-  proof measures_space(self, id, expected)
   proof measures_space(self, id, room)
-  var stays = @fits_in_place(id, size) and not (is_hint and @has_hole(id, expected, least))
+  stays = @fits_in_place(id, size) and not (is_hint and @has_hole(id, expected, least))
+  if not stays { @make_room(id, size, least, room, has_consumed) }
+  @resize(id, size, room)
+}
+
+// Puts a block where it can hold `size` bytes, and up to `expected` if that's to be had.
+inline fn Arena.make_room(
+  edit self,
+  id: u32,
+  size: ByteCount,
+  least: ByteCount,
+  expected: ByteCount,
+  has_consumed: Bool,
+) {
+  proved require @is_valid() and @is_growing(id) and @size_of(id) < size <= least <= expected
+  proved require size - @size_of(id) <= @free_bytes() and least <= size + @size_of(id)
+
+  spec hole = (old self).largest_hole()
+  spec own_hole = (old self).own_hole(id)
+  claim @is_valid_but_for(id) and @owns_gap(id) and keeps_stages(@blocks, old @blocks)
+  claim @size_of(id) == (old self).size_of(id) and @used == old @used
+  claim @blocks[id].start + size <= @limit(id)
+  claim keeps_other_sizes(@blocks, old @blocks, id) and @keeps_contents(old self, nobody)
+  claim if max(hole, own_hole) >= least {
+    @disturbs_nobody(old self, id)
+      and @blocks[id].start + min(expected, max(hole, own_hole)) <= @limit(id)
+  } else if hole >= size {
+    @takes_no_claim(old self, id)
+      and (@disturbs_nobody(old self, id)
+        or (has_consumed and not (old self).fits_in_place(id, size)))
+      and @blocks[id].start + hole <= @limit(id)
+  } else if (old self).has_owner_of(size, :bytes) or (old self).own_gap(id) >= least {
+    moves_no_others(@blocks, old @blocks, id) and cuts_one_claim(@blocks, old @blocks, id)
+  }
+
+  claim adds_no_quick_room(@blocks, old @blocks)
+  claim never panics except [Arena.tally]
+
+  // Merging holes is for a creeping block that has to move, and only fits ones that are cramped.
   if has_consumed
       and not @fits_in_place(id, size)
       and size <= @largest_hole()
       and not @has_hole(id, least, least) {
     @merge_holes_if_due(id)
-    stays = @fits_in_place(id, least)
+    if @fits_in_place(id, least) { return }
   }
 
-  if not stays and not @move_to_fit(id, size, least, room) { @spread(id, size - held) }
-  @resize(id, size, room)
+  if not @move_to_fit(id, size, least, expected) { @spread(id, size - @blocks[id].size()) }
 }
 
 // Moves a block to where it can hold `size` bytes: a hole if one fits, and otherwise a claim. Its
@@ -380,6 +419,7 @@ inline fn Arena.move_to_fit(
   if @has_hole(id, size, least) {
     // This comes before the search, since the block's own place may be part of what fits.
     if before.size() > 0 { @unlink(id) }
+    proof hole_is_left(self, old self, id)
     owner = @hole_for(expected)
     @link(id, owner, @blocks[owner].claim_end, before.size())
   } else {
@@ -622,6 +662,8 @@ inline fn Arena.fits_in_place(self, id: u32, size: ByteCount) -> Bool {
 
 // Whether a hole would hold `size` bytes. The block's own place counts if it holds `least` too.
 inline fn Arena.has_hole(self, id: u32, size: ByteCount, least: ByteCount) -> Bool {
+  proved require @is_valid() and id < @blocks.size
+
   @largest_hole() >= size or @own_hole(id) >= max(size, least)
 }
 
@@ -629,6 +671,8 @@ fn Arena.largest_hole(self) -> ByteCount { @holes.largest()?.size else 0 }
 
 // The hole that there would be where a block is, if it left.
 fn Arena.own_hole(self, id: u32) -> Int {
+  proved require @is_valid() and id < @blocks.size
+
   block = @blocks[id]
   if block.size() == 0 {
     0
@@ -639,6 +683,8 @@ fn Arena.own_hole(self, id: u32) -> Int {
 
 // The same, along with the claim in front of it.
 fn Arena.own_gap(self, id: u32) -> Int {
+  proved require @is_valid() and id < @blocks.size
+
   block = @blocks[id]
   if block.size() == 0 { 0 } else { @blocks[block.next].start - @blocks[block.previous].end }
 }

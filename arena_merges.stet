@@ -99,6 +99,10 @@ fn Arena.slide_across_hole(edit self, id: u32, side: Side) {
   @slide(id, @blocks[id].start + if side is :front { -@hole(previous) } else { @hole(id) })
   @reindex(previous)
   @reindex(id)
+  prove every owner: u32 {
+    (old @holes).size_of(owner)
+      <= max(@holes.size_of(owner), @holes.size_of(if side is :front { id } else { previous }))
+  }
 }
 
 // The blocks have the same order, bytes and claims, and any request that a hole fitted still has

@@ -101,10 +101,34 @@ proof fn some_gap_is_open(arena: Arena, id: Int) {
   }
 }
 
+// Unlinking a block turns its own place into a hole, and makes no other hole smaller.
+proof fn hole_is_left(arena: Arena, before: Arena, id: u32) {
+  require arena.is_valid()
+    and before.is_valid()
+    and id < before.blocks.size
+    and arena.size_of(id) == 0
+  require arena.capacity == before.capacity and leaves_others(arena.blocks, before.blocks, id)
+
+  spec size = max(before.largest_hole(), before.own_hole(id))
+  claim arena.largest_hole() >= size
+
+  if size > 0 {
+    measures_space(before, id, size)
+    measures_space(arena, id, size)
+    prove every at in 0..=arena.capacity - size {
+      if is_clear(before.blocks, id, at, size, :bytes_and_claims) {
+        is_clear(arena.blocks, nobody, at, size, :bytes_and_claims)
+      }
+    }
+  }
+}
+
 // Ties the space that the claims speak of to what the code looks at.
 proof fn measures_space(arena: Arena, id: u32, size: Int) {
   require arena.is_valid() and id < arena.blocks.size and size > 0
 
+  claim arena.has_space_in_place(id, size)
+    == (arena.size_of(id) > 0 and arena.blocks[id].start + size <= arena.limit(id))
   claim arena.has_space(nobody, size, :bytes_and_claims) == (size <= arena.largest_hole())
   claim arena.has_space(id, size, :bytes_and_claims)
     == (size <= max(arena.largest_hole(), arena.own_hole(id)))
