@@ -76,6 +76,39 @@ fn keep_a_log_beside_a_cache(title: Str, service: Service, most_copied: Int) {
   watched.check_copied(most_copied)
 }
 
+// Each entry that's freed leaves a hole that barely fits the log, far from the others.
+fn keep_a_log_beside_entries_of_its_size() {
+  limit = 1764
+  var watched = Watched("entries of the log's size", 5_786_009)
+  (log_label, label) = (watched.heap.label("log"), watched.heap.label("entry"))
+  watched.teach(log_label, limit)
+  var log = watched.open(log_label), liar = watched.open(watched.heap.label("body"))
+  var cache = List.filled_by(2048, _ => {
+    entry = watched.holding(label, limit)
+    watched.heap.finish(entry.buffer)
+    entry
+  })
+
+  for round in 0..1_000_000 {
+    if round == 31 {
+      watched.heap.hint(liar.buffer, 2_000_000_000)
+      watched.add(edit liar, 1)
+    }
+
+    if round % 507 == 0 {
+      edit entry = cache[round / 507 % cache.size]
+      watched.free(entry)
+      entry = watched.holding(label, limit)
+      watched.heap.finish(entry.buffer)
+    }
+
+    watched.trim(edit log, limit - 36)
+    watched.add(edit log, 36)
+  }
+
+  for each in cache + [log, liar] { watched.check_bytes(each) }
+}
+
 fn open_bodies_among_small_buffers() {
   var watched = Watched("bodies among small buffers", 409_600_000), rng = random.new(1)
   (small, body) = (watched.heap.label("small"), watched.heap.label("body"))
@@ -123,6 +156,7 @@ fn main() {
     keep_a_log_beside_a_cache("a hint of {lie}", service, 22_000_000_000)
   }
 
+  keep_a_log_beside_entries_of_its_size()
   open_bodies_among_small_buffers()
   open_bodies_among_equal_buffers()
 }
