@@ -126,6 +126,37 @@ fn keep_a_log_beside_a_cache(seed: Int, has_liar: Bool) {
   for each in cache.entries + liars + [tail.tracked] { watched.check_bytes(each) }
 }
 
+// Each entry that's freed leaves a hole that barely fits the log, far from the others, and a wrong
+// hint has claimed the rest of the heap.
+fn keep_a_log_beside_entries_of_its_size(seed: Int) {
+  var rng = random.new(seed)
+  (limit, count) = (any_size(edit rng, 200, 1000), any_size(edit rng, 2000, 8000))
+  (size, line) = (limit + rng.below(1 << rng.below(5)), any_size(edit rng, limit / 200, limit / 40))
+  capacity = any_capacity(edit rng, count * size + limit + line + 1)
+  var watched = Watched("the log-sized entries of seed {seed}", capacity)
+  label = watched.heap.label("entry")
+  var cache = Cache {
+    entries: List.filled_by(count, _ => watched.open(label)),
+    label,
+    smallest: size,
+    largest: size,
+    finishes: true,
+    turn: 0,
+    budget: count * size,
+  }
+
+  for _ in 0..count { cache.replace_one(edit watched, edit rng) }
+  var tail = any_tail(edit watched, edit rng, limit, line)
+  liar = any_liar(edit watched, edit rng, tail)
+  lines_per_entry = any_size(edit rng, 4 * limit / line, 20 * limit / line)
+  for round in 1..200_000 {
+    if round % lines_per_entry == 0 { cache.replace_one(edit watched, edit rng) }
+    tail.add_line(edit watched, edit rng)
+  }
+
+  for each in cache.entries + [liar, tail.tracked] { watched.check_bytes(each) }
+}
+
 // Small buffers stay open, and their claims may cover the heap. Bodies then fill it to two-thirds,
 // whole or in pieces, and some at once. After that, each new one may take an old one's place.
 fn open_bodies_among_small_buffers(seed: Int) {
@@ -173,5 +204,6 @@ fn main() {
   for seed in 0..500 { keep_a_log(seed) }
   for seed in 0..500 { keep_a_log_beside_a_cache(seed, has_liar: false) }
   for seed in 0..1000 { keep_a_log_beside_a_cache(seed, has_liar: true) }
+  for seed in 0..100 { keep_a_log_beside_entries_of_its_size(seed) }
   for seed in 0..500 { open_bodies_among_small_buffers(seed) }
 }
