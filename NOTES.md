@@ -5,6 +5,9 @@
    allows more than its prediction, and a hint takes the prediction's place, so I took it that it may.
    Otherwise a log that's hinted at a byte over its limit is copied at every append. It still gets
    exactly its hint wherever that fits in place.
+2. **Does a move past other buffers count as a slide?** That ticket lets the heap slide other buffers
+   though a hole fits, if it takes no claim. I took that to cover moving one neighbor to that hole, with
+   its claim. Otherwise a log among entries of its own size can slide the whole cache again and again.
 
 ## Rules that must always hold
 1. A buffer that grows within its claim stays where it is, even if it has a hint.
@@ -71,9 +74,10 @@
 - A move is *worth its copy* if it leaves a buffer with room for a quarter more than it held, or for all
   that it's due. In a heap that's over three-quarters full, any move is, unless the buffer has had
   bytes consumed. A buffer's own place only counts as a hole or a gap that fits if the move is worth it.
-- If a buffer that has had bytes consumed fits a hole, but none is worth the copy, its neighbors may
-  slide to merge their holes with its own. They keep their whole claims. The heap waits until such
-  cramped moves have copied a quarter of what that slide would.
+- If a buffer that has had bytes consumed fits a hole, but none is worth the copy, others may move to
+  make its own place worth it. They keep their whole claims. One neighbor moves to that hole if that's
+  enough. Otherwise the neighbors slide to merge their holes with its own, once such cramped moves have
+  copied a quarter of what that slide would.
 - A buffer that has to take a claim uses the widest gap between two buffers. It also claims up to half
   of what's left there, or its next append would copy it again. It takes more than half only to make
   the move worth its copy.

@@ -378,7 +378,7 @@ inline fn Arena.make_room(
       and not @fits_in_place(id, size)
       and size <= @largest_hole()
       and not @has_hole(id, least, least) {
-    @merge_holes_if_due(id)
+    @widen_own_hole(id, least)
     if @fits_in_place(id, least) { return }
   }
 
@@ -555,7 +555,8 @@ fn Arena.resize(edit self, id: u32, size: ByteCount, expected: ByteCount) {
 
 // Puts a block in the hole of `previous`. Its own hole isn't indexed until it's resized.
 fn Arena.link(edit self, id: u32, previous: u32, start: ByteCount, size: ByteCount) {
-  proved require @is_valid_but_for(previous) and @is_growing(id) and not @is_linked(id)
+  proved require @is_valid_but_for(previous) and id < @blocks.size and not @is_linked(id)
+  proved require @blocks[id].stage is not :unused
   proved require @owns_gap(previous) and (previous == head or @size_of(previous) > 0)
   proved require @blocks[previous].claim_end <= start <= @limit(previous) - size
   proved require size <= @free_bytes()
@@ -569,6 +570,13 @@ fn Arena.link(edit self, id: u32, previous: u32, start: ByteCount, size: ByteCou
   claim @blocks[id].start == start
     and @size_of(id) == size
     and @limit(id) == (old self).limit(previous)
+  claim every other, was in old @blocks {
+    other == id
+      or other == previous
+      or other == (old @blocks)[previous].next
+      or (@blocks[other].previous == was.previous and @blocks[other].next == was.next)
+  }
+
   claim @used == old @used + size
   claim never panics
 

@@ -114,6 +114,16 @@ test "a creeping block that barely fits a hole merges that with its own, and tak
   expect arena.picture() == "aaaaaaaaaaaa+++++.......b+++d+++++" and arena.claim_bytes_taken == 0
 }
 
+test "a creeping block's neighbor takes a distant hole that the block would barely fit" {
+  var arena = Arena.new(48)
+  a = arena.place(12, 12)
+  arena.place(4, 6)
+  arena.place(18, 18)
+  arena.creep(a)
+  expect arena.picture() == ".aaaaaaaaaaaa+++++ccccccccccccccccccbbbb++......"
+  expect arena.bytes_copied == 4 and arena.claim_bytes_taken == 0
+}
+
 test "a creeping block hops between distant holes, until that has cost about as much as a merge" {
   var arena = Arena.new(224)
   a = arena.place(12, 12)

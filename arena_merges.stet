@@ -1,13 +1,72 @@
 // A creeping block that barely fits a hole leaves another such hole behind it, and could hop
-// between the two forever. It may take no claim while one fits, so this slides its neighbors,
-// claims and all, to merge their holes with its own.
+// between the two forever. It may take no claim while one fits, so this moves its neighbors, claims
+// and all, to merge other holes with its own.
 
 part of arena
 
 // A merge may copy this many times what the cramped moves before it have.
 const merge_budget = 4
 
-// Call this when a block is about to make a cramped move. Holes may be so far apart that merging
+// Call this when a block is about to make a cramped move. It may make the block's own place hold
+// `least`, and otherwise changes nothing that the block could have used.
+fn Arena.widen_own_hole(edit self, id: u32, least: ByteCount) {
+  proved require @is_valid() and 0 < @size_of(id) <= least
+
+  claim @is_valid() and @only_moves_blocks(old self)
+  claim @largest_hole() >= (old self).largest_hole() or @own_hole(id) >= least
+  claim never panics except [Arena.tally]
+  claim terminates
+
+  block = copy @blocks[id]
+  if @move_aside(block.next, id, least) or @move_aside(block.previous, id, least) { return }
+  @merge_holes_if_due(id)
+}
+
+// Moves a block's neighbor and its claim to the largest hole, if they fit there, and the block's
+// own place would then hold `least`. That's cheap however far away the hole is.
+fn Arena.move_aside(edit self, neighbor: u32, id: u32, least: ByteCount) -> Bool {
+  proved require @is_valid() and 0 < @size_of(id) <= least
+  proved require neighbor == @blocks[id].next or neighbor == @blocks[id].previous
+
+  claim if result {
+    @is_valid() and @only_moves_blocks(old self) and @own_hole(id) >= least
+  } else {
+    identical(self, old self)
+  }
+
+  claim never panics except [Arena.tally]
+
+  before = copy @blocks[neighbor]
+  room = before.claim_end - before.start
+  hole = @holes.largest() else return false
+  is_beside = hole.id == neighbor
+    or hole.id == before.previous
+    or hole.id == id
+    or hole.id == @blocks[id].previous
+  if room == 0 or room > hole.size or is_beside or @own_hole(id) + room < least { return false }
+
+  @unlink(neighbor)
+  prove @own_hole(id) >= least
+  prove hole.id != @blocks[id].previous
+  prove @owns_gap(hole.id) and @blocks[hole.id].next != id
+  prove @blocks[hole.id].claim_end + room <= @limit(hole.id)
+  spec unlinked = self
+  @link(neighbor, hole.id, @blocks[hole.id].claim_end, before.size())
+  prove @blocks[id].next == unlinked.blocks[id].next
+    and @blocks[id].previous == unlinked.blocks[id].previous
+  prove @blocks[id].next != neighbor and @blocks[id].previous != neighbor
+  @copy_bytes(before.start, @blocks[neighbor].start, before.size())
+  prove @keeps_contents(old self, neighbor)
+  prove @contents(neighbor) == (old self).contents(neighbor)
+  @resize(neighbor, before.size(), room)
+  prove @own_hole(id) >= least
+  prove @takes_no_claim(old self, nobody)
+  prove keeps_other_sizes(@blocks, old @blocks, nobody)
+  prove @keeps_contents(old self, nobody)
+  true
+}
+
+// Holes may be so far apart that merging
 // them costs far more than the move, which may be this block's last. So it waits until such moves
 // have cost about as much, and only looks again each time that their total has doubled.
 fn Arena.merge_holes_if_due(edit self, id: u32) {
@@ -105,15 +164,17 @@ fn Arena.slide_across_hole(edit self, id: u32, side: Side) {
   }
 }
 
-// The blocks have the same order, bytes and claims, and any request that a hole fitted still has
-// one.
-spec fn Arena.only_merges_holes(self, before: Arena) -> Bool {
-  @order == before.order
-    and @used == before.used
+// The blocks have the same bytes and claims, wherever they are now.
+spec fn Arena.only_moves_blocks(self, before: Arena) -> Bool {
+  @used == before.used
     and @takes_no_claim(before, nobody)
     and keeps_other_sizes(@blocks, before.blocks, nobody)
     and keeps_stages(@blocks, before.blocks)
     and adds_no_quick_room(@blocks, before.blocks)
     and @keeps_contents(before, nobody)
-    and @largest_hole() >= before.largest_hole()
+}
+
+// They're in the same order too, and any request that a hole fitted still has one.
+spec fn Arena.only_merges_holes(self, before: Arena) -> Bool {
+  @only_moves_blocks(before) and @order == before.order and @largest_hole() >= before.largest_hole()
 }

@@ -189,6 +189,15 @@ fn Arena.has_hole(self, size: ByteCount, without: u32? = none) -> Bool {
 fn Arena.merge_holes(edit self, id: u32, size: ByteCount, room: ByteCount) -> Bool {
   is_cramped = @has_hole(size) and not @has_hole(@least_for(id, size, room), without: id)
   if not @blocks[id].has_consumed or not is_cramped { return false }
+
+  least = @least_for(id, size, room)
+  for neighbor in [@blocks[id].next, @blocks[id].previous] {
+    if @move_aside(neighbor, id, least) {
+      if @blocks[id].size() + @gap(id) < least { _ = @move_to_fit(id, size, room) }
+      return true
+    }
+  }
+
   earlier = @cramped_bytes
   @cramped_bytes += @blocks[id].size()
   if @cramped_bytes.bit_width() == earlier.bit_width() { return false }
@@ -224,6 +233,22 @@ fn Arena.merge_holes(edit self, id: u32, size: ByteCount, room: ByteCount) -> Bo
   }
 
   @cramped_bytes = 0
+  true
+}
+
+// Moves a neighbor to the largest hole, if that's not next to either block and gives `id` its room.
+fn Arena.move_aside(edit self, neighbor: u32, id: u32, least: ByteCount) -> Bool {
+  (block, moved) = (copy @blocks[id], copy @blocks[neighbor])
+  hole = @holes.largest() else panic("there's a cramped hole")
+  room = moved.size() + moved.claimed()
+  own_hole = @blocks[block.next].start - @blocks[block.previous].claim_end
+  if [id, block.previous, neighbor, moved.previous].has(hole.id) { return false }
+  if not (0 < room <= hole.size) or own_hole + room < least { return false }
+
+  @unlink(neighbor)
+  @link(neighbor, hole.id, @blocks[hole.id].claim_end, moved.size())
+  @copy_bytes(moved.start, @blocks[neighbor].start, moved.size())
+  @resize(neighbor, moved.size(), room)
   true
 }
 
