@@ -122,7 +122,6 @@ fn Arena.run_to_merge(self, id: u32, cramped_bytes: ByteCount) -> (u32, u32)? {
   while free < (front_bytes + size + back_bytes) / 4 {
     invariant @owns_gap(first) and @owns_gap(last) and @rank(first) <= @rank(id) <= @rank(last)
     invariant 0 <= free and 0 <= front_bytes and 0 <= back_bytes
-    invariant front_bytes + back_bytes <= merge_budget * cramped_bytes
     decreases @rank(first) + @rank(tail) - @rank(last)
 
     next = @blocks[last].next

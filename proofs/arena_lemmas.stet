@@ -136,7 +136,6 @@ proof fn measures_space(arena: Arena, id: u32, size: Int) {
   claim arena.has_space(id, size, :bytes)
     == (arena.has_owner_of(size, :bytes) or size <= arena.own_gap(id))
 
-  space_has_owner(arena, size, :bytes)
   space_has_owner(arena, size, :bytes_and_claims)
   space_is_own_or_elsewhere(arena, id, size, :bytes)
   space_is_own_or_elsewhere(arena, id, size, :bytes_and_claims)
