@@ -77,7 +77,7 @@
 - If a buffer that has had bytes consumed fits a hole, but none is worth the copy, others may move to
   make its own place worth it. They keep their whole claims. One neighbor moves to that hole if that's
   enough. Otherwise the neighbors slide to merge their holes with its own, once such cramped moves have
-  copied a quarter of what that slide would.
+  copied a quarter of what that slide would. That count starts again when no hole fits such a buffer.
 - A buffer that has to take a claim uses the widest gap between two buffers. It also claims up to half
   of what's left there, or its next append would copy it again. It takes more than half only to make
   the move worth its copy.

@@ -61,8 +61,8 @@ pub type Arena {
   pub readonly moves: Int = 0,
   pub readonly bytes_copied: Int = 0,
   pub readonly claim_bytes_taken: i128 = 0,
-  // What creeping blocks have copied, since holes were last merged, to move to ones that barely
-  // fit.
+  // What creeping blocks have copied to hop between holes that barely fit them, since those holes
+  // were last merged or filled.
   cramped_bytes: Int where it >= 0 = 0,
 }
 
@@ -373,13 +373,15 @@ inline fn Arena.make_room(
   claim adds_no_quick_room(@blocks, old @blocks)
   claim never panics except [Arena.tally]
 
-  // Merging holes is for a creeping block that has to move, and only fits ones that are cramped.
-  if has_consumed
-      and not @fits_in_place(id, size)
-      and size <= @largest_hole()
-      and not @has_hole(id, least, least) {
-    @widen_own_hole(id, least)
-    if @fits_in_place(id, least) { return }
+  // A creeping block may have to move, with no hole that's worth it.
+  if has_consumed and not @fits_in_place(id, size) and not @has_hole(id, least, least) {
+    if size <= @largest_hole() {
+      @widen_own_hole(id, least)
+      if @fits_in_place(id, least) { return }
+    } else {
+      // The cramped holes have been filled, so the hops between them ended without a merge.
+      @cramped_bytes = 0
+    }
   }
 
   if not @move_to_fit(id, size, least, expected) { @spread(id, size - @blocks[id].size()) }

@@ -135,6 +135,18 @@ test "a creeping block hops between distant holes, until that has cost about as 
   expect arena.blocks[b].start == 0 and arena.blocks[a].claimed() == 5
 }
 
+test "hops don't count toward a merge, once their holes have been filled" {
+  var arena = Arena.new(224)
+  a = arena.place(12, 12)
+  arena.place(200, 200)
+  for _ in 0..5 { arena.creep(a) }
+  expect arena.cramped_bytes == 5 * 11
+
+  arena.place(1, 1)
+  arena.creep(a)
+  expect arena.cramped_bytes == 0
+}
+
 test "a new block prefers a hole for its whole claim, and settles for the largest" {
   var arena = Arena.new(12)
   a = arena.place(3, 3)

@@ -187,6 +187,8 @@ fn Arena.has_hole(self, size: ByteCount, without: u32? = none) -> Bool {
 // Merges the holes around a block that has had bytes consumed, if it only fits cramped ones and
 // such moves have cost enough. Returns whether it did.
 fn Arena.merge_holes(edit self, id: u32, size: ByteCount, room: ByteCount) -> Bool {
+  has_fit = @has_hole(size) or @has_hole(@least_for(id, size, room), without: id)
+  if @blocks[id].has_consumed and not has_fit { @cramped_bytes = 0 }
   is_cramped = @has_hole(size) and not @has_hole(@least_for(id, size, room), without: id)
   if not @blocks[id].has_consumed or not is_cramped { return false }
 
