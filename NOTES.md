@@ -6,8 +6,12 @@
    Otherwise a log that's hinted at a byte over its limit is copied at every append. It still gets
    exactly its hint wherever that fits in place.
 2. **Does a move past other buffers count as a slide?** That ticket lets the heap slide other buffers
-   though a hole fits, if it takes no claim. I took that to cover moving one neighbor to that hole, with
-   its claim. Otherwise a log among entries of its own size can slide the whole cache again and again.
+   though a hole fits, if it takes no claim. I took that to cover moving one neighbor to that hole,
+   with its claim. Otherwise a log among entries of its own size can slide the whole cache again and
+   again.
+3. **May the heap slide buffers when only a cramped claim fits?** That ticket doesn't allow it, so the
+   rule that nobody else moves then still holds. It's why a rare load goes over rule 17, as README.md
+   says. SPEC.md itself would allow the slide.
 
 ## Rules that must always hold
 1. A buffer that grows within its claim stays where it is, even if it has a hint.
@@ -33,6 +37,8 @@
 15. A hint belongs to one buffer, and no later buffer inherits it.
 16. A program that gives no hints gets the same placements, predictions and reports as it would if
     there were no such call, as fast.
+17. In a heap that's never more than two-thirds full, the four kinds of load in README.md copy at most
+    10 bytes for each one added, except where the rules on taking claims force more.
 
 ## Other rules that a user would notice
 - "Ordinary doubling" is a buffer that starts at the default size, doubles whenever it's full, and is
@@ -61,7 +67,8 @@
 - Giving a hint changes no placement and no number in the report. The buffer gets room for exactly the
   hint at its next growth of a byte or more, and whenever it outgrows its claim after that.
 - It gets that room where it stands, or else in a hole that holds it all, which can include its own
-  place. With no such hole, it grows as any buffer does, with the hint as its prediction.
+  place, if that move is worth its copy. With no such hole, it grows as any buffer does, with the hint
+  as its prediction.
 - If a new hint doesn't fit where the buffer stands, growth within the claim leaves that claim as it
   is. The hint is next tried when the buffer outgrows it.
 - A hint is compared with the buffer's present size, so consumed bytes don't count toward it. It ends
@@ -71,9 +78,10 @@
   claim that the old one gave stays.
 - A hint may be larger than the heap, but one that's negative or above 2^48 is the caller's mistake.
   Hinting a freed or a finished buffer fails, whatever the number.
-- A move is *worth its copy* if it leaves a buffer with room for a quarter more than it held, or for all
-  that it's due. In a heap that's over three-quarters full, any move is, unless the buffer has had
-  bytes consumed. A buffer's own place only counts as a hole or a gap that fits if the move is worth it.
+- A move is *worth its copy* if it leaves a buffer with room for a quarter more than it held, or for
+  all that it's due. In a heap that's over three-quarters full, any move is, unless the buffer has had
+  bytes consumed. A buffer's own place only counts as a hole or a gap that fits if the move is worth
+  it.
 - If a buffer that has had bytes consumed fits a hole, but none is worth the copy, others may move to
   make its own place worth it. They keep their whole claims. One neighbor moves to that hole if that's
   enough. Otherwise the neighbors slide to merge their holes with its own, once such cramped moves have
@@ -81,8 +89,8 @@
 - A buffer that has to take a claim uses the widest gap between two buffers. It also claims up to half
   of what's left there, or its next append would copy it again. It takes more than half only to make
   the move worth its copy.
-- Any other slide shares spare room among the unfinished buffers that it reaches, up to an eighth of the
-  bytes in its reach, and leaves the rest behind the buffer that's growing. That can shorten their
+- Any other slide shares spare room among the unfinished buffers that it reaches, up to an eighth of
+  the bytes in its reach, and leaves the rest behind the buffer that's growing. That can shorten their
   claims, and never lengthens them.
 - In the report, an idle byte is one that's claimed, or under doubling, spare capacity. Holes aren't
   idle. The peak and the average are over the moments just after each growth, shortening, finish and

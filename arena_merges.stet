@@ -66,9 +66,10 @@ fn Arena.move_aside(edit self, neighbor: u32, id: u32, least: ByteCount) -> Bool
   true
 }
 
-// Holes may be so far apart that merging
-// them costs far more than the move, which may be this block's last. So it waits until such moves
-// have cost about as much, and only looks again each time that their total has doubled.
+// Counts a cramped move, and may slide the block's neighbors to merge their holes with its own.
+// Holes may be so far apart that this costs far more than the move, which may be the block's last.
+// So it waits until such moves have cost about as much, and only looks again each time that their
+// total has doubled.
 fn Arena.merge_holes_if_due(edit self, id: u32) {
   proved require @is_valid() and @size_of(id) > 0
 
