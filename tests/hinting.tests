@@ -1,23 +1,7 @@
 // Examples of buffers whose size is known in advance.
 
 import headroom { Buffer, BufferHeap, Shortage, Usage }
-
-fn opened(edit heap: BufferHeap) -> Buffer { heap.open(heap.label("site")) }
-
-fn holding(edit heap: BufferHeap, count: Size) -> Buffer {
-  buffer = opened(edit heap)
-  heap.append(buffer, counting(count))
-  buffer
-}
-
-// The bytes from 1 up, which start again after 251.
-fn counting(count: Size) -> List<u8> { List.filled_by(count, i => u8(i % 251 + 1)) }
-
-// A buffer's offset, size and claim.
-fn place(heap: BufferHeap, buffer: Buffer) -> (Int, Int, Int) {
-  placement = heap.placement(buffer)
-  (placement.offset, placement.size, placement.claimed)
-}
+import ./helpers { counting, filled, opened, place }
 
 // Appends `count` bytes, and returns the new placement.
 fn appended(edit heap: BufferHeap, buffer: Buffer, count: Size) -> (Int, Int, Int) {
@@ -32,7 +16,7 @@ test "a body of known length is never copied" {
   expect place(heap, a) == (0, 0, 0) and heap.report() == BufferHeap(10_000).report()
 
   expect appended(edit heap, a, 100) == (0, 100, 900)
-  b = holding(edit heap, 10)
+  b = filled(edit heap, 10)
   expect place(heap, b) == (1000, 10, 54)
   expect appended(edit heap, a, 900) == (0, 1000, 0)
   expect heap.report().heap is Usage { bytes_copied: 0, idle_now: 54, .. }
@@ -41,8 +25,8 @@ test "a body of known length is never copied" {
 
 test "a length that comes in a header costs one copy of the header" {
   var heap = BufferHeap(10_000)
-  a = holding(edit heap, 60)
-  b = holding(edit heap, 10)
+  a = filled(edit heap, 60)
+  b = filled(edit heap, 10)
   report = heap.report()
   heap.hint(a, 1000)
   expect place(heap, a) == (0, 60, 4) and place(heap, b) == (64, 10, 54)
@@ -104,13 +88,13 @@ test "a label learns real sizes and not hints, and the next buffer inherits no h
   }
 
   expect heap.predict(heap.label("site")) == 640
-  fifth = holding(edit heap, 1)
+  fifth = filled(edit heap, 1)
   expect place(heap, fifth) == (0, 1, 639)
 }
 
 test "a hint that no hole holds gets the largest, and outlasts a refusal" {
   var heap = BufferHeap(1000)
-  a = holding(edit heap, 10)
+  a = filled(edit heap, 10)
   b = opened(edit heap)
   heap.hint(b, each(5000, 1 << 48))
   expect heap.append(b, counting(991)) fails :out_of_space(Shortage { needed: 991, available: 990 })
@@ -147,7 +131,7 @@ test "a freed handle can't change the hint of the buffer that has its slot" {
 
 test "a new hint shortens or lengthens the claim at the next growth, and nothing is taken" {
   var heap = BufferHeap(10_000)
-  a = holding(edit heap, 300)
+  a = filled(edit heap, 300)
   heap.hint(a, 400)
   expect place(heap, a) == (0, 300, 212)
   expect appended(edit heap, a, 10) == (0, 310, 90) and heap.report().heap.idle_now == 90
@@ -160,7 +144,7 @@ test "a new hint shortens or lengthens the claim at the next growth, and nothing
 
 test "a hint waits through growth of no bytes, and through shortening" {
   var heap = BufferHeap(10_000)
-  a = holding(edit heap, 10)
+  a = filled(edit heap, 10)
   heap.hint(a, 500)
   expect appended(edit heap, a, 0) == (0, 10, 54)
 
@@ -176,7 +160,7 @@ test "a hint waits through growth of no bytes, and through shortening" {
 
 test "growth within a claim that reaches a new hint gets no more, and beyond it ignores it" {
   var heap = BufferHeap(10_000)
-  a = holding(edit heap, 10)
+  a = filled(edit heap, 10)
   heap.hint(a, 20)
   (count, claimed) = each((9, 1), (10, 0), (11, 43))
   expect appended(edit heap, a, count) == (0, 10 + count, claimed)
@@ -184,8 +168,8 @@ test "growth within a claim that reaches a new hint gets no more, and beyond it 
 
 test "a new hint doesn't move a buffer that grows within its claim" {
   var heap = BufferHeap(10_000)
-  a = holding(edit heap, 60)
-  b = holding(edit heap, 10)
+  a = filled(edit heap, 60)
+  b = filled(edit heap, 10)
   heap.hint(a, 1000)
   expect appended(edit heap, a, 2) == (0, 62, 2) and heap.report().heap.moves == 0
   expect appended(edit heap, a, 3) == (128, 65, 935) and place(heap, b) == (64, 10, 54)
@@ -193,7 +177,7 @@ test "a new hint doesn't move a buffer that grows within its claim" {
 
 test "growth within a claim leaves it as it is, if the heap is a byte too small for the hint" {
   var heap = BufferHeap(1000)
-  a = holding(edit heap, 10)
+  a = filled(edit heap, 10)
   (size, claimed) = each((1000, 980), (1001, 44))
   heap.hint(a, size)
   expect appended(edit heap, a, 10) == (0, 20, claimed)
@@ -201,7 +185,7 @@ test "growth within a claim leaves it as it is, if the heap is a byte too small 
 
 test "a hinted buffer moves while it's small, though it could have grown in place" {
   var heap = BufferHeap(10_000)
-  [a, b, c] = [holding(edit heap, 64), holding(edit heap, 64), holding(edit heap, 64)]
+  [a, b, c] = [filled(edit heap, 64), filled(edit heap, 64), filled(edit heap, 64)]
   heap.free(b)
   (size, placement, moves) = each((1000, (192, 65, 935), 1), (0, (0, 65, 63), 0))
   heap.hint(a, size)
@@ -212,7 +196,7 @@ test "a hinted buffer moves while it's small, though it could have grown in plac
 
 test "a hinted buffer stays if the hint fits there, or if no hole holds it all" {
   var heap = BufferHeap(1000)
-  [a, b, _] = [holding(edit heap, 64), holding(edit heap, 64), holding(edit heap, 64)]
+  [a, b, _] = [filled(edit heap, 64), filled(edit heap, 64), filled(edit heap, 64)]
   heap.free(b)
   (size, placement) =
     each((128, (0, 65, 63)), (129, (192, 65, 64)), (808, (192, 65, 743)), (809, (0, 65, 63)))
@@ -222,7 +206,7 @@ test "a hinted buffer stays if the hint fits there, or if no hole holds it all" 
 
 test "a hole that holds a hint can include the buffer's own place" {
   var heap = BufferHeap(200)
-  [a, b] = [holding(edit heap, 64), holding(edit heap, 64)]
+  [a, b] = [filled(edit heap, 64), filled(edit heap, 64)]
   heap.free(a)
   (size, placement) = each((200, (0, 65, 135)), (201, (64, 65, 71)))
   heap.hint(b, size)
@@ -251,7 +235,7 @@ test "a hint that was too large for the heap's holes is tried again when the cla
 
 test "a buffer that has had bytes consumed gets more than a close hint, if it has to move" {
   var heap = BufferHeap(1000)
-  [log, _] = [holding(edit heap, 64), holding(edit heap, 1)]
+  [log, _] = [filled(edit heap, 64), filled(edit heap, 1)]
   heap.consume(log, 4)
   (size, claimed) = each((65, 30), (200, 136))
   heap.hint(log, size)

@@ -432,15 +432,19 @@ test "the rules hold through a long run that gives hints" (seed: u64, capacity: 
   _ = busy_run(seed, 40 + 2 * Int(capacity), 400, shortens: true, hints: true)
 }
 
+// This shows that the long runs reach each of the model's checks.
 test "a long run ends requests in every way that doesn't need a log" {
-  hints = each(false, true)
-  outcomes = busy_run(each(1, 2, 3), 200, 1500, shortens: each(false, true), hints).outcomes
-  expect outcomes.difference(Set.of([Outcome.merged_holes])) == Set.of(
-    Outcome.all.filter(
-      outcome => outcome is not :merged_holes
-        and (hints or outcome is not :hint_in_place | :hint_elsewhere)
-    )
-  )
+  (shortens, hints) = (each(false, true), each(false, true))
+  outcomes = busy_run(each(1, 2, 3), 200, 1500, shortens, hints).outcomes
+  for outcome in Outcome.all {
+    match outcome {
+      // Holes are only merged for a consumed buffer that barely fits them. A run that shortens at
+      // random seldom has one, so it may or may not merge any. The runs with logs, below, have to.
+      :merged_holes => expect shortens or not outcomes.has(outcome)
+      :hint_in_place | :hint_elsewhere => expect outcomes.has(outcome) == hints
+      else => expect outcomes.has(outcome)
+    }
+  }
 }
 
 // The first two buffers are logs that keep their last bytes. The others come and go, and are about

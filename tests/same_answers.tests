@@ -1,7 +1,7 @@
 // Makes the same calls on the heap and on its plain version, and compares all that a caller can
 // see, down to each offset and each number in the report.
 
-import headroom { Buffer, BufferHeap, Options }
+import headroom { Buffer, BufferHeap, Options, Problem }
 import random
 import ./plain/heap as plain
 
@@ -24,32 +24,37 @@ fn Pair.open(edit self, site: Int) -> Twin {
   Twin { buffer: @heap.open(label), plain: @plain.open(plain_label) }
 }
 
-fn Pair.append(edit self, twin: Twin, bytes: [u8]) {
+// Makes a call on each heap. Both have to succeed, or else fail with the same words.
+fn expect_same_problem(call: fn() fails Problem, plain_call: fn() fails plain.Problem) {
   var problem = "", plain_problem = ""
-  @heap.append(twin.buffer, bytes) catch e { problem = "{e}" }
-  @plain.append(twin.plain, bytes) catch e { plain_problem = "{e}" }
+  call() catch e { problem = "{e}" }
+  plain_call() catch e { plain_problem = "{e}" }
   expect problem == plain_problem
+}
+
+fn Pair.append(edit self, twin: Twin, bytes: [u8]) {
+  expect_same_problem(
+    () => @heap.append(twin.buffer, bytes),
+    () => @plain.append(twin.plain, bytes),
+  )
 }
 
 fn Pair.grow(edit self, twin: Twin, count: Size) {
-  var problem = "", plain_problem = ""
-  @heap.grow(twin.buffer, count) catch e { problem = "{e}" }
-  @plain.grow(twin.plain, count) catch e { plain_problem = "{e}" }
-  expect problem == plain_problem
+  expect_same_problem(() => @heap.grow(twin.buffer, count), () => @plain.grow(twin.plain, count))
 }
 
 fn Pair.truncate(edit self, twin: Twin, size: Size) {
-  var problem = "", plain_problem = ""
-  @heap.truncate(twin.buffer, size) catch e { problem = "{e}" }
-  @plain.truncate(twin.plain, size) catch e { plain_problem = "{e}" }
-  expect problem == plain_problem
+  expect_same_problem(
+    () => @heap.truncate(twin.buffer, size),
+    () => @plain.truncate(twin.plain, size),
+  )
 }
 
 fn Pair.consume(edit self, twin: Twin, count: Size) {
-  var problem = "", plain_problem = ""
-  @heap.consume(twin.buffer, count) catch e { problem = "{e}" }
-  @plain.consume(twin.plain, count) catch e { plain_problem = "{e}" }
-  expect problem == plain_problem
+  expect_same_problem(
+    () => @heap.consume(twin.buffer, count),
+    () => @plain.consume(twin.plain, count),
+  )
 }
 
 // Favors the numbers at either end of the buffer, and the one just past it.
@@ -60,10 +65,7 @@ fn Pair.shorten_somehow(edit self, twin: Twin, edit rng: random.Rng) {
 }
 
 fn Pair.hint(edit self, twin: Twin, size: Size) {
-  var problem = "", plain_problem = ""
-  @heap.hint(twin.buffer, size) catch e { problem = "{e}" }
-  @plain.hint(twin.plain, size) catch e { plain_problem = "{e}" }
-  expect problem == plain_problem
+  expect_same_problem(() => @heap.hint(twin.buffer, size), () => @plain.hint(twin.plain, size))
 }
 
 // Favors the numbers around the buffer's size, and the extremes.
@@ -74,18 +76,12 @@ fn Pair.hint_somehow(edit self, twin: Twin, scale: Int, edit rng: random.Rng) {
 }
 
 fn Pair.finish(edit self, twin: Twin) {
-  var problem = "", plain_problem = ""
-  @heap.finish(twin.buffer) catch e { problem = "{e}" }
-  @plain.finish(twin.plain) catch e { plain_problem = "{e}" }
-  expect problem == plain_problem
+  expect_same_problem(() => @heap.finish(twin.buffer), () => @plain.finish(twin.plain))
 }
 
 fn Pair.free(edit self, twin: Twin) {
   @compare_buffer(twin)
-  var problem = "", plain_problem = ""
-  @heap.free(twin.buffer) catch e { problem = "{e}" }
-  @plain.free(twin.plain) catch e { plain_problem = "{e}" }
-  expect problem == plain_problem
+  expect_same_problem(() => @heap.free(twin.buffer), () => @plain.free(twin.plain))
 }
 
 fn Pair.compare_buffer(self, twin: Twin) {

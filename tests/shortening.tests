@@ -1,21 +1,7 @@
 // Examples of buffers that give bytes back.
 
-import headroom { Buffer, BufferHeap, Options, Overreach, Shortage, Usage }
-
-fn holding(edit heap: BufferHeap, bytes: [u8]) -> Buffer {
-  buffer = heap.open(heap.label("site"))
-  heap.append(buffer, bytes)
-  buffer
-}
-
-// The bytes 1 to `count`.
-fn counting(count: Size) -> List<u8> { List.filled_by(count, i => u8(i + 1)) }
-
-// A buffer's offset, size and claim.
-fn place(heap: BufferHeap, buffer: Buffer) -> (Int, Int, Int) {
-  placement = heap.placement(buffer)
-  (placement.offset, placement.size, placement.claimed)
-}
+import headroom { BufferHeap, Options, Overreach, Shortage, Usage }
+import ./helpers { counting, filled, holding, place }
 
 test "a short read gives back the room that it didn't fill" {
   var heap = BufferHeap(1000)
@@ -35,7 +21,7 @@ test "a short read gives back the room that it didn't fill" {
 
 test "a truncated buffer grows back, and doubling copies it only past its old capacity" {
   var heap = BufferHeap(1000)
-  buffer = holding(edit heap, counting(200))
+  buffer = filled(edit heap, 200)
   expect place(heap, buffer) == (0, 200, 56)
 
   heap.truncate(buffer, 10)
@@ -53,7 +39,7 @@ test "a truncated buffer grows back, and doubling copies it only past its old ca
 
 test "another buffer can take a tail that was cut off" {
   var heap = BufferHeap(100)
-  a = holding(edit heap, counting(100))
+  a = filled(edit heap, 100)
   heap.truncate(a, 70)
   expect place(heap, a) == (0, 70, 30)
 
@@ -78,7 +64,7 @@ test "a label learns a buffer's largest size, whether that came first, last or b
 
 test "a buffer doesn't inherit the largest size of the one that had its slot" {
   var heap = BufferHeap(1000, Options { min_history: 1 })
-  first = holding(edit heap, counting(200))
+  first = filled(edit heap, 200)
   heap.truncate(first, 1)
   heap.free(first)
 
@@ -91,7 +77,7 @@ test "a buffer doesn't inherit the largest size of the one that had its slot" {
 
 test "a buffer can't be truncated to more than its size" {
   var heap = BufferHeap(1000)
-  buffer = holding(edit heap, counting(10))
+  buffer = filled(edit heap, 10)
   report = heap.report()
   expect heap.truncate(buffer, 11) fails :too_short(Overreach { requested: 11, size: 10 })
   expect heap.truncate(buffer, 1 << 56) fails :too_short(Overreach { size: 10, .. })
@@ -139,7 +125,7 @@ test "a label learns the room that its buffers needed, however they were shorten
 
 test "another buffer can use the room at both ends, and sees none of the old bytes" {
   var heap = BufferHeap(100)
-  a = holding(edit heap, counting(100))
+  a = filled(edit heap, 100)
   heap.consume(a, 30)
   heap.truncate(a, 40)
   kept = copy counting(70)[30..]
@@ -174,7 +160,7 @@ test "a finished buffer can be shortened, but gains no claim and teaches no more
 
 test "shortening by too much changes nothing, and by nothing is a moment in the report" {
   var heap = BufferHeap(1000)
-  buffer = holding(edit heap, counting(10))
+  buffer = filled(edit heap, 10)
   report = heap.report()
   expect heap.truncate(buffer, 11) fails :too_short(Overreach { requested: 11, size: 10 })
   expect heap.consume(buffer, 11) fails :too_short(Overreach { requested: 11, size: 10 })
@@ -194,7 +180,7 @@ test "shortening by too much changes nothing, and by nothing is a moment in the 
 
 test "an emptied buffer gets the prediction for its new size, and not for its largest" {
   var heap = BufferHeap(1000)
-  buffer = holding(edit heap, counting(200))
+  buffer = filled(edit heap, 200)
   heap.consume(buffer, 200)
   heap.append(buffer, "k")
   expect place(heap, buffer) == (0, 1, 63) and heap.report().doubling.idle_now == 255
@@ -202,14 +188,14 @@ test "an emptied buffer gets the prediction for its new size, and not for its la
 
 test "a buffer that has had bytes consumed gets room for half as much again, and its heir doesn't" {
   var heap = BufferHeap(1000)
-  log = holding(edit heap, counting(64))
+  log = filled(edit heap, 64)
   _ = holding(edit heap, "x")
   heap.consume(log, 4)
   heap.append(log, "line")
   expect place(heap, log) == (128, 64, 30)
 
   heap.free(log)
-  heir = holding(edit heap, counting(100))
+  heir = filled(edit heap, 100)
   heap.consume(heir, 0)
   heap.append(heir, counting(156))
   expect place(heap, heir) == (128, 256, 0)
