@@ -77,6 +77,18 @@ test "a hint that's no more than the size removes the old one" {
   expect appended(edit heap, a, 5) == (0, 5, 59)
 }
 
+test "removing a hint leaves the claim that it gave" {
+  var heap = BufferHeap(1000)
+  a = opened(edit heap)
+  heap.hint(a, 500)
+  heap.grow(a, 10)
+  heap.hint(a, 0)
+  expect appended(edit heap, a, 10) == (0, 20, 480)
+
+  heap.truncate(a, 0)
+  expect appended(edit heap, a, 1) == (0, 1, 63)
+}
+
 test "a label learns real sizes and not hints, and the next buffer inherits no hint" {
   var heap = BufferHeap(10_000)
   for _ in 0..4 {

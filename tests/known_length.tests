@@ -2,6 +2,7 @@
 
 import headroom { Buffer, BufferHeap, ByteCount, Placement }
 import random
+import ./helpers { counting, opened, place }
 
 // `declared` is the length as the header gave it. `receive` returns at most the number of bytes
 // that it's asked for, and no bytes at the end. This returns whether the whole body came.
@@ -43,4 +44,15 @@ test "a client that sends nothing costs nothing, whatever it declares" {
   declared = each("500", "{1 << 48}", "{(1 << 48) + 1}", "-1", "many")
   expect not read_body(edit heap, body, declared, _ => [])
   expect heap.report() == BufferHeap(1000).report()
+}
+
+test "a body that ends early keeps what came, and an empty one needs no read" {
+  var heap = BufferHeap(1000), pieces: List<List<u8>> = [counting(4)]
+  body = opened(edit heap)
+  expect not read_body(edit heap, body, "10", _ => pieces.pop() else [])
+  expect heap.bytes(body) == counting(4) and place(heap, body) == (0, 4, 6)
+
+  empty = opened(edit heap)
+  expect read_body(edit heap, empty, "0", _ => panic("there's nothing to read"))
+  expect place(heap, empty) == (0, 0, 0)
 }

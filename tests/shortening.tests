@@ -1,6 +1,6 @@
 // Examples of buffers that give bytes back.
 
-import headroom { BufferHeap, Options, Overreach, Shortage, Usage }
+import headroom { Buffer, BufferHeap, Options, Overreach, Shortage, Usage }
 import ./helpers { counting, filled, holding, place }
 
 test "a short read gives back the room that it didn't fill" {
@@ -199,4 +199,29 @@ test "a buffer that has had bytes consumed gets room for half as much again, and
   heap.consume(heir, 0)
   heap.append(heir, counting(156))
   expect place(heap, heir) == (128, 256, 0)
+}
+
+// Grows an empty buffer to 64 bytes, puts another behind it, and then makes it move.
+fn refill_and_move(edit heap: BufferHeap, buffer: Buffer) {
+  heap.grow(buffer, 64)
+  behind = filled(edit heap, 1)
+  heap.grow(buffer, 60)
+  expect place(heap, behind) == (64, 1, 63)
+}
+
+test "a buffer that was consumed to nothing is still due the extra room" {
+  var heap = BufferHeap(1000)
+  buffer = filled(edit heap, 10)
+  heap.consume(buffer, 10)
+  refill_and_move(edit heap, buffer)
+  expect place(heap, buffer) == (128, 124, 32)
+}
+
+test "truncating earns no extra room, and nor does a refused consume" {
+  var heap = BufferHeap(1000)
+  buffer = filled(edit heap, 10)
+  if each(false, true) { expect heap.consume(buffer, 11) fails :too_short(_) }
+  heap.truncate(buffer, 0)
+  refill_and_move(edit heap, buffer)
+  expect place(heap, buffer) == (128, 124, 4)
 }
