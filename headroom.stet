@@ -7,10 +7,8 @@ pub module
 part proofs/headroom
 
 import ./arena { Arena, adds_no_quick_room, keeps_other_sizes, keeps_stages, leaves_others }
-import ./consumers { Consumers }
-import ./hints { Hint, Hints }
+import ./extras { Extras, Hint }
 import ./history { History, doubled_size }
-import ./peaks { Peaks }
 import ./short_copy { copy_bytes }
 import ./size_class { class_of, max_bytes }
 import ./usage { Meter, reported }
@@ -59,9 +57,7 @@ pub type BufferHeap {
   arena: Arena,
   labels: Map<Text, Label> = Map(),
   histories: List<History> = [],
-  peaks: Peaks = Peaks(),
-  hints: Hints = Hints(),
-  consumers: Consumers = Consumers(),
+  extras: Extras = Extras {},
   meter: Meter,
 }
   claim @arena.is_valid()
@@ -99,10 +95,14 @@ pub type BufferHeap {
   }
 
   // Only `hint` and growth change a buffer's hint, once it's open. Shortening leaves it in force.
-  claim every pub method except [append, bytes, grow, hint, open] { identical(@hints, old @hints) }
+  claim every pub method except [append, bytes, grow, hint, open] {
+    identical(@extras.hints, old @extras.hints)
+  }
 
   // Only `consume` makes a buffer one that may get more room than is expected of it.
-  claim every pub method except [bytes, consume, open] { identical(@consumers, old @consumers) }
+  claim every pub method except [bytes, consume, open] {
+    identical(@extras.consumed, old @extras.consumed)
+  }
 
   // No hint outlasts the growth that reaches it, and the short path of an append never skips one.
   claim every id: u32 { @is_short_of_hint(id) }
@@ -193,7 +193,7 @@ pub fn BufferHeap.open(edit self, label: Label) -> Buffer {
   claim @is_live(result) and @arena.is_growing(result.id) and @contents(result).is_empty()
 
   // It inherits nothing from a buffer that had its slot.
-  claim @hints.get(result.id) == Hint {} and not @consumers.has(result.id)
+  claim @extras.hints.get(result.id) == Hint {} and not @extras.consumed.get(result.id)
 
   // It isn't one that somebody has already, and it disturbs nobody.
   claim every other: Buffer {
@@ -206,9 +206,7 @@ pub fn BufferHeap.open(edit self, label: Label) -> Buffer {
   claim terminates
 
   id = @arena.add()
-  @peaks.forget(id)
-  @hints.forget(id)
-  @consumers.forget(id)
+  @extras.clear(id)
   Buffer { id, label, generation: @arena.blocks[id].generation }
 }
 
@@ -225,7 +223,7 @@ pub fn BufferHeap.hint(edit self, buffer: Buffer, size: ByteCount) fails Problem
 
   claim if fails { identical(self, old self) }
   claim if succeeds {
-    @hints.get(buffer.id)
+    @extras.hints.get(buffer.id)
       == if size > @contents(buffer).size { Hint { size, is_new: true } } else { Hint {} }
   }
 
@@ -239,10 +237,10 @@ pub fn BufferHeap.hint(edit self, buffer: Buffer, size: ByteCount) fails Problem
   @check_is_live(buffer)
   if @arena.blocks[buffer.id].stage is :finished { fail :finished }
   if size > @arena.blocks[buffer.id].size() {
-    @hints.set(buffer.id, size)
+    @extras.hints.set(buffer.id, Hint { size, is_new: true })
     @arena.stop_quick_growth(buffer.id)
   } else {
-    @hints.forget(buffer.id)
+    @extras.hints.clear(buffer.id)
   }
 }
 
@@ -359,7 +357,7 @@ pub fn BufferHeap.truncate(edit self, buffer: Buffer, size: Size) fails Problem 
 
   @check_holds(buffer, size)
   from = @arena.blocks[buffer.id].size()
-  @peaks.record(buffer.id, from)
+  @record_peak(buffer)
   @arena.truncate(buffer.id, size)
   @sample_shortening(buffer, from - size)
 }
@@ -382,7 +380,7 @@ pub fn BufferHeap.consume(edit self, buffer: Buffer, count: Size) fails Problem 
 
   claim if succeeds { @only_gives_back(old self, buffer) }
   claim if succeeds {
-    @consumers.has(buffer.id) == ((old @consumers).has(buffer.id) or count > 0)
+    @extras.consumed.get(buffer.id) == ((old @extras.consumed).get(buffer.id) or count > 0)
   }
 
   claim never panics except [
@@ -394,10 +392,10 @@ pub fn BufferHeap.consume(edit self, buffer: Buffer, count: Size) fails Problem 
   claim terminates
 
   @check_holds(buffer, count)
-  @peaks.record(buffer.id, @arena.blocks[buffer.id].size())
+  @record_peak(buffer)
   @arena.consume(buffer.id, count)
   if count > 0 {
-    @consumers.add(buffer.id)
+    @extras.consumed.set(buffer.id, true)
 
     // Doubling would shift the rest to the front.
     @meter.count_doubling_copy(@arena.blocks[buffer.id].size())
@@ -536,11 +534,7 @@ inline fn BufferHeap.extend(edit self, buffer: Buffer, count: Size) -> Int fails
   if count < @arena.blocks[buffer.id].quick_room {
     @arena.grow_quickly(buffer.id, count)
   } else {
-    if @hints.has(buffer.id) {
-      @extend_with_hint(buffer, count)
-    } else {
-      @extend_slowly(buffer, count)
-    }
+    if @has_hint(buffer) { @extend_with_hint(buffer, count) } else { @extend_slowly(buffer, count) }
 
     at = @arena.blocks[buffer.id].end - count
   }
@@ -551,7 +545,7 @@ inline fn BufferHeap.extend(edit self, buffer: Buffer, count: Size) -> Int fails
 
 // For growth that may outgrow the claim, or the capacity that doubling would have given the buffer.
 inline fn BufferHeap.extend_slowly(edit self, buffer: Buffer, count: ByteCount) {
-  proved require @has_slot(buffer) and @accepts(buffer, count) and not @hints.has(buffer.id)
+  proved require @has_slot(buffer) and @accepts(buffer, count) and not @has_hint(buffer)
 
   claim @has_extended(old self, buffer, count)
 
@@ -562,7 +556,7 @@ inline fn BufferHeap.extend_slowly(edit self, buffer: Buffer, count: ByteCount) 
     @arena.grow_within_claim(buffer.id, count)
   } else {
     expected = @predict(buffer.label, to)
-    @arena.grow_past_claim(buffer.id, to, expected, has_consumed: @consumers.has(buffer.id))
+    @arena.grow_past_claim(buffer.id, to, expected, has_consumed: @extras.consumed.get(buffer.id))
     @meter.set_reserved(@arena.reserved, @arena.used)
   }
 
@@ -572,7 +566,7 @@ inline fn BufferHeap.extend_slowly(edit self, buffer: Buffer, count: ByteCount) 
 
 // The same for a buffer that has a hint. It's kept apart so that other buffers don't pay for it.
 fn BufferHeap.extend_with_hint(edit self, buffer: Buffer, count: ByteCount) {
-  proved require @has_slot(buffer) and @accepts(buffer, count) and @hints.has(buffer.id)
+  proved require @has_slot(buffer) and @accepts(buffer, count) and @has_hint(buffer)
 
   claim @has_extended(old self, buffer, count)
 
@@ -582,10 +576,10 @@ fn BufferHeap.extend_with_hint(edit self, buffer: Buffer, count: ByteCount) {
     return
   }
 
-  hint = @hints.get(buffer.id)
+  hint = @extras.hints.get(buffer.id)
   from = @arena.blocks[buffer.id].size()
   to = from + count
-  @hints.record_growth(buffer.id, to)
+  @extras.hints.set(buffer.id, hint.after_growth(count, to))
   if to > hint.size {
     @extend_slowly(buffer, count)
     return
@@ -598,7 +592,7 @@ fn BufferHeap.extend_with_hint(edit self, buffer: Buffer, count: ByteCount) {
     // Growth within a claim never moves a buffer, so a hint that doesn't fit here has to wait.
     if hint.is_new { @arena.set_room_if_it_fits(buffer.id, hint.size) }
   } else {
-    has_consumed = @consumers.has(buffer.id)
+    has_consumed = @extras.consumed.get(buffer.id)
     @arena.grow_past_claim(buffer.id, to, hint.size, is_hint: true, has_consumed)
   }
 
@@ -616,8 +610,17 @@ fn BufferHeap.extend_with_hint(edit self, buffer: Buffer, count: ByteCount) {
   }
 }
 
+inline fn BufferHeap.has_hint(self, buffer: Buffer) -> Bool {
+  @extras.hints.get(buffer.id).size > 0
+}
+
 inline fn BufferHeap.largest_size(self, buffer: Buffer) -> ByteCount {
-  max(@peaks.get(buffer.id), @arena.blocks[buffer.id].size())
+  max(@extras.peaks.get(buffer.id), @arena.blocks[buffer.id].size())
+}
+
+// Call this before a buffer is shortened.
+inline fn BufferHeap.record_peak(edit self, buffer: Buffer) {
+  @extras.peaks.set(buffer.id, @largest_size(buffer))
 }
 
 fn BufferHeap.learn(edit self, label: Label, largest_size: ByteCount) {
@@ -744,8 +747,8 @@ spec fn BufferHeap.keeps_others(self, before: BufferHeap, buffer: Buffer) -> Boo
       @is_live(other) == before.is_live(other)
         and @arena.is_growing(other.id) == before.arena.is_growing(other.id)
         and @contents(other) == before.contents(other)
-        and @hints.get(other.id) == before.hints.get(other.id)
-        and @consumers.has(other.id) == before.consumers.has(other.id)
+        and @extras.hints.get(other.id) == before.extras.hints.get(other.id)
+        and @extras.consumed.get(other.id) == before.extras.consumed.get(other.id)
     }
   }
 }
@@ -760,12 +763,12 @@ spec fn BufferHeap.disturbs_least(self, before: BufferHeap, buffer: Buffer, coun
   size = before.arena.size_of(buffer.id) + count
   if not before.has_slot(buffer) or not (0 < size <= max_bytes) { return false }
   expected = if before.is_due_hint(buffer, count) {
-    before.hints.get(buffer.id).size
+    before.extras.hints.get(buffer.id).size
   } else {
     before.predict(buffer.label, size)
   }
 
-  @arena.disturbs_least(before.arena, buffer.id, expected, before.consumers.has(buffer.id))
+  @arena.disturbs_least(before.arena, buffer.id, expected, before.extras.consumed.get(buffer.id))
 }
 
 // If this growth went past the buffer's claim and any hint, it was given the room that its label
@@ -787,22 +790,22 @@ spec fn BufferHeap.has_given_prediction(
 }
 
 spec fn BufferHeap.has_given_room(self, before: BufferHeap, buffer: Buffer, expected: Int) -> Bool {
-  @arena.has_given_room(before.arena, buffer.id, expected, before.consumers.has(buffer.id))
+  @arena.has_given_room(before.arena, buffer.id, expected, before.extras.consumed.get(buffer.id))
 }
 
 // This growth adds a byte or more and doesn't go beyond the hint. It's the first since that was
 // given, or it outgrows the claim.
 spec fn BufferHeap.is_due_hint(self, buffer: Buffer, count: Int) -> Bool {
-  hint = @hints.get(buffer.id)
+  hint = @extras.hints.get(buffer.id)
   count > 0
     and @arena.size_of(buffer.id) + count <= hint.size
     and (hint.is_new or not @is_within_claim(buffer, count))
 }
 
 spec fn BufferHeap.moves_for_hint(self, buffer: Buffer, count: Int) -> Bool {
-  room = @hints.get(buffer.id).size
+  room = @extras.hints.get(buffer.id).size
   size = @arena.size_of(buffer.id) + count
-  least = @arena.least_room(buffer.id, size, room, @consumers.has(buffer.id))
+  least = @arena.least_room(buffer.id, size, room, @extras.consumed.get(buffer.id))
   @is_due_hint(buffer, count)
     and not @is_within_claim(buffer, count)
     and not @arena.has_space_in_place(buffer.id, room)
@@ -813,7 +816,7 @@ spec fn BufferHeap.moves_for_hint(self, buffer: Buffer, count: Int) -> Bool {
 // Failing that, the buffer grew as if the hint were its prediction.
 spec fn BufferHeap.has_given_hint(self, before: BufferHeap, buffer: Buffer, count: Int) -> Bool {
   if not before.is_due_hint(buffer, count) { return true }
-  room = before.hints.get(buffer.id).size
+  room = before.extras.hints.get(buffer.id).size
   if before.arena.has_space_in_place(buffer.id, room) {
     @arena.room_of(buffer.id) == room and @arena.stays_put(before.arena, buffer.id)
   } else if before.moves_for_hint(buffer, count) {
@@ -827,7 +830,7 @@ spec fn BufferHeap.has_given_hint(self, before: BufferHeap, buffer: Buffer, coun
 
 // After growth of a byte or more, a hint is no longer new. If it has been reached, it has ended.
 spec fn BufferHeap.has_aged_hint(self, before: BufferHeap, buffer: Buffer, count: Int) -> Bool {
-  (was, now) = (before.hints.get(buffer.id), @hints.get(buffer.id))
+  (was, now) = (before.extras.hints.get(buffer.id), @extras.hints.get(buffer.id))
   if count == 0 {
     now == was
   } else if @arena.size_of(buffer.id) < was.size {
@@ -844,7 +847,9 @@ spec fn BufferHeap.lacks_history(self, label: Label, size: Int) -> Bool {
     and history.is_too_short(size, @options)
 }
 
-spec fn BufferHeap.largest_size_of(self, id: u32) -> Int { max(@peaks.get(id), @arena.size_of(id)) }
+spec fn BufferHeap.largest_size_of(self, id: u32) -> Int {
+  max(@extras.peaks.get(id), @arena.size_of(id))
+}
 
 // The buffer's label has recorded its largest size, unless it never held a byte or was finished
 // before. No other label has changed.

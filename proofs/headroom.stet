@@ -25,14 +25,16 @@ spec fn BufferHeap.has_extended(self, before: BufferHeap, buffer: Buffer, count:
     and @has_given_prediction(before, buffer, count)
     and @has_given_hint(before, buffer, count)
     and @has_aged_hint(before, buffer, count)
-    and identical(@consumers, before.consumers)
-    and every id: u32 { id == buffer.id or @hints.get(id) == before.hints.get(id) }
+    and identical(@extras.consumed, before.extras.consumed)
+    and every id: u32 {
+      id == buffer.id or @extras.hints.get(id) == before.extras.hints.get(id)
+    }
 }
 
 // A growing buffer is smaller than its hint, and quick growth can't reach that or be the first
 // since it was given.
 spec fn BufferHeap.is_short_of_hint(self, id: u32) -> Bool {
-  hint = @hints.get(id)
+  hint = @extras.hints.get(id)
   if hint.size == 0 or not @arena.is_growing(id) { return true }
   left = hint.size - @arena.size_of(id)
   left > 0 and @arena.blocks[id].quick_room <= if hint.is_new { 0 } else { left }
