@@ -11,6 +11,7 @@ part arena_growth, arena_merges, arena_slides, arena_terms
 part proofs/arena_validity, proofs/arena_lemmas, proofs/arena_slide_plans
 
 import ./fit_index { FitIndex }
+import ./policy { Need, Request, is_crowded }
 import ./read_ahead { ReadAhead }
 import ./size_class { ByteCount, max_bytes }
 
@@ -278,14 +279,14 @@ pub fn Arena.set_room_if_it_fits(edit self, id: u32, room: ByteCount) {
   if @fits_in_place(id, room) { @resize(id, @blocks[id].size(), room) }
 }
 
-// Returns the owner of a hole for the expected size, or else of the largest one.
-fn Arena.hole_for(self, expected: ByteCount) -> u32 {
-  proved require @is_valid() and expected > 0 and @largest_hole() > 0
+// Returns the owner of a hole that holds `room` bytes, or else of the largest one.
+fn Arena.hole_for(self, room: ByteCount) -> u32 {
+  proved require @is_valid() and room > 0 and @largest_hole() > 0
 
-  claim @owns_gap(result) and @holes.size_of(result) >= min(expected, @largest_hole())
+  claim @owns_gap(result) and @holes.size_of(result) >= min(room, @largest_hole())
   claim never panics
 
-  (@holes.find(expected) else @holes.largest())?.id else panic("there's a hole")
+  (@holes.find(room) else @holes.largest())?.id else panic("there's a hole")
 }
 
 // Returns the owner of the widest gap. The memory mustn't be full.
@@ -338,10 +339,10 @@ fn Arena.cut_claim(edit self, id: u32, limit: Int) {
   @tally(taken: taken)
 }
 
-// Sets the size of a block that has room for it, and claims up to `expected` from its own gap.
-fn Arena.resize(edit self, id: u32, size: ByteCount, expected: ByteCount) {
+// Sets the size of a block that has room for it, and claims up to `room` from its own gap.
+fn Arena.resize(edit self, id: u32, size: ByteCount, room: ByteCount) {
   proved require @is_valid_but_for(id) and @owns_gap(id) and @blocks[id].stage is not :unused
-  proved require 0 < size <= expected and @blocks[id].start + size <= @limit(id)
+  proved require 0 < size <= room and @blocks[id].start + size <= @limit(id)
   proved require size - @size_of(id) <= @free_bytes()
 
   claim @is_laid_out() and @is_settled_but_for(nobody) and @blocks[id].is_gap_stale
@@ -350,7 +351,7 @@ fn Arena.resize(edit self, id: u32, size: ByteCount, expected: ByteCount) {
   claim @blocks[id].start == (old @blocks)[id].start
     and @size_of(id) == size
     and @blocks[id].quick_room == 0
-  claim @blocks[id].claim_end == min(@blocks[id].start + expected, (old self).limit(id))
+  claim @blocks[id].claim_end == min(@blocks[id].start + room, (old self).limit(id))
   claim never panics
 
   proof claims_fit(self)
@@ -358,7 +359,7 @@ fn Arena.resize(edit self, id: u32, size: ByteCount, expected: ByteCount) {
   edit block = @blocks[id]
   if size > limit - block.start { panic("a block can't grow over the next one") }
 
-  claim_end = min(block.start + expected, limit)
+  claim_end = min(block.start + room, limit)
   @used += size - block.size()
   @reserved += claim_end - block.claim_end
   (block.end, block.claim_end) = (block.start + size, claim_end)

@@ -4,7 +4,7 @@ fn Arena.grow_to(edit self, id: u32, size: ByteCount, expected: ByteCount) {
   if size - before <= @blocks[id].claimed() {
     @grow_within_claim(id, size - before)
   } else {
-    @grow_past_claim(id, size, expected)
+    @grow_past_claim(id, Request { size, expected })
   }
 
   @bytes(id)[before..].fill('a' + u8(id - 2))
@@ -14,7 +14,7 @@ fn Arena.grow_to(edit self, id: u32, size: ByteCount, expected: ByteCount) {
 fn Arena.creep(edit self, id: u32) {
   size = @blocks[id].size()
   @consume(id, 1)
-  @grow_past_claim(id, size, size, has_consumed: true)
+  @grow_past_claim(id, Request { size, expected: size, has_consumed: true })
   @bytes(id).fill('a' + u8(id - 2))
 }
 

@@ -3,22 +3,18 @@
 
 part of arena
 
-// Grows a block to `size` bytes, and claims as much as it can of the rest of `expected`. The new
-// bytes hold whatever was there before. A block only moves if it has to, unless `expected` is a
-// hint. Then it would have to move later, with more to copy, so it goes to any hole that holds it
-// all. A block that has had bytes consumed may get more than `expected`.
-pub fn Arena.grow_past_claim(
-  edit self,
-  id: u32,
-  size: ByteCount,
-  expected: ByteCount,
-  is_hint: Bool = false,
-  has_consumed: Bool = false,
-) {
-  require id < @blocks.size and @blocks[id].claim_end - @blocks[id].start < size <= expected
-  require size - @blocks[id].size() <= @available()
+// Grows a block to the size that's requested, and claims as much as it can of the room that it's
+// due. The new bytes hold whatever was there before.
+pub fn Arena.grow_past_claim(edit self, id: u32, request: Request) {
+  require id < @blocks.size
+    and @blocks[id].claim_end - @blocks[id].start < request.size <= request.expected
+  require request.size - @blocks[id].size() <= @available()
   proved require @is_valid() and @is_growing(id)
 
+  spec size = request.size
+  spec expected = request.expected
+  spec is_hint = request.is_hint
+  spec has_consumed = request.has_consumed
   spec least_room = (old self).least_room(id, size, expected, has_consumed)
   spec has_hole = (old self).has_fit(id, expected, least_room, :bytes_and_claims)
   claim @is_valid() and keeps_stages(@blocks, old @blocks) and @blocks[id].is_gap_stale
@@ -40,154 +36,133 @@ pub fn Arena.grow_past_claim(
 
   proof measures_space(self, id, size)
   proof measures_space(self, id, expected)
-  if is_hint and @fits_in_place(id, expected) {
-    @resize(id, size, expected)
+  if request.is_hint and @fits_in_place(id, request.expected) {
+    @resize(id, request.size, request.expected)
     return
   }
 
-  // A block that's consumed as it grows creeps forward, and uses up room while its size stays the
-  // same. So it needs room in proportion to what it would cost to move, whatever it's expected to
-  // hold.
-  held = @blocks[id].size()
-  room = if has_consumed { max(expected, min(size + held / 2, max_bytes)) } else { expected }
+  need = request.need(@blocks[id].size(), is_crowded(@used, @capacity))
+  prove need.room_due == @room_due(id, size, expected, has_consumed)
+  prove need.least_room == least_room
+  proof measures_space(self, id, need.least_room)
+  proof measures_space(self, id, need.room_due)
+  prove has_hole == @has_hole(id, expected, need.least_room)
 
-  // With less than this, it would soon be copied again. But in a crowded memory, a slide gives
-  // little more and copies the neighbors too, so only a block that creeps holds out for it.
-  is_crowded = 4 * @used > 3 * @capacity
-  least = if is_crowded and not has_consumed { size } else { min(max(size, held + held / 4), room) }
-
-  prove room == @room_due(id, size, expected, has_consumed)
-  prove least == @least_room(id, size, expected, has_consumed)
-  proof measures_space(self, id, least)
-  proof measures_space(self, id, room)
-  stays = @fits_in_place(id, size) and not (is_hint and @has_hole(id, expected, least))
-  if not stays { @make_room(id, size, least, room, has_consumed) }
-  @resize(id, size, room)
+  // A hinted block would have to move later, with more to copy, so it goes to any hole that holds
+  // its hint. Any other block only moves if it has to.
+  stays = @fits_in_place(id, need.size)
+    and not (request.is_hint and @has_hole(id, request.expected, need.least_room))
+  if not stays { @make_room(id, need) }
+  @resize(id, need.size, need.room_due)
 }
 
-// Puts a block where it can hold `size` bytes, and up to `expected` if that's to be had.
-inline fn Arena.make_room(
-  edit self,
-  id: u32,
-  size: ByteCount,
-  least: ByteCount,
-  expected: ByteCount,
-  has_consumed: Bool,
-) {
-  proved require @is_valid() and @is_growing(id) and @size_of(id) < size <= least <= expected
-  proved require size - @size_of(id) <= @free_bytes() and least <= size + @size_of(id)
+// Puts a block where it can hold its new size, and all the room that it's due if that's to be had.
+inline fn Arena.make_room(edit self, id: u32, need: Need) {
+  proved require @is_valid() and @is_growing(id) and @size_of(id) < need.size
+  proved require need.size - @size_of(id) <= @free_bytes()
+    and need.least_room <= need.size + @size_of(id)
 
   spec hole = (old self).largest_hole()
   spec own_hole = (old self).own_hole(id)
   claim @is_valid_but_for(id) and @owns_gap(id) and keeps_stages(@blocks, old @blocks)
   claim @size_of(id) == (old self).size_of(id) and @used == old @used
-  claim @blocks[id].start + size <= @limit(id)
+  claim @blocks[id].start + need.size <= @limit(id)
   claim keeps_other_sizes(@blocks, old @blocks, id) and @keeps_contents(old self, nobody)
-  claim if max(hole, own_hole) >= least {
+  claim if max(hole, own_hole) >= need.least_room {
     @disturbs_nobody(old self, id)
-      and @blocks[id].start + min(expected, max(hole, own_hole)) <= @limit(id)
-  } else if hole >= size {
+      and @blocks[id].start + min(need.room_due, max(hole, own_hole)) <= @limit(id)
+  } else if hole >= need.size {
     @takes_no_claim(old self, id)
       and (@disturbs_nobody(old self, id)
-        or (has_consumed and not (old self).fits_in_place(id, size)))
+        or (need.may_widen and not (old self).fits_in_place(id, need.size)))
       and @blocks[id].start + hole <= @limit(id)
-  } else if (old self).has_owner_of(size, :bytes) or (old self).own_gap(id) >= least {
+  } else if (old self).has_owner_of(need.size, :bytes)
+      or (old self).own_gap(id) >= need.least_room {
     moves_no_others(@blocks, old @blocks, id) and cuts_one_claim(@blocks, old @blocks, id)
   }
 
   claim adds_no_quick_room(@blocks, old @blocks)
   claim never panics except [Arena.tally]
 
-  // A creeping block may have to move, with no hole that's worth it.
-  if has_consumed and not @fits_in_place(id, size) and not @has_hole(id, least, least) {
-    if size <= @largest_hole() {
-      @widen_own_hole(id, least)
-      if @fits_in_place(id, least) { return }
+  // A consumed block may have to move, with no hole that's worth it.
+  if need.may_widen
+      and not @fits_in_place(id, need.size)
+      and not @has_hole(id, need.least_room, need.least_room) {
+    if need.size <= @largest_hole() {
+      @widen_own_hole(id, need.least_room)
+      if @fits_in_place(id, need.least_room) { return }
     } else {
       // The cramped holes have been filled, so the hops between them ended without a merge.
       @cramped_bytes = 0
     }
   }
 
-  if not @move_to_fit(id, size, least, expected) { @spread(id, size - @blocks[id].size()) }
+  if not @move_to_fit(id, need) { @spread(id, need.size - @blocks[id].size()) }
 }
 
-// Moves a block to where it can hold `size` bytes: a hole if one fits, and otherwise a claim. Its
-// own place only counts if that holds `least`. If nothing fits, this returns false and leaves the
-// block where it was, or links an empty one where there's most room.
-inline fn Arena.move_to_fit(
-  edit self,
-  id: u32,
-  size: ByteCount,
-  least: ByteCount,
-  expected: ByteCount,
-) -> Bool {
-  proved require @is_valid() and @is_growing(id) and @size_of(id) < size <= least <= expected
-  proved require size - @size_of(id) <= @free_bytes() and least <= size + @size_of(id)
+// Moves a block to a hole if one fits, and otherwise to a claim. If nothing fits, this returns
+// false and leaves the block where it was, or links an empty one where there's most room.
+inline fn Arena.move_to_fit(edit self, id: u32, need: Need) -> Bool {
+  proved require @is_valid() and @is_growing(id) and @size_of(id) < need.size
+  proved require need.size - @size_of(id) <= @free_bytes()
+    and need.least_room <= need.size + @size_of(id)
 
   spec hole = (old self).largest_hole()
   spec own_hole = (old self).own_hole(id)
   claim @is_valid_but_for(id) and @owns_gap(id) and keeps_stages(@blocks, old @blocks)
   claim @size_of(id) == (old self).size_of(id) and @used == old @used
   claim moves_no_others(@blocks, old @blocks, id) and cuts_one_claim(@blocks, old @blocks, id)
-  claim if result { @blocks[id].start + size <= @limit(id) }
+  claim if result { @blocks[id].start + need.size <= @limit(id) }
   claim @keeps_contents(old self, nobody)
-  claim if (old self).has_owner_of(size, :bytes) or (old self).own_gap(id) >= least { result }
-  claim if hole >= size or own_hole >= least {
+  claim if (old self).has_owner_of(need.size, :bytes) or (old self).own_gap(id) >= need.least_room {
+    result
+  }
+
+  claim if hole >= need.size or own_hole >= need.least_room {
     result
       and @disturbs_nobody(old self, id)
-      and @blocks[id].start + min(expected, max(hole, own_hole)) <= @limit(id)
+      and @blocks[id].start + min(need.room_due, max(hole, own_hole)) <= @limit(id)
   }
 
   claim adds_no_quick_room(@blocks, old @blocks)
   claim never panics except [Arena.tally]
 
   before = copy @blocks[id]
-  if @has_hole(id, size, least) {
+  if @has_hole(id, need.size, need.least_room) {
     // This comes before the search, since the block's own place may be part of what fits.
     if before.size() > 0 { @unlink(id) }
     proof hole_is_left(self, old self, id)
-    owner = @hole_for(expected)
+    owner = @hole_for(need.room_due)
     @link(id, owner, @blocks[owner].claim_end, before.size())
   } else {
     var owner = @widest_gap()
-    if @own_gap(id) >= max(least, @gap(owner) + 1) {
+    if @own_gap(id) >= max(need.least_room, @gap(owner) + 1) {
       owner = before.previous
-    } else if @gap(owner) < size {
+    } else if @gap(owner) < need.size {
       if before.size() == 0 { @link(id, owner, @blocks[owner].claim_end, 0) }
       return false
     }
 
     if before.size() > 0 { @unlink(id) }
-    @link(id, owner, @take_claim(owner, size, least, expected), before.size())
+    @link(id, owner, @take_claim(owner, need), before.size())
   }
 
   @copy_bytes(before.start, @blocks[id].start, before.size())
   true
 }
 
-// Makes room for `size` bytes at the far end of a gap, and returns where it starts. What's spare is
-// shared with the owner, since a block with no room would be copied again on its next append. The
-// block gets more than half only to make up `least`.
-fn Arena.take_claim(
-  edit self,
-  owner: u32,
-  size: ByteCount,
-  least: ByteCount,
-  expected: ByteCount,
-) -> ByteCount {
-  proved require @is_valid() and @owns_gap(owner) and size <= least <= expected
-  proved require @blocks[owner].end + size <= @limit(owner)
+// Makes room for a block at the far end of another's gap, and returns where that room starts.
+fn Arena.take_claim(edit self, owner: u32, need: Need) -> ByteCount {
+  proved require @is_valid() and @owns_gap(owner)
+  proved require @blocks[owner].end + need.size <= @limit(owner)
 
-  claim @is_valid_but_for(owner) and @blocks[owner].claim_end <= result <= @limit(owner) - size
+  claim @is_valid_but_for(owner) and @blocks[owner].claim_end <= result <= @limit(owner) - need.size
   claim leaves_others(@blocks, old @blocks, owner)
   claim moves_no_others(@blocks, old @blocks, nobody) and keeps_stages(@blocks, old @blocks)
   claim adds_no_quick_room(@blocks, old @blocks)
   claim never panics except [Arena.tally]
 
-  gap = @gap(owner)
-  room = min(max(size + (gap - size) / 2, least), min(expected, gap))
-  start = @blocks[@blocks[owner].next].start - room
+  start = @blocks[@blocks[owner].next].start - need.room_in_gap(@gap(owner))
   @cut_claim(owner, start)
   start
 }

@@ -9,6 +9,7 @@ part headroom_terms, proofs/headroom
 import ./arena { Arena, adds_no_quick_room, keeps_other_sizes, keeps_stages, leaves_others }
 import ./extras { Extras, Hint }
 import ./history { History, doubled_size }
+import ./policy { Request }
 import ./short_copy { copy_bytes }
 import ./size_class { class_of, max_bytes }
 import ./usage { Meter, reported }
@@ -556,7 +557,8 @@ inline fn BufferHeap.extend_slowly(edit self, buffer: Buffer, count: ByteCount) 
     @arena.grow_within_claim(buffer.id, count)
   } else {
     expected = @predict(buffer.label, to)
-    @arena.grow_past_claim(buffer.id, to, expected, has_consumed: @extras.consumed.get(buffer.id))
+    has_consumed = @extras.consumed.get(buffer.id)
+    @arena.grow_past_claim(buffer.id, Request { size: to, expected, has_consumed })
     @meter.set_reserved(@arena.reserved, @arena.used)
   }
 
@@ -593,7 +595,8 @@ fn BufferHeap.extend_with_hint(edit self, buffer: Buffer, count: ByteCount) {
     if hint.is_new { @arena.set_room_if_it_fits(buffer.id, hint.size) }
   } else {
     has_consumed = @extras.consumed.get(buffer.id)
-    @arena.grow_past_claim(buffer.id, to, hint.size, is_hint: true, has_consumed)
+    request = Request { size: to, expected: hint.size, is_hint: true, has_consumed }
+    @arena.grow_past_claim(buffer.id, request)
   }
 
   prove adds_no_quick_room(@arena.blocks, old @arena.blocks)
