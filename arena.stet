@@ -7,7 +7,7 @@
 // of their own, and they merge as soon as the block between them is unlinked. An empty block isn't
 // linked, since it would split a hole in two.
 
-part arena_growth, arena_merges, arena_slides, arena_terms
+part arena_growth, arena_merges, arena_runs, arena_slides, arena_terms
 part proofs/arena_validity, proofs/arena_lemmas, proofs/arena_slide_plans
 
 import ./fit_index { FitIndex }

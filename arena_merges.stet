@@ -80,10 +80,10 @@ fn Arena.merge_holes_if_due(edit self, id: u32) {
   before = @cramped_bytes
   @tally(cramped: @blocks[id].size())
   if @cramped_bytes.bit_width() == before.bit_width() { return }
-  (first, last) = @run_to_merge(id, min(@cramped_bytes, @used)) else return
+  run = @run_to_merge(id, min(@cramped_bytes, @used)) else return
   @cramped_bytes = 0
 
-  var at = first
+  var at = run.first
   while at != id {
     invariant @is_valid() and @only_merges_holes(old self)
     invariant @owns_gap(at) and @rank(at) <= @rank(id)
@@ -93,7 +93,7 @@ fn Arena.merge_holes_if_due(edit self, id: u32) {
     @slide_across_hole(at, :front)
   }
 
-  at = last
+  at = run.last
   while at != id {
     invariant @is_valid() and @only_merges_holes(old self)
     invariant @owns_gap(at) and @rank(at) >= @rank(id)
@@ -104,45 +104,29 @@ fn Arena.merge_holes_if_due(edit self, id: u32) {
   }
 }
 
-// Widens a run of neighbors around a block, as evenly as it can, until their holes come to a
-// quarter of what would be copied, or it has them all. Returns the owners of its first hole and its
-// last, or none if it would cost too much.
-fn Arena.run_to_merge(self, id: u32, cramped_bytes: ByteCount) -> (u32, u32)? {
+// Widens a run around a block until its holes come to a quarter of what would be copied, or it has
+// them all. Returns none if that would cost too much.
+fn Arena.run_to_merge(self, id: u32, cramped_bytes: ByteCount) -> Run? {
   proved require @is_valid() and @size_of(id) > 0
 
-  claim if result is some((first, last)) {
-    @owns_gap(first) and @owns_gap(last) and @rank(first) <= @rank(id) <= @rank(last)
-  }
-
+  claim if result is some(run) { @is_run_around(run, id) }
   claim never panics
   claim terminates
 
-  size = @blocks[id].size()
-  var first = @blocks[id].previous, last = id, front_bytes = 0, back_bytes = 0
-  var free = @own_hole(id) - size
-  while free < (front_bytes + size + back_bytes) / 4 {
-    invariant @owns_gap(first) and @owns_gap(last) and @rank(first) <= @rank(id) <= @rank(last)
-    invariant 0 <= free and 0 <= front_bytes and 0 <= back_bytes
-    decreases @rank(first) + @rank(tail) - @rank(last)
+  var run = Run { first: @blocks[id].previous, last: id }
+  var cost: Int = @blocks[id].size(), free = @own_hole(id) - cost
+  while free < cost / 4 {
+    invariant @is_run_around(run, id) and free >= 0
+    invariant cost == run.front_bytes + @size_of(id) + run.back_bytes
+    decreases @rank(run.first) + @rank(tail) - @rank(run.last)
 
-    next = @blocks[last].next
-    is_back_cheaper = back_bytes + @blocks[next].size() <= front_bytes + @blocks[first].size()
-    if next != tail and (first == head or is_back_cheaper) {
-      back_bytes += @blocks[next].size()
-      last = next
-      free += @hole(last)
-    } else if first != head {
-      front_bytes += @blocks[first].size()
-      first = @blocks[first].previous
-      free += @hole(first)
-    } else {
-      break
-    }
-
-    if front_bytes + size + back_bytes > merge_budget * cramped_bytes { return none }
+    added = @widen_run(edit run) else break
+    free += @hole(added)
+    cost = run.front_bytes + @blocks[id].size() + run.back_bytes
+    if cost > merge_budget * cramped_bytes { return none }
   }
 
-  (first, last)
+  run
 }
 
 type Side = front | back

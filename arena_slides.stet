@@ -3,8 +3,8 @@
 
 part of arena
 
-// A run of neighboring blocks, with the total of their sizes and of their gaps.
-type Window { first: u32, last: u32, length: Int, bytes: Int, free: Int }
+// A run, with the number of its blocks and the totals of their sizes and of their gaps.
+type Window { run: Run, length: Int, bytes: Int, free: Int }
 
 // Where a block of a window is to go, and the gap that it's to have.
 type Target { id: u32, start: Int, gap: Int }
@@ -85,7 +85,7 @@ fn Arena.slide_to(edit self, targets: [Target]) {
   }
 }
 
-// Widens a window around a block, as evenly as it can, until it's roomy enough.
+// Widens a window around a block until it's roomy enough.
 fn Arena.window_around(self, id: u32, count: ByteCount) -> Window {
   proved require @is_valid_but_for(id) and @owns_gap(id) and id != head and count <= @free_bytes()
 
@@ -93,33 +93,21 @@ fn Arena.window_around(self, id: u32, count: ByteCount) -> Window {
   claim never panics
   claim terminates
 
-  var window = Window { first: id, last: id, length: 1, bytes: @blocks[id].size(), free: @gap(id) }
-  var front_bytes = 0, back_bytes = 0
+  run = Run { first: id, last: id }
+  var window = Window { run, length: 1, bytes: @blocks[id].size(), free: @gap(id) }
   proof counts_one_more(self, id)
   proof all_bytes_are_counted(self)
   while not @is_roomy(window, count) {
     invariant @is_window(window, id)
-    invariant 0 <= front_bytes and 0 <= back_bytes <= window.bytes
-    invariant front_bytes + @size_of(window.first) <= window.bytes
+    invariant window.run.back_bytes <= window.bytes
+    invariant window.run.front_bytes + @size_of(window.run.first) <= window.bytes
     decreases @rank(tail) - window.length
 
-    prove if window.first == head and @blocks[window.last].next == tail {
+    prove if window.run.first == head and @blocks[window.run.last].next == tail {
       window.bytes == @used and window.free == @capacity - @used
     }
 
-    var added = @blocks[window.last].next
-    is_back_cheaper =
-      back_bytes + @blocks[added].size() <= front_bytes + @blocks[window.first].size()
-    if added != tail and (window.first == head or is_back_cheaper) {
-      back_bytes += @blocks[added].size()
-      window.last = added
-    } else {
-      if window.first == head { panic("the whole memory is a roomy window") }
-      front_bytes += @blocks[window.first].size()
-      added = @blocks[window.first].previous
-      window.first = added
-    }
-
+    added = @widen_run(edit window.run) else panic("the whole memory is a roomy window")
     proof counts_one_more(self, added)
     window.length += 1
     window.bytes += @blocks[added].size()
@@ -168,26 +156,26 @@ fn Arena.targets_in(self, window: Window, id: u32, count: ByteCount) -> List<Tar
 
   proof weights_are_within(self, ids, weights, even_weight)
   prove even_weight * window.length <= window.bytes + window.length
-  prove weights[@rank(id) - @rank(window.first)] > 0
-  proof item_is_within_sum(weights, @rank(id) - @rank(window.first))
+  prove weights[@rank(id) - @rank(window.run.first)] > 0
+  proof item_is_within_sum(weights, @rank(id) - @rank(window.run.first))
   gaps = shares_of(min(window.free - count, window.bytes / 8), weights)
   left_over = window.free - gaps.sum()
 
-  spec first = @rank(window.first)
-  var targets = List<Target>(), start: Int = @blocks[window.first].start
+  spec first = @rank(window.run.first)
+  var targets = List<Target>(), start: Int = @blocks[window.run.first].start
   for i, each in ids {
-    invariant targets.size == i and start >= @blocks[window.first].start
+    invariant targets.size == i and start >= @blocks[window.run.first].start
     invariant start
-      == @blocks[window.first].start
+      == @blocks[window.run.first].start
         + @bytes_before(first + i)
         - @bytes_before(first)
         + gaps[..i].sum()
         + if first + i > @rank(id) { left_over } else { 0 }
-    invariant i == 0 or targets[0].start == @blocks[window.first].start
+    invariant i == 0 or targets[0].start == @blocks[window.run.first].start
     invariant every k, target in targets {
       target.id == ids[k]
         and target.gap >= (if ids[k] == id { count } else { 0 })
-        and @blocks[window.first].start <= target.start
+        and @blocks[window.run.first].start <= target.start
         and @end_of(target) <= start
     }
 
@@ -205,20 +193,25 @@ fn Arena.targets_in(self, window: Window, id: u32, count: ByteCount) -> List<Tar
 }
 
 fn Arena.ids_in(self, window: Window) -> List<u32> {
-  proved require @is_laid_out() and @is_window(window, window.first)
+  proved require @is_laid_out() and @is_window(window, window.run.first)
 
   claim result.size == window.length
-  claim every i, id in result { id < @blocks.size and @rank(id) == @rank(window.first) + i }
+  claim every i, id in result {
+    id < @blocks.size and @rank(id) == @rank(window.run.first) + i
+  }
+
   claim result.sum(id => @size_of(id)) == window.bytes
   claim never panics
 
-  var ids: List<u32> = [window.first]
-  proof counts_one_more(self, window.first)
+  var ids: List<u32> = [window.run.first]
+  proof counts_one_more(self, window.run.first)
   for i in 1..window.length {
     invariant ids.size == i
     invariant ids.sum(id => @size_of(id))
-      == @bytes_before(@rank(window.first) + i) - @bytes_before(@rank(window.first))
-    invariant every k, id in ids { id < @blocks.size and @rank(id) == @rank(window.first) + k }
+      == @bytes_before(@rank(window.run.first) + i) - @bytes_before(@rank(window.run.first))
+    invariant every k, id in ids {
+      id < @blocks.size and @rank(id) == @rank(window.run.first) + k
+    }
 
     proof counts_one_more(self, @blocks[ids[i - 1]].next)
     ids.push(@blocks[ids[i - 1]].next)

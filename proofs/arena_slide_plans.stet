@@ -4,13 +4,12 @@ part of arena
 
 // The window has this block in it, and its totals are right.
 spec fn Arena.is_window(self, window: Window, id: Int) -> Bool {
-  @owns_gap(window.first)
-    and @owns_gap(window.last)
-    and @rank(window.first) <= @rank(id) <= @rank(window.last)
-    and window.length == @rank(window.last) + 1 - @rank(window.first)
-    and window.bytes == @bytes_before(@rank(window.last) + 1) - @bytes_before(@rank(window.first))
-    and window.bytes + window.free == @limit(window.last) - @blocks[window.first].start
-    and window.length <= window.bytes + 1 + Int(window.first == head)
+  @is_run_around(window.run, id)
+    and window.length == @rank(window.run.last) + 1 - @rank(window.run.first)
+    and window.bytes
+      == @bytes_before(@rank(window.run.last) + 1) - @bytes_before(@rank(window.run.first))
+    and window.bytes + window.free == @limit(window.run.last) - @blocks[window.run.first].start
+    and window.length <= window.bytes + 1 + Int(window.run.first == head)
     and window.bytes >= 0
     and window.free >= 0
 }
