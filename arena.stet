@@ -11,7 +11,7 @@ part arena_growth, arena_merges, arena_runs, arena_slides, arena_terms
 part proofs/arena_validity, proofs/arena_lemmas, proofs/arena_slide_plans
 
 import ./fit_index { FitIndex }
-import ./policy { Need, Request, is_crowded }
+import ./policy { Fraction, Need, Request, is_crowded }
 import ./read_ahead { ReadAhead }
 import ./size_class { ByteCount, max_bytes }
 
@@ -62,9 +62,8 @@ pub type Arena {
   pub readonly moves: Int = 0,
   pub readonly bytes_copied: Int = 0,
   pub readonly claim_bytes_taken: i128 = 0,
-  // What creeping blocks have copied to hop between holes that barely fit them, since those holes
-  // were last merged or filled.
-  cramped_bytes: Int where it >= 0 = 0,
+  // Only arena_merges.stet uses this, to decide when a merge is due.
+  cramped_bytes: CrampedBytes = 0,
 }
 
 pub fn Arena.new(capacity: ByteCount) -> Arena {
@@ -442,17 +441,11 @@ fn Arena.copy_bytes(edit self, from: ByteCount, to: ByteCount, count: ByteCount)
   @tally(copied: count)
 }
 
-// Nothing limits these totals, so this is left out of the claims that nothing panics.
-inline fn Arena.tally(
-  edit self,
-  copied: ByteCount = 0,
-  taken: ByteCount = 0,
-  cramped: ByteCount = 0,
-) {
+// Nothing limits the report's totals, so this is left out of the claims that nothing panics.
+inline fn Arena.tally(edit self, copied: ByteCount = 0, taken: ByteCount = 0) {
   @moves += Int(copied > 0)
   @bytes_copied += copied
   @claim_bytes_taken += taken
-  @cramped_bytes += cramped
 }
 
 // This has to follow every change to a linked block's hole.

@@ -84,17 +84,11 @@ inline fn Arena.make_room(edit self, id: u32, need: Need) {
   claim adds_no_quick_room(@blocks, old @blocks)
   claim never panics except [Arena.tally]
 
-  // A consumed block may have to move, with no hole that's worth it.
   if need.may_widen
       and not @fits_in_place(id, need.size)
       and not @has_hole(id, need.least_room, need.least_room) {
-    if need.size <= @largest_hole() {
-      @widen_own_hole(id, need.least_room)
-      if @fits_in_place(id, need.least_room) { return }
-    } else {
-      // The cramped holes have been filled, so the hops between them ended without a merge.
-      @cramped_bytes = 0
-    }
+    @widen_own_hole(id, need)
+    if @fits_in_place(id, need.least_room) { return }
   }
 
   if not @move_to_fit(id, need) { @spread(id, need.size - @blocks[id].size()) }

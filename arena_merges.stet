@@ -1,4 +1,4 @@
-// A creeping block that barely fits a hole leaves another such hole behind it, and could hop
+// A consumed block that barely fits a hole leaves another such hole behind it, and could hop
 // between the two forever. It may take no claim while one fits, so this moves its neighbors, claims
 // and all, to merge other holes with its own.
 
@@ -7,18 +7,37 @@ part of arena
 // A merge may copy this many times what the cramped moves before it have.
 const merge_budget = 4
 
-// Call this when a block is about to make a cramped move. It may make the block's own place hold
-// `least`, and otherwise changes nothing that the block could have used.
-fn Arena.widen_own_hole(edit self, id: u32, least: ByteCount) {
-  proved require @is_valid() and 0 < @size_of(id) <= least
+// A merge gathers holes until they come to this much of what it copies.
+const merge_yield = Fraction { numerator: 1, denominator: 4 }
+
+// What consumed blocks have copied in moves to cramped holes, since those holes were last merged or
+// filled. It can't reach the size of the largest memory, since that would pay for any merge.
+type CrampedBytes = ByteCount where it < max_bytes
+
+// Call this when a consumed block has to move, and no hole has its `least_room`. It may give the
+// block's own place that much, and otherwise changes nothing that the block could have used.
+fn Arena.widen_own_hole(edit self, id: u32, need: Need) {
+  proved require @is_valid() and id < @blocks.size and @largest_hole() < need.least_room
+  proved require @size_of(id) < need.size and need.least_room <= need.size + @size_of(id)
 
   claim @is_valid() and @only_moves_blocks(old self)
-  claim @largest_hole() >= (old self).largest_hole() or @own_hole(id) >= least
+  claim @largest_hole() >= (old self).largest_hole() or @own_hole(id) >= need.least_room
+  claim if (old self).largest_hole() < need.size {
+    identical(self, Arena { ..old self, cramped_bytes: 0 })
+  }
+
   claim never panics except [Arena.tally]
   claim terminates
 
+  if @largest_hole() < need.size {
+    // The cramped holes have been filled, so the hops between them ended without a merge.
+    @cramped_bytes = 0
+    return
+  }
+
   block = copy @blocks[id]
-  if @move_aside(block.next, id, least) or @move_aside(block.previous, id, least) { return }
+  if @move_aside(block.next, id, need.least_room) { return }
+  if @move_aside(block.previous, id, need.least_room) { return }
   @merge_holes_if_due(id)
 }
 
@@ -77,11 +96,23 @@ fn Arena.merge_holes_if_due(edit self, id: u32) {
   claim never panics except [Arena.tally]
   claim terminates
 
-  before = @cramped_bytes
-  @tally(cramped: @blocks[id].size())
-  if @cramped_bytes.bit_width() == before.bit_width() { return }
-  run = @run_to_merge(id, min(@cramped_bytes, @used)) else return
-  @cramped_bytes = 0
+  total = @cramped_bytes + @blocks[id].size()
+  if total.bit_width() > @cramped_bytes.bit_width()
+      and @run_to_merge(id, merge_budget * total) is some(run) {
+    @cramped_bytes = 0
+    @merge_holes(id, run)
+  } else {
+    @cramped_bytes = total
+  }
+}
+
+// Slides a run's blocks to its two ends, so that all its holes join behind the block `id`.
+fn Arena.merge_holes(edit self, id: u32, run: Run) {
+  proved require @is_valid() and @size_of(id) > 0 and @is_run_around(run, id)
+
+  claim @is_valid() and @only_merges_holes(old self)
+  claim never panics except [Arena.tally]
+  claim terminates
 
   var at = run.first
   while at != id {
@@ -105,25 +136,26 @@ fn Arena.merge_holes_if_due(edit self, id: u32) {
 }
 
 // Widens a run around a block until its holes come to a quarter of what would be copied, or it has
-// them all. Returns none if that would cost too much.
-fn Arena.run_to_merge(self, id: u32, cramped_bytes: ByteCount) -> Run? {
+// them all. Returns none if that would copy more than `budget`.
+fn Arena.run_to_merge(self, id: u32, budget: Int) -> Run? {
   proved require @is_valid() and @size_of(id) > 0
 
-  claim if result is some(run) { @is_run_around(run, id) }
+  claim if result is some(run) { @is_run_around(run, id) } else { budget < @capacity }
   claim never panics
   claim terminates
 
   var run = Run { first: @blocks[id].previous, last: id }
-  var cost: Int = @blocks[id].size(), free = @own_hole(id) - cost
-  while free < cost / 4 {
+  var cost = @blocks[id].size(), free = @own_hole(id) - cost
+  while free < merge_yield.of(cost) {
     invariant @is_run_around(run, id) and free >= 0
     invariant cost == run.front_bytes + @size_of(id) + run.back_bytes
+    invariant cost <= @blocks[run.last].end - @blocks[run.first].end
     decreases @rank(run.first) + @rank(tail) - @rank(run.last)
 
     added = @widen_run(edit run) else break
     free += @hole(added)
     cost = run.front_bytes + @blocks[id].size() + run.back_bytes
-    if cost > merge_budget * cramped_bytes { return none }
+    if cost > budget { return none }
   }
 
   run

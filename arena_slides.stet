@@ -3,6 +3,9 @@
 
 part of arena
 
+// A slide shares out its window's spare room, up to this much of the window's bytes.
+const spare_to_share = Fraction { numerator: 1, denominator: 8 }
+
 // A run, with the number of its blocks and the totals of their sizes and of their gaps.
 type Window { run: Run, length: Int, bytes: Int, free: Int }
 
@@ -133,9 +136,9 @@ fn Arena.is_roomy(self, window: Window, count: ByteCount) -> Bool {
 }
 
 // Lays a window out again, with `count` extra bytes for the block `id`. The blocks that can still
-// grow share what's spare, up to an eighth of the window's bytes, about half of it evenly and half
-// by their sizes. The rest stays in one piece behind `id`, for it or a later request to use. Shared
-// out too, it would leave no gap for the next large request, which would slide them all again.
+// grow share what's spare, up to `spare_to_share`, about half of it evenly and half by their sizes.
+// The rest stays in one piece behind `id`, for it or a later request to use. Shared out too, it
+// would leave no gap for the next large request, which would slide them all again.
 fn Arena.targets_in(self, window: Window, id: u32, count: ByteCount) -> List<Target> {
   proved require @is_laid_out() and @is_window(window, id) and @is_growing(id)
   proved require window.free >= count
@@ -158,7 +161,7 @@ fn Arena.targets_in(self, window: Window, id: u32, count: ByteCount) -> List<Tar
   prove even_weight * window.length <= window.bytes + window.length
   prove weights[@rank(id) - @rank(window.run.first)] > 0
   proof item_is_within_sum(weights, @rank(id) - @rank(window.run.first))
-  gaps = shares_of(min(window.free - count, window.bytes / 8), weights)
+  gaps = shares_of(min(window.free - count, spare_to_share.of(window.bytes)), weights)
   left_over = window.free - gaps.sum()
 
   spec first = @rank(window.run.first)

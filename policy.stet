@@ -21,9 +21,9 @@ const crowded_above = Fraction { numerator: 3, denominator: 4 }
 // With none, either would be copied again on its next append.
 const share_of_claim = Fraction { numerator: 1, denominator: 2 }
 
-type Fraction { numerator: Int, denominator: Int }
+pub data Fraction { numerator: Int, denominator: Int }
 
-inline fn Fraction.of(self, bytes: ByteCount) -> Int { bytes * @numerator / @denominator }
+pub inline fn Fraction.of(self, bytes: ByteCount) -> Int { bytes * @numerator / @denominator }
 
 // What's known of a block that has to grow past its claim.
 pub data Request {
