@@ -55,34 +55,39 @@ fn Arena.move_aside(edit self, neighbor: u32, id: u32, least: ByteCount) -> Bool
 
   claim never panics except [Arena.tally]
 
-  before = copy @blocks[neighbor]
-  room = before.claim_end - before.start
+  room = @blocks[neighbor].claim_end - @blocks[neighbor].start
   hole = @holes.largest() else return false
-  is_beside = hole.id == neighbor
-    or hole.id == before.previous
-    or hole.id == id
-    or hole.id == @blocks[id].previous
-  if room == 0 or room > hole.size or is_beside or @own_hole(id) + room < least { return false }
+  if room == 0 or room > hole.size or @own_hole(id) + room < least { return false }
 
-  @unlink(neighbor)
-  prove @own_hole(id) >= least
-  prove hole.id != @blocks[id].previous
-  prove @owns_gap(hole.id) and @blocks[hole.id].next != id
-  prove @blocks[hole.id].claim_end + room <= @limit(hole.id)
-  spec unlinked = self
-  @link(neighbor, hole.id, @blocks[hole.id].claim_end, before.size())
-  prove @blocks[id].next == unlinked.blocks[id].next
-    and @blocks[id].previous == unlinked.blocks[id].previous
-  prove @blocks[id].next != neighbor and @blocks[id].previous != neighbor
-  @copy_bytes(before.start, @blocks[neighbor].start, before.size())
-  prove @keeps_contents(old self, neighbor)
-  prove @contents(neighbor) == (old self).contents(neighbor)
-  @resize(neighbor, before.size(), room)
-  prove @own_hole(id) >= least
-  prove @takes_no_claim(old self, nobody)
-  prove keeps_other_sizes(@blocks, old @blocks, nobody)
-  prove @keeps_contents(old self, nobody)
+  // Once the neighbor leaves, a hole beside either block is part of the place that's being widened.
+  // Putting the neighbor there would take back the room that it had just given up.
+  if @is_beside(hole.id, id) or @is_beside(hole.id, neighbor) { return false }
+
+  @move_to_hole(neighbor, hole.id)
+  proof gains_neighbors_room(self, old self, id, neighbor, hole.id)
   true
+}
+
+// Whether the hole of `owner` is the one just behind this block, or the one just in front.
+inline fn Arena.is_beside(self, owner: u32, id: u32) -> Bool {
+  owner == id or owner == @blocks[id].previous
+}
+
+// Moves a block and its whole claim to the start of the hole of `owner`.
+inline fn Arena.move_to_hole(edit self, id: u32, owner: u32) {
+  proved require @is_valid() and @size_of(id) > 0 and @owns_gap(owner) and not @is_beside(owner, id)
+  proved require @blocks[owner].claim_end + @room_of(id) <= @limit(owner)
+
+  claim @is_valid() and @only_moves_blocks(old self) and leaves_others(@blocks, old @blocks, id)
+  claim @blocks[id].start == (old @blocks)[owner].claim_end
+  claim never panics except [Arena.tally]
+
+  before = copy @blocks[id]
+  @unlink(id)
+  prove @owns_gap(owner) and @limit(owner) >= (old self).limit(owner)
+  @link(id, owner, @blocks[owner].claim_end, before.size())
+  @copy_bytes(before.start, @blocks[id].start, before.size())
+  @resize(id, before.size(), before.claim_end - before.start)
 }
 
 // Counts a cramped move, and may slide the block's neighbors to merge their holes with its own.

@@ -123,6 +123,27 @@ proof fn hole_is_left(arena: Arena, before: Arena, id: u32) {
   }
 }
 
+// When a block's neighbor moves to a hole that's beside neither, the block's own place gains all
+// the room that the neighbor had.
+proof fn gains_neighbors_room(arena: Arena, before: Arena, id: u32, neighbor: u32, owner: u32) {
+  require arena.is_valid() and before.is_valid() and arena.capacity == before.capacity
+  require before.size_of(id) > 0 and before.size_of(neighbor) > 0 and before.owns_gap(owner)
+  require neighbor == before.blocks[id].next or neighbor == before.blocks[id].previous
+  require not before.is_beside(owner, id) and not before.is_beside(owner, neighbor)
+  require leaves_others(arena.blocks, before.blocks, neighbor)
+  require before.blocks[owner].claim_end <= arena.blocks[neighbor].start
+    and arena.blocks[neighbor].claim_end <= before.limit(owner)
+
+  claim arena.own_hole(id) >= before.own_hole(id) + before.room_of(neighbor)
+
+  spec first = if neighbor == before.blocks[id].next { id } else { neighbor }
+  spec from = before.blocks[before.blocks[first].previous].claim_end
+  spec to = before.limit(before.blocks[first].next)
+  prove before.limit(owner) <= from or to <= before.blocks[owner].claim_end
+  prove arena.blocks[arena.blocks[id].previous].claim_end <= from
+  prove arena.limit(id) >= to
+}
+
 // Ties the space that the claims speak of to what the code looks at.
 proof fn measures_space(arena: Arena, id: u32, size: Int) {
   require arena.is_valid() and id < arena.blocks.size and size > 0
