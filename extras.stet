@@ -2,6 +2,7 @@
 // the arena's blocks, since wider blocks made appends about 4% slower, even in a program that uses
 // none of them. For the same reason, each has a list of its own.
 
+import ./hints { Hint }
 import ./size_class { ByteCount }
 
 pub data Extras {
@@ -17,14 +18,6 @@ pub inline fn Extras.clear(edit self, id: u32) {
   @peaks.clear(id)
   @hints.clear(id)
   @consumed.clear(id)
-}
-
-// A size of 0 stands for no hint. A hint is new until its buffer has grown by a byte or more.
-pub data Hint { size: ByteCount = 0, is_new: Bool = false }
-
-// What's left of a hint, once its buffer has added `count` bytes to reach `size`.
-pub inline fn Hint.after_growth(self, count: ByteCount, size: ByteCount) -> Hint {
-  if count == 0 { self } else if size < @size { Hint { size: @size } } else { Hint {} }
 }
 
 // A value for every id. The list only reaches as far as the last id that has been set.

@@ -7,7 +7,8 @@ pub module
 part headroom_terms, proofs/headroom
 
 import ./arena { Arena, adds_no_quick_room, keeps_other_sizes, keeps_stages, leaves_others }
-import ./extras { Extras, Hint }
+import ./extras { Extras }
+import ./hints { Hint }
 import ./history { History, doubled_size }
 import ./policy { Request }
 import ./short_copy { copy_bytes }
@@ -535,7 +536,11 @@ inline fn BufferHeap.extend(edit self, buffer: Buffer, count: Size) -> Int fails
   if count < @arena.blocks[buffer.id].quick_room {
     @arena.grow_quickly(buffer.id, count)
   } else {
-    if @has_hint(buffer) { @extend_with_hint(buffer, count) } else { @extend_slowly(buffer, count) }
+    if @extras.hints.get(buffer.id).is_given() {
+      @extend_with_hint(buffer, count)
+    } else {
+      @extend_slowly(buffer, count, Hint {})
+    }
 
     at = @arena.blocks[buffer.id].end - count
   }
@@ -544,77 +549,68 @@ inline fn BufferHeap.extend(edit self, buffer: Buffer, count: Size) -> Int fails
   at
 }
 
-// For growth that may outgrow the claim, or the capacity that doubling would have given the buffer.
-inline fn BufferHeap.extend_slowly(edit self, buffer: Buffer, count: ByteCount) {
-  proved require @has_slot(buffer) and @accepts(buffer, count) and not @has_hint(buffer)
+// This isn't inline, so that the code for hints stays out of `extend`. There `extend_slowly` is
+// given a constant, and compiles to just what a buffer with no hint needs.
+fn BufferHeap.extend_with_hint(edit self, buffer: Buffer, count: ByteCount) {
+  proved require @has_slot(buffer) and @accepts(buffer, count)
 
   claim @has_extended(old self, buffer, count)
 
-  from = @arena.blocks[buffer.id].size()
-  to = from + count
-  largest = @largest_size(buffer)
-  if count <= @arena.blocks[buffer.id].claimed() {
-    @arena.grow_within_claim(buffer.id, count)
-  } else {
-    expected = @predict(buffer.label, to)
-    has_consumed = @extras.consumed.get(buffer.id)
-    @arena.grow_past_claim(buffer.id, Request { size: to, expected, has_consumed })
-    @meter.set_reserved(@arena.reserved, @arena.used)
-  }
-
-  spare = @meter.grow(from, to, largest, @arena.used)
-  @arena.allow_quick_growth(buffer.id, spare)
+  @extend_slowly(buffer, count, @extras.hints.get(buffer.id))
 }
 
-// The same for a buffer that has a hint. It's kept apart so that other buffers don't pay for it.
-fn BufferHeap.extend_with_hint(edit self, buffer: Buffer, count: ByteCount) {
-  proved require @has_slot(buffer) and @accepts(buffer, count) and @has_hint(buffer)
+// For growth that may outgrow the claim or the capacity that doubling would have given the buffer,
+// or that may use its hint or end it.
+inline fn BufferHeap.extend_slowly(edit self, buffer: Buffer, count: ByteCount, hint: Hint) {
+  proved require @has_slot(buffer) and @accepts(buffer, count)
+  proved require hint == @extras.hints.get(buffer.id)
 
   claim @has_extended(old self, buffer, count)
 
-  if count == 0 {
-    // This lists the gap as stale, as it does for any buffer, and that list's order settles ties.
-    @arena.grow_within_claim(buffer.id, 0)
-    return
-  }
-
-  hint = @extras.hints.get(buffer.id)
   from = @arena.blocks[buffer.id].size()
   to = from + count
-  @extras.hints.set(buffer.id, hint.after_growth(count, to))
-  if to > hint.size {
-    @extend_slowly(buffer, count)
-    return
-  }
-
   largest = @largest_size(buffer)
+  @grow_block(buffer, count, hint)
+  spare = @meter.grow(from, to, largest, @arena.used)
+  if hint.after_growth(count, to).limit_quick_growth(to, spare) is some(most) {
+    @arena.allow_quick_growth(buffer.id, most)
+  }
+}
+
+// Grows a buffer's block, gives it the room that its hint or its prediction calls for, and brings
+// the hint up to date.
+inline fn BufferHeap.grow_block(edit self, buffer: Buffer, count: ByteCount, hint: Hint) {
+  proved require @has_slot(buffer) and @accepts(buffer, count)
+  proved require hint == @extras.hints.get(buffer.id)
+
+  claim @has_extended(old self, buffer, count) and @arena.blocks[buffer.id].is_gap_stale
+
+  to = @arena.blocks[buffer.id].size() + count
+  uses_hint = hint.covers_growth(count, to)
   if count <= @arena.blocks[buffer.id].claimed() {
     @arena.grow_within_claim(buffer.id, count)
 
     // Growth within a claim never moves a buffer, so a hint that doesn't fit here has to wait.
-    if hint.is_new { @arena.set_room_if_it_fits(buffer.id, hint.size) }
+    if uses_hint and hint.is_new {
+      @arena.set_room_if_it_fits(buffer.id, hint.size)
+      @meter.set_reserved(@arena.reserved, @arena.used)
+    }
   } else {
-    has_consumed = @extras.consumed.get(buffer.id)
-    request = Request { size: to, expected: hint.size, is_hint: true, has_consumed }
-    @arena.grow_past_claim(buffer.id, request)
+    @arena.grow_past_claim(buffer.id, Request {
+      size: to,
+      expected: if uses_hint { hint.size } else { @predict(buffer.label, to) },
+      is_hint: uses_hint,
+      has_consumed: @extras.consumed.get(buffer.id),
+    })
+
+    @meter.set_reserved(@arena.reserved, @arena.used)
   }
 
   prove adds_no_quick_room(@arena.blocks, old @arena.blocks)
   prove keeps_other_sizes(@arena.blocks, old @arena.blocks, buffer.id)
     and @arena.size_of(buffer.id) == to
-  prove @has_extended(old self, buffer, count)
+  if hint.is_given() { @extras.hints.set(buffer.id, hint.after_growth(count, to)) }
   prove every id: u32 { @is_short_of_hint(id) }
-  @meter.set_reserved(@arena.reserved, @arena.used)
-  spare = @meter.grow(from, to, largest, @arena.used)
-
-  // Quick growth has to stop short of the hint, since reaching that ends it.
-  if to < hint.size {
-    @arena.allow_quick_growth(buffer.id, min(spare, hint.size - to - 1))
-  }
-}
-
-inline fn BufferHeap.has_hint(self, buffer: Buffer) -> Bool {
-  @extras.hints.get(buffer.id).size > 0
 }
 
 inline fn BufferHeap.largest_size(self, buffer: Buffer) -> ByteCount {
