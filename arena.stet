@@ -6,6 +6,9 @@
 // Blocks are linked in order of address, and each owns the gap behind it. So holes need no records
 // of their own, and they merge as soon as the block between them is unlinked. An empty block isn't
 // linked, since it would split a hole in two.
+//
+// This file keeps the links and the indexes. arena_growth.stet places a block that has outgrown its
+// claim, and turns to arena_merges.stet or arena_slides.stet when other blocks have to move.
 
 part arena_growth, arena_merges, arena_runs, arena_slides, arena_terms
 part proofs/arena_validity, proofs/arena_lemmas, proofs/arena_slide_plans
@@ -142,7 +145,7 @@ pub fn Arena.remove(edit self, id: u32) {
   if @blocks[id].generation < last_generation { @vacant.push(id) }
 }
 
-// Marks a block as having reached its final size, and turns its claim into a hole.
+// Marks a block as one that won't grow again, and turns its claim into a hole.
 pub fn Arena.finish(edit self, id: u32) {
   proved require @is_valid() and @is_growing(id)
 
@@ -428,7 +431,8 @@ fn Arena.unlink(edit self, id: u32) {
   @reindex(block.previous)
 }
 
-fn Arena.copy_bytes(edit self, from: ByteCount, to: ByteCount, count: ByteCount) {
+// Carries a block's bytes to their new place, and counts that as a move in the report.
+fn Arena.move_bytes(edit self, from: ByteCount, to: ByteCount, count: ByteCount) {
   proved require count == 0 or max(from, to) + count <= @memory.size
 
   claim @memory.size == old @memory.size

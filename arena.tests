@@ -11,7 +11,7 @@ fn Arena.grow_to(edit self, id: u32, size: ByteCount, expected: ByteCount) {
 }
 
 // Drops a byte from the front of a block, and adds one at the back, where there's no room for it.
-fn Arena.creep(edit self, id: u32) {
+fn Arena.consume_and_refill(edit self, id: u32) {
   size = @blocks[id].size()
   @consume(id, 1)
   @grow_past_claim(id, Request { size, expected: size, has_consumed: true })
@@ -78,7 +78,7 @@ test "a block takes a claim, if its own place would leave it next to no room" {
   var arena = Arena.new(42)
   a = arena.place(12, 12)
   arena.place(1, 30)
-  arena.creep(a)
+  arena.consume_and_refill(a)
   expect arena.picture() == "............b++++++++++++aaaaaaaaaaaa+++++"
 }
 
@@ -86,7 +86,7 @@ test "a block gets more than half of what's spare in a claim, if half isn't wort
   var arena = Arena.new(26)
   a = arena.place(12, 12)
   arena.place(1, 14)
-  arena.creep(a)
+  arena.consume_and_refill(a)
   expect arena.picture() == "............baaaaaaaaaaaa+"
 }
 
@@ -101,7 +101,7 @@ test "a block slides its neighbors, if its own place is all that fits and the he
   expect arena.picture() == picture
 }
 
-test "a creeping block that barely fits a hole merges that with its own, and takes no claim" {
+test "a consumed block that barely fits a hole merges that with its own, and takes no claim" {
   var arena = Arena.new(34)
   a = arena.place(12, 12)
   arena.place(1, 4)
@@ -110,28 +110,28 @@ test "a creeping block that barely fits a hole merges that with its own, and tak
   arena.remove(c)
   expect arena.picture() == "aaaaaaaaaaaab+++............d+++++"
 
-  arena.creep(a)
+  arena.consume_and_refill(a)
   expect arena.picture() == "aaaaaaaaaaaa+++++.......b+++d+++++" and arena.claim_bytes_taken == 0
 }
 
-test "a creeping block's neighbor takes a distant hole that the block would barely fit" {
+test "a consumed block's neighbor takes a distant hole that the block would barely fit" {
   var arena = Arena.new(48)
   a = arena.place(12, 12)
   arena.place(4, 6)
   arena.place(18, 18)
-  arena.creep(a)
+  arena.consume_and_refill(a)
   expect arena.picture() == ".aaaaaaaaaaaa+++++ccccccccccccccccccbbbb++......"
   expect arena.bytes_copied == 4 and arena.claim_bytes_taken == 0
 }
 
-test "a creeping block hops between distant holes, until that has cost about as much as a merge" {
+test "a consumed block hops between distant holes, until that has cost about as much as a merge" {
   var arena = Arena.new(224)
   a = arena.place(12, 12)
   b = arena.place(200, 200)
-  for _ in 0..5 { arena.creep(a) }
+  for _ in 0..5 { arena.consume_and_refill(a) }
   expect arena.blocks[b].start == 12 and arena.bytes_copied == 5 * 11
 
-  arena.creep(a)
+  arena.consume_and_refill(a)
   expect arena.blocks[b].start == 0 and arena.blocks[a].claimed() == 5
 }
 
@@ -139,11 +139,11 @@ test "hops don't count toward a merge, once their holes have been filled" {
   var arena = Arena.new(224)
   a = arena.place(12, 12)
   arena.place(200, 200)
-  for _ in 0..5 { arena.creep(a) }
+  for _ in 0..5 { arena.consume_and_refill(a) }
   expect arena.cramped_bytes == 5 * 11
 
   arena.place(1, 1)
-  arena.creep(a)
+  arena.consume_and_refill(a)
   expect arena.cramped_bytes == 0
 }
 

@@ -141,7 +141,7 @@ inline fn Arena.move_to_fit(edit self, id: u32, need: Need) -> Bool {
     @link(id, owner, @take_claim(owner, need), before.size())
   }
 
-  @copy_bytes(before.start, @blocks[id].start, before.size())
+  @move_bytes(before.start, @blocks[id].start, before.size())
   true
 }
 

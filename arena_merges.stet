@@ -86,7 +86,7 @@ inline fn Arena.move_to_hole(edit self, id: u32, owner: u32) {
   @unlink(id)
   prove @owns_gap(owner) and @limit(owner) >= (old self).limit(owner)
   @link(id, owner, @blocks[owner].claim_end, before.size())
-  @copy_bytes(before.start, @blocks[id].start, before.size())
+  @move_bytes(before.start, @blocks[id].start, before.size())
   @resize(id, before.size(), before.claim_end - before.start)
 }
 

@@ -247,7 +247,7 @@ fn Arena.slide(edit self, id: u32, start: ByteCount) {
   claim never panics except [Arena.tally]
 
   distance = start - @blocks[id].start
-  @copy_bytes(@blocks[id].start, start, @blocks[id].size())
+  @move_bytes(@blocks[id].start, start, @blocks[id].size())
   edit block = @blocks[id]
   block.start += distance
   block.end += distance

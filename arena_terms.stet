@@ -164,8 +164,8 @@ spec fn Arena.takes_no_claim(self, before: Arena, but: Int) -> Bool {
 }
 
 // A block that has grown took nobody's claim if a hole would have held it. It moved nobody either,
-// unless it has had bytes consumed and every such hole was cramped. If just a claim would have held
-// it, it took from only one, and moved nobody else.
+// unless it's a consumed block and every such hole was cramped. If just a claim would have held it,
+// it took from only one, and moved nobody else.
 pub spec fn Arena.disturbs_least(
   self,
   before: Arena,
@@ -198,15 +198,15 @@ pub spec fn Arena.stays_if_it_can(self, before: Arena, id: Int) -> Bool {
         }
 }
 
-// A block that outgrows its claim to reach `size` is due room for what's expected of it. If it has
-// had bytes consumed, it's due room to add half as much again as it held, if that's more.
+// A block that outgrows its claim to reach `size` is due room for what's expected of it. A
+// consumed block is due room to add half as much again as it held, if that's more.
 spec fn Arena.room_due(self, id: Int, size: Int, expected: Int, has_consumed: Bool) -> Int {
   if has_consumed { max(expected, min(size + @size_of(id) / 2, max_bytes)) } else { expected }
 }
 
 // The place that a block is leaving only counts if it has this much room. That's a quarter more
 // than the block held, or else all that it's due. In a memory that's over three-quarters full, any
-// room will do for a block that hasn't had bytes consumed.
+// room will do for a block that isn't consumed.
 pub spec fn Arena.least_room(self, id: Int, size: Int, expected: Int, has_consumed: Bool) -> Int {
   if not has_consumed and 4 * @free_bytes() < @capacity { return size }
   min(max(size, @size_of(id) + @size_of(id) / 4), @room_due(id, size, expected, has_consumed))

@@ -101,7 +101,7 @@ pub type BufferHeap {
     identical(@extras.hints, old @extras.hints)
   }
 
-  // Only `consume` makes a buffer one that may get more room than is expected of it.
+  // Only `consume` makes a buffer a consumed one, which may get more room than is expected of it.
   claim every pub method except [bytes, consume, open] {
     identical(@extras.consumed, old @extras.consumed)
   }

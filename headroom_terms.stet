@@ -182,7 +182,7 @@ spec fn BufferHeap.has_aged_hint(self, before: BufferHeap, buffer: Buffer, count
   }
 }
 
-// Too few of this label's buffers have ended at about this size or more.
+// Too few of this label's buffers have peaked at about this size or more.
 spec fn BufferHeap.lacks_history(self, label: Label, size: Int) -> Bool {
   0 < size <= max_bytes
     and @histories.get(label.index) is some(history)

@@ -1,5 +1,5 @@
-// Remembers how large one label's buffers became, and predicts how large the next will be. Here
-// the size that a buffer ends at is the largest that it ever had, even if it was shortened later.
+// Remembers how large one label's buffers became, and predicts how large the next will be. A buffer
+// peaks at the largest size that it ever has, even if it's shortened later.
 
 import ./size_class { ByteCount, Class, class_count, class_ends_in_itself, class_of, largest_in }
 
@@ -25,11 +25,11 @@ pub data Options {
   percentile: Percentile = 90,
 }
 
-// A cumulative histogram: reached[class] counts the buffers that ended in that class or a later
+// A cumulative histogram: reached[class] counts the buffers that peaked in that class or a later
 // one. So the counts never rise from one class to the next.
 pub type History {
   reached: [u8; slot_count],
-  // The class of every final size that has been recorded.
+  // The class of every largest size that has been recorded.
   pub readonly recorded: ProofOnly<List<Class>> = proof_only([]),
 }
   claim every later in 0..slot_count {
@@ -39,7 +39,7 @@ pub type History {
 
   claim every class in 0..slot_count { @reached[class] == remembered_from(@recorded, class) }
 
-  // Fading never leaves a busy label without history, or makes up a size that no buffer ended at.
+  // Fading never leaves a busy label without history, or makes up a size that no buffer peaked at.
   claim @reached[0] >= min(@recorded.size, 127)
   claim every class in 0..class_count {
     if @reached[class] > @reached[class + 1] { @recorded.has(class) }
@@ -70,7 +70,7 @@ spec fn History.remembers_enough(self, size: ByteCount, options: Options) -> Boo
   size > 0 and remembered_from(@recorded, class_of(size)) >= options.min_history
 }
 
-// Whether enough of the remembered buffers that grew about as large as `size` ended in this class
+// Whether enough of the remembered buffers that grew about as large as `size` peaked in this class
 // or before it.
 spec fn History.holds_percentile(self, class: Int, size: ByteCount, options: Options) -> Bool {
   size > 0
@@ -84,10 +84,10 @@ pub fn History.new() -> History {
   History { reached: [u8(0); slot_count] }
 }
 
-pub fn History.record(edit self, final_size: ByteCount) {
-  require final_size > 0
+pub fn History.record(edit self, largest_size: ByteCount) {
+  require largest_size > 0
 
-  claim @recorded == old @recorded + [class_of(final_size)]
+  claim @recorded == old @recorded + [class_of(largest_size)]
   claim never panics
   claim terminates
 
@@ -101,22 +101,22 @@ pub fn History.record(edit self, final_size: ByteCount) {
     }
   }
 
-  added = ones_then_zeros[slot_count - 1 - class_of(final_size)..][..slot_count]
+  added = ones_then_zeros[slot_count - 1 - class_of(largest_size)..][..slot_count]
   spec before = @reached
   for class in 0..slot_count {
     invariant every each in 0..slot_count {
-      @reached[each] == before[each] + Int(each < class and each <= class_of(final_size))
+      @reached[each] == before[each] + Int(each < class and each <= class_of(largest_size))
     }
 
     @reached[class] += added[class]
   }
 
-  @recorded = proof_only(@recorded + [class_of(final_size)])
+  @recorded = proof_only(@recorded + [class_of(largest_size)])
 }
 
-// Returns the size that a buffer is expected to end at, given the size that it has reached. Buffers
-// that ended in an earlier class are left out, so one that outgrows the usual size is compared with
-// the others that did.
+// Returns the size that a buffer is expected to peak at, given the size that it has reached.
+// Buffers that peaked in an earlier class are left out, so one that outgrows the usual size is
+// compared with the others that did.
 pub fn History.predict(self, size: ByteCount, options: Options) -> ByteCount {
   require size > 0
 
@@ -124,7 +124,7 @@ pub fn History.predict(self, size: ByteCount, options: Options) -> ByteCount {
   claim if @is_too_short(size, options) { result == doubled_size(size, options.default_size) }
 
   // With enough history, it's the end of the first class that holds the percentile. Some buffer
-  // really did end in that class.
+  // really did peak in that class.
   claim if @remembers_enough(size, options) {
     result == largest_in(class_of(result))
       and @holds_percentile(class_of(result), size, options)

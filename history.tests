@@ -1,8 +1,8 @@
 import ./size_class { max_bytes }
 
-fn history_of(final_sizes: [Int]) -> History {
+fn history_of(largest_sizes: [Int]) -> History {
   var history = History.new()
-  for size in final_sizes { history.record(size) }
+  for size in largest_sizes { history.record(size) }
   history
 }
 
@@ -58,8 +58,8 @@ test "fading leaves enough history for the strictest options" {
   }
 }
 
-type FinalSize = ByteCount where it > 0
-type FinalSizes = List<FinalSize> where it.size <= 255
+type LargestSize = ByteCount where it > 0
+type LargestSizes = List<LargestSize> where it.size <= 255
 
 // The plain way to round up to a class: keep the three highest bits.
 fn rounded_up(size: Int) -> Int {
@@ -69,14 +69,14 @@ fn rounded_up(size: Int) -> Int {
 }
 
 test "a prediction is the percentile of a sorted list" (
-  final_sizes: FinalSizes,
-  size: FinalSize,
+  largest_sizes: LargestSizes,
+  size: LargestSize,
   min_history: u8,
   percentile: Percentile,
 ) {
   options = Options { min_history: 1 + min_history % 5, percentile }
-  peers = final_sizes.filter(each => rounded_up(each) >= size).sorted()
-  predicted = history_of(final_sizes.map(each => Int(each))).predict(size, options)
+  peers = largest_sizes.filter(each => rounded_up(each) >= size).sorted()
+  predicted = history_of(largest_sizes.map(each => Int(each))).predict(size, options)
   if peers.size >= options.min_history {
     expect predicted == rounded_up(peers[(peers.size * percentile).ceil_div(100) - 1])
   } else {

@@ -249,7 +249,7 @@ fn Arena.move_aside(edit self, neighbor: u32, id: u32, least: ByteCount) -> Bool
 
   @unlink(neighbor)
   @link(neighbor, hole.id, @blocks[hole.id].claim_end, moved.size())
-  @copy_bytes(moved.start, @blocks[neighbor].start, moved.size())
+  @move_bytes(moved.start, @blocks[neighbor].start, moved.size())
   @resize(neighbor, moved.size(), room)
   true
 }
@@ -281,7 +281,7 @@ fn Arena.move_to_fit(edit self, id: u32, size: ByteCount, room: ByteCount) -> Bo
     @link(id, owner, @take_claim(owner, size, least, room), before.size())
   }
 
-  @copy_bytes(before.start, @blocks[id].start, before.size())
+  @move_bytes(before.start, @blocks[id].start, before.size())
   true
 }
 
@@ -402,7 +402,7 @@ fn Arena.targets_in(self, window: Window, id: u32, count: ByteCount) -> List<Tar
 // Moves a block and its claim, between the same neighbors.
 fn Arena.slide(edit self, id: u32, start: ByteCount) {
   distance = start - @blocks[id].start
-  @copy_bytes(@blocks[id].start, start, @blocks[id].size())
+  @move_bytes(@blocks[id].start, start, @blocks[id].size())
   edit block = @blocks[id]
   block.start += distance
   block.end += distance
@@ -447,7 +447,7 @@ fn Arena.unlink(edit self, id: u32) {
   @reindex(block.previous)
 }
 
-fn Arena.copy_bytes(edit self, from: ByteCount, to: ByteCount, count: ByteCount) {
+fn Arena.move_bytes(edit self, from: ByteCount, to: ByteCount, count: ByteCount) {
   if count == 0 or from == to { return }
   @memory.copy_items(from, to, count)
   @moves += 1

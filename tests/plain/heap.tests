@@ -1,5 +1,6 @@
-// The heap as it was before it was tuned, without its claims. tests/same_answers.tests compares the
-// two. Change this folder only when a rule changes, and share no code with the real heap.
+// A plain model of the heap, which follows all of today's rules, but has no proofs and isn't tuned
+// for speed. tests/same_answers.tests compares the two. Change what it does only when a rule
+// changes, and share no code with the real heap.
 
 import ./arena { Arena }
 import ./history { History }
@@ -73,7 +74,7 @@ pub fn BufferHeap.label(edit self, name: Str) -> Label {
   label
 }
 
-// Returns the size that a label's buffer is expected to end at, once it has reached `size` bytes.
+// Returns the size that a label's buffer is expected to peak at, once it has reached `size` bytes.
 pub fn BufferHeap.predict(self, label: Label, size: ByteCount = 1) -> ByteCount {
   @histories[label.index].predict(max(size, 1), @options)
 }

@@ -19,25 +19,25 @@ pub data Options {
   percentile: Percentile = 90,
 }
 
-// A cumulative histogram: reached[class] counts the buffers that ended in that class or a later
+// A cumulative histogram: reached[class] counts the buffers that peaked in that class or a later
 // one.
 pub type History { reached: [u8; class_count] }
 
 pub fn History.new() -> History { History { reached: [u8(0); class_count] } }
 
-pub fn History.record(edit self, final_size: ByteCount) {
-  require final_size > 0
+pub fn History.record(edit self, largest_size: ByteCount) {
+  require largest_size > 0
 
   if @reached[0] == max_remembered {
     for edit count in @reached { count /= 2 }
   }
 
-  for edit count in @reached[..class_of(final_size) + 1] { count += 1 }
+  for edit count in @reached[..class_of(largest_size) + 1] { count += 1 }
 }
 
-// Returns the size that a buffer is expected to end at, given the size that it has reached. Buffers
-// that ended in an earlier class are left out, so one that outgrows the usual size is compared with
-// the others that did.
+// Returns the size that a buffer is expected to peak at, given the size that it has reached.
+// Buffers that peaked in an earlier class are left out, so one that outgrows the usual size is
+// compared with the others that did.
 pub fn History.predict(self, size: ByteCount, options: Options) -> ByteCount {
   require size > 0
 
