@@ -20,3 +20,15 @@ pub fn place(heap: BufferHeap, buffer: Buffer) -> (Int, Int, Int) {
   placement = heap.placement(buffer)
   (placement.offset, placement.size, placement.claimed)
 }
+
+const readme: [u8] = embed "../README.md"
+
+// Checks that a test's file has the same function of this name as README.md.
+pub fn expect_same_as_readme(name: Str, file: [u8]) {
+  expect function_in(file, name) == function_in(readme, name)
+}
+
+fn function_in(file: [u8], name: Str) -> Text {
+  rest = file.cut_bytes("fn {name}(").1 else panic("there's no such function")
+  rest.cut_bytes("\n}\n").0.utf8_lossy()
+}

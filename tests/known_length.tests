@@ -2,7 +2,7 @@
 
 import headroom { Buffer, BufferHeap, ByteCount, Placement }
 import random
-import ./helpers { counting, opened, place }
+import ./helpers { counting, expect_same_as_readme, opened, place }
 
 // `declared` is the length as the header gave it. `receive` returns at most the number of bytes
 // that it's asked for, and no bytes at the end. This returns whether the whole body came.
@@ -55,4 +55,10 @@ test "a body that ends early keeps what came, and an empty one needs no read" {
   empty = opened(edit heap)
   expect read_body(edit heap, empty, "0", _ => panic("there's nothing to read"))
   expect place(heap, empty) == (0, 0, 0)
+}
+
+const this_file: [u8] = embed "known_length.tests"
+
+test "the reader that's tested is the one in README.md" {
+  expect_same_as_readme("read_body", this_file)
 }

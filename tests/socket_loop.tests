@@ -2,6 +2,7 @@
 
 import headroom { Buffer, BufferHeap }
 import random
+import ./helpers { expect_same_as_readme }
 
 // `receive` reads into the room that it's given, and returns the count, which is 0 at the end.
 fn read_lines(
@@ -90,15 +91,8 @@ test "the lines of any stream add up to it" (pieces: List<List<u8>>, reads: List
   expect lines.flat_map(line => concat([line, "\n"])) == concat([stream, ending])
 }
 
-const readme: [u8] = embed "../README.md"
 const this_file: [u8] = embed "socket_loop.tests"
 
-// The text of the first `read_lines` in a file.
-fn reader_in(file: [u8]) -> [u8] {
-  reader = file.cut_bytes("fn read_lines(").1 else panic("there's no reader")
-  reader.cut_bytes("\n}\n").0
-}
-
 test "the reader that's tested is the one in README.md" {
-  expect reader_in(readme).utf8_lossy() == reader_in(this_file).utf8_lossy()
+  expect_same_as_readme("read_lines", this_file)
 }
