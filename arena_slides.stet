@@ -106,6 +106,7 @@ fn Arena.window_around(self, id: u32, count: ByteCount) -> Window {
     invariant window.run.front_bytes + @size_of(window.run.first) <= window.bytes
     decreases @rank(tail) - window.length
 
+    // A window over the whole memory is roomy, so this one can still be widened.
     prove if window.run.first == head and @blocks[window.run.last].next == tail {
       window.bytes == @used and window.free == @capacity - @used
     }

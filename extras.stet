@@ -28,6 +28,10 @@ pub fn ById.new() -> ById<T> { ById {} }
 pub inline fn ById.get(self, id: u32) -> T { @values.get(id) else T.blank }
 
 pub inline fn ById.set(edit self, id: u32, value: T) {
+  claim identical(@get(id), value)
+  claim every other: u32 { other == id or identical(@get(other), (old self).get(other)) }
+  claim never panics
+
   if id >= @values.size { @values.grow_to(Int(id) + 1, T.blank) }
   @values[id] = value
 }
